@@ -1,0 +1,15 @@
+# Notes
+
+## Open questions
+- **Can a child be on another track than its parent?** Not here. That would split a family, and could put a child above its parent. So a span names either a parent or a track, and a family is drawn on the track of its root.
+- **Should slivers in different rows merge?** They don't, since a span would then seem to change its row with the zoom. So a million spans that all run at once take a million rows, and the caller keeps that drawing small by asking for just the rows on screen.
+- **Is a span "wide enough to see" if the window cuts off all but a sliver of it?** Here it is. Its whole length decides, so panning never turns a bar into a clump.
+
+## Rules that must always hold
+1. A child is always below its parent.
+2. Two spans in one row never overlap.
+3. A family stays together: no other span comes inside the box of rows and time that it takes.
+4. Zooming or panning never moves a span to another row.
+5. Every span in the window is drawn, or counted in exactly one clump, and one that's wide enough to see is never merged.
+6. A label stays within the visible part of its bar.
+7. A row's drawing grows with its width in pixels, and not with how many spans it has.
