@@ -1,0 +1,89 @@
+// Gives each span its row.
+//
+// A family is packed as one block, with the parent in the top row and its children's blocks below.
+// Blocks never overlap, so nothing comes between a parent and its descendants.
+
+import ./forest { Forest }
+import ./free_rows { FreeRows }
+import ./span { BadSpan, Span }
+
+// The band of rows that one track takes.
+pub data Track { id: Int, first_row: Size, row_count: Size }
+
+pub data Packing { row_by_span: List<Size>, row_count: Size, tracks: List<Track> }
+
+// The box that a span takes with its descendants, which may start before it or outlast it. `offset`
+// counts from the row below its parent, or for a root from the first row of its track.
+type Block { start: Int, end: Int, height: Size = 1, offset: Size = 0 }
+
+// `blocks` has one for each span. The other fields are scratch space, which `stack` leaves empty.
+type Packer { blocks: List<Block>, running: Heap<Block>, free_rows: FreeRows }
+
+pub fn pack(spans: [Span]) -> Packing fails BadSpan {
+  forest = Forest.new(spans)
+  var packer = Packer.new(spans)
+  for parent in reverse forest.parents_first { packer.enclose(parent, forest.children[parent]) }
+
+  var row_by_span = List.filled(spans.size, Size(0)), row_count = 0, tracks = List<Track>()
+  for id in forest.roots_by_track.keys().sorted() {
+    roots = forest.roots_by_track[id]
+    track = Track { id, first_row: row_count, row_count: packer.stack(roots) }
+    for root in roots {
+      row_by_span[root] = track.first_row + packer.blocks[root].offset
+    }
+
+    row_count += track.row_count
+    tracks.push(track)
+  }
+
+  for parent in forest.parents_first {
+    for child in forest.children[parent] {
+      row_by_span[child] = row_by_span[parent] + 1 + packer.blocks[child].offset
+    }
+  }
+
+  Packing { row_by_span, row_count, tracks }
+}
+
+fn Packer.new(spans: [Span]) -> Packer {
+  blocks = spans.map(span => Block { start: span.start, end: span.end })
+  Packer { blocks, running: Heap(), free_rows: FreeRows.new() }
+}
+
+// Grows a parent's block to hold its children's, which have to be complete.
+fn Packer.enclose(edit self, parent: Size, children: [Size]) {
+  var block = @blocks[parent]
+  block.height += @stack(children)
+  for child in children {
+    block.start = min(block.start, @blocks[child].start)
+    block.end = max(block.end, @blocks[child].end)
+  }
+
+  @blocks[parent] = block
+}
+
+// Puts each sibling's block as high as it fits, earliest first, and returns the rows that they
+// take.
+fn Packer.stack(edit self, siblings: [Size]) -> Size {
+  var height = 0
+  for sibling in siblings.sorted_by(index => (@blocks[index].start, @blocks[index].end)) {
+    var block = @blocks[sibling]
+    @release_ended_by(block.start)
+    block.offset = @free_rows.occupy(block.height)
+    height = max(height, block.offset + block.height)
+    @running.push(block, ends_earlier)
+    @blocks[sibling] = block
+  }
+
+  @release_ended_by(Int.max_value())
+  height
+}
+
+fn Packer.release_ended_by(edit self, time: Int) {
+  while @running.peek() is some(block) and block.end <= time {
+    @free_rows.release(block.offset, block.height)
+    @running.pop(ends_earlier)
+  }
+}
+
+fn ends_earlier(a: Block, b: Block) -> Bool { a.end < b.end }
