@@ -1,0 +1,88 @@
+// What the caller asks to see, and how its times turn into pixels.
+//
+// The arithmetic is exact, in 128 bits. A float couldn't tell one nanosecond since 1970 from the
+// next.
+
+must not panic
+
+pub type Width = Int where it >= 1
+
+// The window of time from `start` to `end`, drawn `width` pixels wide.
+pub data View {
+  start: Int,
+  end: Int,
+  width: Int,
+  min_bar_width: Width = 2,     // A span that's narrower than this many pixels is a sliver.
+  label_padding: Size = 4,      // The pixels to leave on each side of a label.
+  min_label_width: Width = 16,  // With less room than this, there's no label.
+}
+
+pub type BadView = empty_window | no_width
+
+BadView is Shown {
+  fn text(self) -> Text {
+    match self {
+      :empty_window => "the window has to end after it starts"
+      :no_width => "the drawing has to be at least one pixel wide"
+    }
+  }
+}
+
+// A run of pixels, counted from the drawing's left edge.
+pub data Pixels { x: Int, width: Width } where 0 <= x <= Int.max_value() - width
+
+pub spec fn Pixels.is_within(self, outer: Pixels) -> Bool {
+  outer.x <= @x and @x + @width <= outer.x + outer.width
+}
+
+// Returns the room for a label on a bar or a clump, or none if there's too little.
+pub fn label_within(visible: Pixels, view: View) -> Pixels? {
+  claim (result is none) == (visible.width < view.min_label_width + 2 * view.label_padding)
+  claim if result is some(label) { label.is_within(visible) }
+
+  room = visible.width - 2 * view.label_padding
+  if room < view.min_label_width { return none }
+  Pixels { x: visible.x + view.label_padding, width: room }
+}
+
+// A view's window and width, once they've been checked.
+pub type Scale { pub readonly start: Int, pub readonly end: Int, pub readonly width: Width }
+  where start < end
+
+pub fn Scale.new(view: View) -> Scale fails BadView {
+  claim fails == (view.end <= view.start or view.width < 1)
+
+  if view.end <= view.start { fail :empty_window }
+  if view.width < 1 { fail :no_width }
+  Scale { start: view.start, end: view.end, width: view.width }
+}
+
+pub fn time_between(start: Int, end: Int) -> u64 {
+  require start <= end
+
+  u64(i128(end) - start)
+}
+
+// Returns the shortest time that's at least this many pixels wide.
+pub fn Scale.time_for(self, pixels: Width) -> i128 {
+  claim (result - 1) * @width < pixels * (@end - @start) <= result * @width
+
+  (i128(pixels) * time_between(@start, @end) - 1) / @width + 1
+}
+
+// Returns the pixel that a time falls in. A time outside the window is cut off at its edge.
+fn Scale.x_of(self, time: Int) -> Int {
+  claim 0 <= result <= @width
+
+  elapsed = time_between(@start, time.clamp(@start, @end))
+  Int(i128(elapsed) * @width / time_between(@start, @end))
+}
+
+// Returns the visible part of a stretch of time that's in the window. If that would round to
+// nothing, it gets one pixel, which it may share with a neighbor.
+pub fn Scale.pixels(self, start: Int, end: Int) -> Pixels {
+  claim result.x + result.width <= @width
+
+  x = min(@x_of(start), @width - 1)
+  Pixels { x, width: max(@x_of(end) - x, 1) }
+}
