@@ -1,0 +1,139 @@
+// The spans of one row, indexed so that a run of slivers is counted without visiting each of them.
+
+import ./view { Scale, Width, time_between }
+
+pub data Entry { span: Size, start: Int, end: Int } where start <= end
+
+// The entries from..to of a row: either one that's wide enough to see, or slivers that are merged.
+pub data Run { from: Size, to: Size, is_bar: Bool } where from < to
+
+// An entry's spread is its length, or the gap before it if that's longer. A run of slivers stops at
+// the first spread that's wide enough to see. To find it quickly, `peaks` is a Fenwick tree:
+// peaks[i] is the greatest spread among the stride(i) entries that begin at i.
+pub type Row { pub readonly entries: List<Entry>, peaks: List<u64> }
+  claim is_in_order(@entries)
+  claim @peaks.size == @entries.size and every at, peak in @peaks { is_peak(@entries, at, peak) }
+
+// Panics if two entries overlap, which would be a bug in the packing.
+pub fn Row.new(take entries: List<Entry>) -> Row {
+  claim is_permutation(result.entries, old entries)
+
+  entries.sort_by(entry => (entry.start, entry.end))
+  for at in 1..entries.size {
+    invariant is_in_order(entries[..min(at, entries.size)])
+
+    if entries[at].start < entries[at - 1].end { panic("two spans overlap in one row") }
+  }
+
+  peaks = peaks_of(entries)
+  Row { entries, peaks }
+}
+
+// Splits the entries that are in the window into runs, from left to right.
+pub fn Row.runs(self, scale: Scale, min_bar_width: Width) -> List<Run> {
+  // Every span in the window is in exactly one run, and no other span is in any.
+  claim every at, entry in @entries { runs_holding(result, at) == Int(is_in_window(entry, scale)) }
+
+  // A span that's wide enough to see is never merged, and a sliver is never a bar.
+  claim every run in result { is_right_kind(run, @entries, scale, min_bar_width) }
+
+  visible_time = scale.time_for(min_bar_width)
+  (first, limit) = @window(scale)
+  var runs = List<Run>(), from = first
+  while from < limit {
+    invariant every at in 0..@entries.size { runs_holding(runs, at) == Int(first <= at < from) }
+    invariant every run in runs { is_right_kind(run, @entries, scale, min_bar_width) }
+
+    is_bar = time_between(@entries[from].start, @entries[from].end) >= visible_time
+    to = if is_bar { from + 1 } else { @end_of_slivers(from + 1, limit, visible_time) }
+    runs.push(Run { from, to, is_bar })
+    from = to
+  }
+
+  runs
+}
+
+// Returns the range of entries that are in the window.
+fn Row.window(self, scale: Scale) -> (Size, Size) {
+  claim result.1 <= @entries.size
+  claim every at, entry in @entries { (result.0 <= at < result.1) == is_in_window(entry, scale) }
+
+  first = @entries.partition_point(entry => entry.end <= scale.start and entry.start < scale.start)
+  limit = @entries.partition_point(entry => entry.start < scale.end or entry.end <= scale.end)
+  (first, limit)
+}
+
+// Returns the first entry in from..limit whose spread is wide enough to see, or else `limit`.
+fn Row.end_of_slivers(self, from: Size, limit: Size, visible_time: i128) -> Size {
+  require from <= limit <= @entries.size
+  claim from <= result <= limit
+  claim every entry in @entries[from..result] { entry.end - entry.start < visible_time }
+
+  var at = from
+  while at < limit and spread(@entries, at) < visible_time {
+    at = min(limit, at + if @peaks[at] < visible_time { stride(at) } else { 1 })
+  }
+
+  at
+}
+
+fn peaks_of(entries: [Entry]) -> List<u64> {
+  claim result.size == entries.size and every at, peak in result { is_peak(entries, at, peak) }
+
+  var peaks = List.filled(entries.size, u64(0))
+  for at in reverse 0..entries.size {
+    invariant every done in at..entries.size { is_peak(entries, done, peaks[done]) }
+
+    var peak = spread(entries, at), next = at + 1
+    while next < min(at + stride(at), entries.size) {
+      invariant every i in at..min(next, entries.size) { entries[i].end - entries[i].start <= peak }
+
+      peak = max(peak, peaks[next])
+      next += stride(next)
+    }
+
+    peaks[at] = peak
+  }
+
+  peaks
+}
+
+fn spread(entries: [Entry], at: Size) -> u64 {
+  gap = if at == 0 { 0 } else { time_between(entries[at - 1].end, entries[at].start) }
+  max(gap, time_between(entries[at].start, entries[at].end))
+}
+
+// The greatest power of two that divides `at`. No search starts at 0, so 1 will do there.
+fn stride(at: Size) -> Int { max(at & -at, 1) }
+
+// The claims above are written in these terms.
+
+spec fn is_in_order(entries: [Entry]) -> Bool {
+  every later in 0..entries.size {
+    every earlier in 0..later { entries[earlier].end <= entries[later].start }
+  }
+}
+
+spec fn is_peak(entries: [Entry], at: Size, peak: Int) -> Bool {
+  every i in at..min(at + stride(at), entries.size) { entries[i].end - entries[i].start <= peak }
+}
+
+spec fn is_in_window(entry: Entry, scale: Scale) -> Bool {
+  if entry.start == entry.end {
+    scale.start <= entry.start <= scale.end
+  } else {
+    entry.start < scale.end and scale.start < entry.end
+  }
+}
+
+spec fn is_wide(entry: Entry, scale: Scale, pixels: Int) -> Bool {
+  (entry.end - entry.start) * scale.width >= pixels * (scale.end - scale.start)
+}
+
+spec fn runs_holding(runs: [Run], at: Int) -> Int { runs.count(run => run.from <= at < run.to) }
+
+spec fn is_right_kind(run: Run, entries: [Entry], scale: Scale, min_bar_width: Int) -> Bool {
+  run.to <= entries.size
+    and (not run.is_bar or run.to == run.from + 1)
+    and every at in run.from..run.to { is_wide(entries[at], scale, min_bar_width) == run.is_bar }
+}
