@@ -1,0 +1,150 @@
+import ./src/samples { Sketch, Tick, trace_of }
+
+// A request that makes a hundred short queries, and then one long call.
+fn request() -> Layout {
+  var spans: List<Span> = [Span { start: 0, end: 1000 }]
+  for query in 0..100 {
+    spans.push(Span { start: 4 * query, end: 4 * query + 3, place: :under(0) })
+  }
+
+  spans.push(Span { start: 500, end: 900, place: :under(0) })
+  Layout.new(spans)
+}
+
+test "from afar, the queries are one clump" {
+  drawing = request().draw(View { start: 0, end: 1000, width: 100 })
+  expect drawing.bars.map(bar => (bar.span, bar.row, bar.pixels.x, bar.pixels.width))
+    == [(0, 0, 0, 100), (101, 1, 50, 40)]
+  expect drawing.clumps == [
+    Clump {
+      count: 100,
+      row: 1,
+      pixels: Pixels { x: 0, width: 39 },
+      label: Pixels { x: 4, width: 31 },
+      start: 0,
+      end: 399,
+      first: 0,
+    },
+  ]
+}
+
+test "up close they're bars, and the request's label stays in sight" {
+  drawing = request().draw(View { start: 200, end: 210, width: 100 })
+  expect drawing.bars.map(bar => bar.span) == [0, 51, 52, 53] and drawing.clumps.is_empty()
+  expect drawing.bars[0].label == Pixels { x: 4, width: 92 }
+  expect drawing.bars[3].pixels == Pixels { x: 80, width: 20 } and drawing.bars[3].label is none
+}
+
+test "a layout may have no spans" {
+  layout = Layout.new([])
+  expect layout.row_count() == 0 and layout.tracks.is_empty() and layout.row_of(0) is none
+  expect layout.draw(View { start: 0, end: 1, width: 1 }) == Drawing { bars: [], clumps: [] }
+}
+
+// Views of a generated trace, at zooms where some of its spans are slivers and some aren't.
+type Small = Int where 1 <= it <= 4
+type Medium = Int where 1 <= it <= 80
+data Zoom { start: Tick, length: Medium, width: Medium, min_bar_width: Small }
+
+fn Zoom.view(self) -> View {
+  View {
+    start: @start,
+    end: @start + @length,
+    width: @width,
+    min_bar_width: @min_bar_width,
+    label_padding: 1,
+    min_label_width: 2,
+  }
+}
+
+// The model, which looks at every span.
+
+fn is_in_window(each: Span, view: View) -> Bool {
+  shared_time = min(each.end, view.end) - i128(max(each.start, view.start))
+  shared_time > 0 or (shared_time == 0 and each.start == each.end)
+}
+
+fn can_be_seen(start: Int, end: Int, view: View) -> Bool {
+  (i128(end) - start) * view.width / (i128(view.end) - view.start) >= view.min_bar_width
+}
+
+fn model_clumps(spans: [Span], layout: Layout, view: View) -> List<List<Size>> {
+  var clumps = List<List<Size>>()
+  by_time = List
+    .filled_by(spans.size, index => Size(index))
+    .sorted_by(index => (spans[index].start, spans[index].end))
+  for row in 0..layout.row_count() {
+    var sliver_end: Int? = none
+    for index in by_time {
+      each = spans[index]
+      if layout.row_of(index) != row or not is_in_window(each, view) { continue }
+      if can_be_seen(each.start, each.end, view) { continue }
+      if sliver_end is some(end) and not can_be_seen(end, each.start, view) {
+        clumps[clumps.size - 1].push(index)
+      } else {
+        clumps.push([index])
+      }
+
+      sliver_end = each.end
+    }
+  }
+
+  clumps
+}
+
+fn expect_rules(spans: [Span], view: View) {
+  layout = Layout.new(spans)
+  drawing = layout.draw(view)
+  for index, each in spans {
+    bars = drawing.bars.filter(bar => bar.span == index)
+    clumps = drawing.clumps.filter(clump => layout.spans_in(clump).has(index))
+    expect bars.size + clumps.size == Int(is_in_window(each, view))
+    expect if can_be_seen(each.start, each.end, view) { clumps.is_empty() } else { bars.is_empty() }
+    expect bars.all(bar => layout.row_of(index) == bar.row)
+    expect clumps.all(clump => layout.row_of(index) == clump.row)
+  }
+
+  expect drawing.clumps.map(clump => layout.spans_in(clump)) == model_clumps(spans, layout, view)
+  expect drawing.bars.size + drawing.clumps.sum(clump => clump.count)
+    == spans.count(each => is_in_window(each, view))
+}
+
+test "each span in the window is shown once, in its own row" (
+  sketches: List<Sketch>,
+  seed: u8,
+  zoom: Zoom,
+) {
+  expect_rules(trace_of(sketches, seed), zoom.view())
+}
+
+test "that holds for any times and any view" (times: List<(Int, Int)>, view: View) {
+  spans = times.map(((a, b)) => Span { start: min(a, b), end: max(a, b) })
+  if view.end <= view.start {
+    expect Layout.new(spans).draw(view) fails :empty_window
+  } else if view.width < 1 {
+    expect Layout.new(spans).draw(view) fails :no_width
+  } else {
+    expect_rules(spans, view)
+  }
+}
+
+test "a row has few marks, which overlap only where one is a single pixel" (
+  sketches: List<Sketch>,
+  seed: u8,
+  zoom: Zoom,
+) {
+  layout = Layout.new(trace_of(sketches, seed))
+  drawing = layout.draw(zoom.view())
+  for row in 0..layout.row_count() {
+    marks = drawing.bars.filter(bar => bar.row == row).map(bar => bar.pixels)
+      + drawing.clumps.filter(clump => clump.row == row).map(clump => clump.pixels)
+
+    expect marks.size <= 2 * (zoom.width / zoom.min_bar_width) + 3
+    for at, a in marks {
+      expect a.x + a.width <= zoom.width
+      for b in marks[..at] {
+        expect a.x + a.width <= b.x or b.x + b.width <= a.x or min(a.width, b.width) == 1
+      }
+    }
+  }
+}
