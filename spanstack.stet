@@ -9,8 +9,6 @@ import ./src/row { Entry, Row }
 import ./src/span
 import ./src/view { Scale, label_within }
 
-pub type Width = view.Width
-
 pub type Span = span.Span
 pub type Place = span.Place
 pub type BadSpan = span.BadSpan
@@ -18,6 +16,7 @@ pub type Track = packing.Track
 pub type View = view.View
 pub type BadView = view.BadView
 pub type Pixels = view.Pixels
+pub type Width = view.Width
 
 // A span that's wide enough to see. `span` is its index in the list that the layout was made from,
 // `pixels` is its visible part, and `label` is the room for text there.
@@ -63,12 +62,27 @@ pub fn Layout.row_count(self) -> Size { @rows.size }
 // Returns the row of the span at an index, or none if there's no such span. The top row is 0.
 pub fn Layout.row_of(self, index: Int) -> Size? { try @row_by_span.get(index) }
 
+// Returns a view that's just long enough to show every span.
+pub fn Layout.overview(self, width: Int) -> View {
+  start = @rows.filter_map(row => row.entries.first()?.start).min() else 0
+  end = @rows.filter_map(row => row.entries.last()?.end).max() else 0
+  if start < end { return View { start, end, width } }
+
+  // A window can't be empty, so a trace that takes no time gets one unit.
+  if end < Int.max_value() {
+    View { start, end: end + 1, width }
+  } else {
+    View { start: start - 1, end, width }
+  }
+}
+
 // Returns what to draw. The time that it takes follows the size of the drawing, and barely depends
 // on how many spans are in each clump.
 pub fn Layout.draw(self, view: View) -> Drawing fails BadView {
   scale = Scale.new(view)
   var drawing = Drawing { bars: [], clumps: [] }
-  for row in 0..@rows.size {
+  end_row = min(view.first_row + (view.max_rows else @rows.size), @rows.size)
+  for row in view.first_row..end_row {
     entries = @rows[row].entries
     for run in @rows[row].runs(scale, view.min_bar_width) {
       (start, end) = (entries[run.from].start, entries[run.to - 1].end)

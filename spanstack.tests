@@ -35,6 +35,33 @@ test "up close they're bars, and the request's label stays in sight" {
   expect drawing.bars[3].pixels == Pixels { x: 80, width: 20 } and drawing.bars[3].label is none
 }
 
+test "only the rows that are asked for are drawn, and they keep their numbers" {
+  layout = Layout.new(List.filled(5, Span { start: 0, end: 9 }))
+  whole = layout.overview(100)
+  expect layout.draw(View { ..whole, first_row: 1, max_rows: 2 }).bars.map(bar => bar.row) == [1, 2]
+  expect layout.draw(View { ..whole, first_row: 3, max_rows: 9 }).bars.map(bar => bar.row) == [3, 4]
+  expect layout.draw(View { ..whole, first_row: 4 }).bars.map(bar => bar.row) == [4]
+  expect layout.draw(View { ..whole, first_row: 7 }).bars.is_empty()
+  expect layout.draw(View { ..whole, max_rows: 0 }).bars.is_empty()
+}
+
+test "an overview runs from the first start to the last end" {
+  layout = Layout.new([Span { start: 3, end: 5 }, Span { start: -2, end: 9, place: :under(0) }])
+  expect layout.overview(80) == View { start: -2, end: 9, width: 80 }
+}
+
+test "a trace that takes no time has an overview" {
+  time = each(Int.min_value(), 0, Int.max_value())
+  layout = Layout.new(List.filled(3, Span { start: time, end: time }))
+  expect layout.draw(layout.overview(10)).clumps.map(clump => clump.count) == [3]
+}
+
+test "an overview shows every span" (sketches: List<Sketch>, seed: u8, width: Width) {
+  layout = Layout.new(trace_of(sketches, seed))
+  drawing = layout.draw(layout.overview(width))
+  expect drawing.bars.size + drawing.clumps.sum(clump => clump.count) == sketches.size
+}
+
 test "a layout may have no spans" {
   layout = Layout.new([])
   expect layout.row_count() == 0 and layout.tracks.is_empty() and layout.row_of(0) is none
@@ -64,6 +91,10 @@ fn is_in_window(each: Span, view: View) -> Bool {
   shared_time > 0 or (shared_time == 0 and each.start == each.end)
 }
 
+fn is_asked_for(row: Int, view: View) -> Bool {
+  row >= view.first_row and not (view.max_rows is some(most) and row - view.first_row >= most)
+}
+
 fn can_be_seen(start: Int, end: Int, view: View) -> Bool {
   (i128(end) - start) * view.width / (i128(view.end) - view.start) >= view.min_bar_width
 }
@@ -74,6 +105,7 @@ fn model_clumps(spans: [Span], layout: Layout, view: View) -> List<List<Size>> {
     .filled_by(spans.size, index => Size(index))
     .sorted_by(index => (spans[index].start, spans[index].end))
   for row in 0..layout.row_count() {
+    if not is_asked_for(row, view) { continue }
     var sliver_end: Int? = none
     for index in by_time {
       each = spans[index]
@@ -95,18 +127,20 @@ fn model_clumps(spans: [Span], layout: Layout, view: View) -> List<List<Size>> {
 fn expect_rules(spans: [Span], view: View) {
   layout = Layout.new(spans)
   drawing = layout.draw(view)
+  var shown = 0
   for index, each in spans {
+    row = layout.row_of(index) else panic("every span has a row")
+    is_shown = is_in_window(each, view) and is_asked_for(row, view)
+    shown += Int(is_shown)
     bars = drawing.bars.filter(bar => bar.span == index)
     clumps = drawing.clumps.filter(clump => layout.spans_in(clump).has(index))
-    expect bars.size + clumps.size == Int(is_in_window(each, view))
+    expect bars.size + clumps.size == Int(is_shown)
     expect if can_be_seen(each.start, each.end, view) { clumps.is_empty() } else { bars.is_empty() }
-    expect bars.all(bar => layout.row_of(index) == bar.row)
-    expect clumps.all(clump => layout.row_of(index) == clump.row)
+    expect bars.all(bar => bar.row == row) and clumps.all(clump => clump.row == row)
   }
 
   expect drawing.clumps.map(clump => layout.spans_in(clump)) == model_clumps(spans, layout, view)
-  expect drawing.bars.size + drawing.clumps.sum(clump => clump.count)
-    == spans.count(each => is_in_window(each, view))
+  expect drawing.bars.size + drawing.clumps.sum(clump => clump.count) == shown
 }
 
 test "each span in the window is shown once, in its own row" (

@@ -66,6 +66,8 @@ fn FreeRows.first_gap(self, height: Size) -> Size {
 
 // Marks those of the rows from..to that are under one node.
 fn FreeRows.mark(edit self, level: Size, index: Size, from: Size, to: Size, is_free: Bool) {
+  claim terminates
+
   top = index << level
   bottom = (index + 1) << level
   if to <= top or bottom <= from { return }

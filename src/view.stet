@@ -12,6 +12,8 @@ pub data View {
   start: Int,
   end: Int,
   width: Int,
+  first_row: Size = 0,
+  max_rows: Size? = none,       // How many rows to draw, or none for all the rest.
   min_bar_width: Width = 2,     // A span that's narrower than this many pixels is a sliver.
   label_padding: Size = 4,      // The pixels to leave on each side of a label.
   min_label_width: Width = 16,  // With less room than this, there's no label.

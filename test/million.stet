@@ -1,0 +1,126 @@
+// Lays out and draws a million spans in each of several shapes, and prints how long that took. Most
+// of the shapes would take a simpler design quadratic time, or overflow its stack.
+
+import random
+import spanstack { Layout, Span, View }
+
+const million = 1_000_000
+const width = 2000
+const rows_on_screen = 60
+
+type Shape = requests | one_row | all_at_once | deep | ragged | random_tree
+
+fn spans_of(shape: Shape) -> List<Span> {
+  var rng = random.new(1)
+  match shape {
+    :requests => requests(edit rng)
+    :one_row => List.filled_by(million, at => Span { start: 3 * at, end: 3 * at + 2 })
+    :all_at_once =>
+      List.filled_by(million, at => Span { start: at, end: million + rng.below(million) })
+    :deep => List.filled_by(million, deep_span)
+    :ragged => List.filled_by(million, ragged_span)
+    :random_tree => List.filled_by(million, at => {
+      start = rng.below(million)
+      Span {
+        start,
+        end: start + rng.below(1000),
+        place: if at == 0 { :on_track(0) } else { :under(rng.below(at)) },
+      }
+    })
+  }
+}
+
+// Overlapping requests on four tracks, each of which makes nine calls.
+fn requests(edit rng: random.Rng) -> List<Span> {
+  var spans = List<Span>()
+  while spans.size < million {
+    (root, start) = (spans.size, rng.below(50 * million))
+    spans.push(Span { start, end: start + 1000, place: :on_track(rng.below(4)) })
+    for call in 0..9 {
+      called = start + 100 * call
+      spans.push(Span { start: called, end: called + rng.below(150), place: :under(root) })
+    }
+  }
+
+  spans
+}
+
+// A chain that's half a million deep, with a leaf beside each link.
+fn deep_span(at: Int) -> Span {
+  Span {
+    start: at,
+    end: 3 * million - at,
+    place: if at < 2 { :on_track(0) } else { :under(at / 2 * 2 - 2) },
+  }
+}
+
+// The first half leaves every other row free, and the second has families too tall for those gaps.
+fn ragged_span(at: Int) -> Span {
+  if at < million / 2 {
+    return Span { start: at, end: if at % 2 == 0 { million } else { 3 * million } }
+  }
+
+  Span {
+    start: million + at,
+    end: 3 * million,
+    place: if at % 2 == 0 { :on_track(0) } else { :under(at - 1) },
+  }
+}
+
+fn check(holds: Bool, rule: Str) {
+  if not holds { panic("it isn't true that {rule}") }
+}
+
+fn check_rules(spans: [Span], layout: Layout) {
+  drawing = layout.draw(layout.overview(width))
+  var times_shown = List.filled(spans.size, 0), rows = List.filled(spans.size, 0)
+  for bar in drawing.bars {
+    times_shown[bar.span] += 1
+    rows[bar.span] = bar.row
+  }
+
+  for clump in drawing.clumps {
+    for index in layout.spans_in(clump) {
+      times_shown[index] += 1
+      rows[index] = clump.row
+    }
+  }
+
+  check(times_shown.all(times => times == 1), "every span is shown once")
+  for index, span in spans {
+    if span.place is :under(parent) {
+      check(rows[index] > rows[parent], "a child is below its parent")
+    }
+  }
+}
+
+// Halves the window until it's one unit long, and returns the most time and marks that a frame
+// took.
+fn zoom_in(layout: Layout) -> (Duration, Int) {
+  var view = View { ..layout.overview(width), max_rows: rows_on_screen }
+  var slowest = 0s, most_marks = 0
+  while view.start < view.end {
+    began = Clock.monotonic()
+    drawing = layout.draw(view)
+    slowest = max(slowest, Clock.monotonic() - began)
+    most_marks = max(most_marks, drawing.bars.size + drawing.clumps.size)
+    length = view.end - view.start
+    view.start += length / 4
+    view.end = view.start + length / 2
+  }
+
+  check(most_marks <= rows_on_screen * (width + 3), "the drawing stays small")
+  (slowest, most_marks)
+}
+
+fn main() {
+  for shape in Shape.all {
+    spans = spans_of(shape)
+    began = Clock.monotonic()
+    layout = Layout.new(spans)
+    Console.print("{shape}: {layout.row_count()} rows in {Clock.monotonic() - began}")
+    check_rules(spans, layout)
+    (slowest, most_marks) = zoom_in(layout)
+    Console.print("  a frame took at most {slowest} and {most_marks} marks")
+  }
+}
