@@ -39,22 +39,33 @@ pub data Clump {
 pub data Drawing { bars: List<Bar>, clumps: List<Clump> }
 
 pub type Layout { pub readonly tracks: List<Track>, row_by_span: List<Size>, rows: List<Row> }
+  claim every number, row in @rows { all_belong_in(number, row.entries, @row_by_span) }
 
 // Gives each span its row for good. The spans can be in any order.
 pub fn Layout.new(spans: [Span]) -> Layout fails BadSpan {
   packed = packing.pack(spans)
-  var entries_by_row = List.filled(packed.row_count, List<Entry>())
+  rows = rows_of(spans, packed.row_by_span, packed.row_count)
+  Layout { tracks: packed.tracks, row_by_span: packed.row_by_span, rows }
+}
+
+fn rows_of(spans: [Span], row_by_span: [Size], row_count: Size) -> List<Row> {
+  claim every number, row in result { all_belong_in(number, row.entries, row_by_span) }
+
+  var unsorted = List.filled(row_count, List<Entry>())
   for index, each in spans {
-    entries_by_row[packed.row_by_span[index]].push(Entry {
-      span: index,
-      start: each.start,
-      end: each.end,
-    })
+    invariant every number, entries in unsorted { all_belong_in(number, entries, row_by_span) }
+
+    unsorted[row_by_span[index]].push(Entry { span: index, start: each.start, end: each.end })
   }
 
   var rows = List<Row>()
-  for entries in take entries_by_row { rows.push(Row.new(entries)) }
-  Layout { tracks: packed.tracks, row_by_span: packed.row_by_span, rows }
+  for entries in take unsorted {
+    invariant every number, row in rows { all_belong_in(number, row.entries, row_by_span) }
+
+    rows.push(Row.new(entries))
+  }
+
+  rows
 }
 
 pub fn Layout.row_count(self) -> Size { @rows.size }
@@ -79,6 +90,21 @@ pub fn Layout.overview(self, width: Int) -> View {
 // Returns what to draw. The time that it takes follows the size of the drawing, and barely depends
 // on how many spans are in each clump.
 pub fn Layout.draw(self, view: View) -> Drawing fails BadView {
+  claim fails == (view.end <= view.start or view.width < 1)
+
+  // Whatever the view, each span is in its own row, and each label is within what's visible.
+  claim if succeeds {
+    every bar in result.bars {
+      @row_of(bar.span) == bar.row and is_in_sight(bar.pixels, bar.label, view)
+    }
+  }
+
+  claim if succeeds {
+    every clump in result.clumps {
+      @is_in_own_row(clump) and is_in_sight(clump.pixels, clump.label, view)
+    }
+  }
+
   scale = Scale.new(view)
   var drawing = Drawing { bars: [], clumps: [] }
   end_row = min(view.first_row + (view.max_rows else @rows.size), @rows.size)
@@ -104,6 +130,27 @@ pub fn Layout.draw(self, view: View) -> Drawing fails BadView {
 // that this layout drew.
 pub fn Layout.spans_in(self, clump: Clump) -> List<Size> {
   require clump.row < @rows.size, clump.first + clump.count <= @rows[clump.row].entries.size
+  claim result.size == clump.count and every index in result { @row_of(index) == clump.row }
 
   @rows[clump.row].entries[clump.first..clump.first + clump.count].map(entry => entry.span)
+}
+
+// The claims above are written in these terms.
+
+spec fn all_belong_in(row: Int, entries: [Entry], row_by_span: [Size]) -> Bool {
+  every entry in entries {
+    entry.span < row_by_span.size and row_by_span[entry.span] == row
+  }
+}
+
+spec fn Layout.is_in_own_row(self, clump: Clump) -> Bool {
+  clump.row < @rows.size
+    and clump.first + clump.count <= @rows[clump.row].entries.size
+    and every at in clump.first..clump.first + clump.count {
+      @row_of(@rows[clump.row].entries[at].span) == clump.row
+    }
+}
+
+spec fn is_in_sight(pixels: Pixels, label: Pixels?, view: View) -> Bool {
+  pixels.x + pixels.width <= view.width and (label else pixels).is_within(pixels)
 }

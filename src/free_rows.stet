@@ -76,6 +76,7 @@ fn FreeRows.mark(edit self, level: Size, index: Size, from: Size, to: Size, is_f
     return
   }
 
+  // allow(deep-input): Each call goes down a level, and the rows double with each level.
   @mark(level - 1, 2 * index, from, to, is_free)
   @mark(level - 1, 2 * index + 1, from, to, is_free)
   @levels[level][index] = @from_halves(level, index)
