@@ -43,6 +43,15 @@ pub type Layout { pub readonly tracks: List<Track>, row_by_span: List<Size>, row
 
 // Gives each span its row for good. The spans can be in any order.
 pub fn Layout.new(spans: [Span]) -> Layout fails BadSpan {
+  // A child is below its parent.
+  claim if succeeds {
+    every index, each in spans {
+      if each.place is :under(parent) {
+        result.row_of(index) is some(row) and result.row_of(parent) is some(above) and row > above
+      }
+    }
+  }
+
   packed = packing.pack(spans)
   rows = rows_of(spans, packed.row_by_span, packed.row_count)
   Layout { tracks: packed.tracks, row_by_span: packed.row_by_span, rows }

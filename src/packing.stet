@@ -20,6 +20,10 @@ type Block { start: Int, end: Int, height: Size = 1, offset: Size = 0 }
 type Packer { blocks: List<Block>, running: Heap<Block>, free_rows: FreeRows }
 
 pub fn pack(spans: [Span]) -> Packing fails BadSpan {
+  claim if succeeds {
+    every index in 0..spans.size { is_below_parent(index, spans, result.row_by_span) }
+  }
+
   forest = Forest.new(spans)
   var packer = Packer.new(spans)
   for parent in reverse forest.parents_first { packer.enclose(parent, forest.children[parent]) }
@@ -36,9 +40,11 @@ pub fn pack(spans: [Span]) -> Packing fails BadSpan {
     tracks.push(track)
   }
 
-  for parent in forest.parents_first {
-    for child in forest.children[parent] {
-      row_by_span[child] = row_by_span[parent] + 1 + packer.blocks[child].offset
+  for at, index in forest.parents_first {
+    invariant every done in forest.parents_first[..at] { is_below_parent(done, spans, row_by_span) }
+
+    if spans[index].place is :under(parent) {
+      row_by_span[index] = row_by_span[parent] + 1 + packer.blocks[index].offset
     }
   }
 
@@ -87,3 +93,13 @@ fn Packer.release_ended_by(edit self, time: Int) {
 }
 
 fn ends_earlier(a: Block, b: Block) -> Bool { a.end < b.end }
+
+pub spec fn is_below_parent(index: Int, spans: [Span], rows: [Size]) -> Bool {
+  rows.size == spans.size
+    and 0 <= index < spans.size
+    and if spans[index].place is :under(parent) {
+      0 <= parent < rows.size and rows[index] > rows[parent]
+    } else {
+      true
+    }
+}
