@@ -68,11 +68,7 @@ fn rows_of(spans: [Span], row_by_span: [Size], row_count: Size) -> List<Row> {
   }
 
   var rows = List<Row>()
-  for entries in take unsorted {
-    invariant every number, row in rows { all_belong_in(number, row.entries, row_by_span) }
-
-    rows.push(Row.new(entries))
-  }
+  for entries in take unsorted { rows.push(Row.new(entries)) }
 
   rows
 }

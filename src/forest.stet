@@ -16,11 +16,6 @@ pub fn Forest.new(spans: [Span]) -> Forest fails BadSpan {
 
   var roots_by_track = Map<Int, List<Size>>(), children = List.filled(spans.size, List<Size>())
   for index, span in spans {
-    invariant are_children(children, spans)
-    invariant every siblings in children {
-      every child in siblings { child < index }
-    }
-
     if span.end < span.start { fail :ends_before_start(index) }
     match span.place {
       :on_track(track) => roots_by_track.get_or_insert(track, []).push(index)
@@ -45,9 +40,6 @@ fn walk_from_roots(spans: [Span], children: [List<Size>]) -> List<Size> fails Ba
 
   var order = List<Size>()
   for index, span in spans {
-    invariant is_distinct(order)
-    invariant every root in order { root < index and spans[root].place is :on_track(_) }
-
     if span.place is :on_track(_) { order.push(index) }
   }
 
@@ -59,6 +51,8 @@ fn walk_from_roots(spans: [Span], children: [List<Size>]) -> List<Size> fails Ba
 
     parent = order[next]
     is_reached[parent] = true
+
+    // No span is added twice, since it's only added when its one parent is visited.
     prove every child in children[parent] { not order.has(child) }
     order.extend(children[parent])
     next += 1

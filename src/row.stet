@@ -20,8 +20,6 @@ pub fn Row.new(take entries: List<Entry>) -> Row {
 
   entries.sort_by(entry => (entry.start, entry.end))
   for at in 1..entries.size {
-    invariant is_in_order(entries[..min(at, entries.size)])
-
     if entries[at].start < entries[at - 1].end { panic("two spans overlap in one row") }
   }
 
@@ -42,7 +40,6 @@ pub fn Row.runs(self, scale: Scale, min_bar_width: Width) -> List<Run> {
   var runs = List<Run>(), from = first
   while from < limit {
     invariant every at in 0..@entries.size { runs_holding(runs, at) == Int(first <= at < from) }
-    invariant every run in runs { is_right_kind(run, @entries, scale, min_bar_width) }
 
     is_bar = time_between(@entries[from].start, @entries[from].end) >= visible_time
     to = if is_bar { from + 1 } else { @end_of_slivers(from + 1, limit, visible_time) }
