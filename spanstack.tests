@@ -182,3 +182,35 @@ test "a row has few marks, which overlap only where one is a single pixel" (
     }
   }
 }
+
+// Finds a mark's place by counting the pixels that are over by its start, and by its end.
+fn expect_placed(pixels: Pixels, label: Pixels?, start: Int, end: Int, zoom: Zoom) {
+  pixel_ends = List.filled_by(zoom.width, x => zoom.start * zoom.width + (x + 1) * zoom.length)
+  left = pixel_ends.count(edge => edge <= start * zoom.width)
+  right = pixel_ends.count(edge => edge <= end * zoom.width)
+  expect pixels == Pixels { x: min(left, zoom.width - 1), width: max(right - left, 1) }
+  if right - left >= 4 {
+    expect label == Pixels { x: left + 1, width: right - left - 2 }
+  } else {
+    expect label is none
+  }
+}
+
+test "marks and labels are where their times put them" (
+  sketches: List<Sketch>,
+  seed: u8,
+  zoom: Zoom,
+) {
+  spans = trace_of(sketches, seed)
+  layout = Layout.new(spans)
+  drawing = layout.draw(zoom.view())
+  for bar in drawing.bars {
+    expect_placed(bar.pixels, bar.label, spans[bar.span].start, spans[bar.span].end, zoom)
+  }
+
+  for clump in drawing.clumps {
+    members = layout.spans_in(clump).map(index => spans[index])
+    expect members.first()?.start == clump.start and members.last()?.end == clump.end
+    expect_placed(clump.pixels, clump.label, clump.start, clump.end, zoom)
+  }
+}
