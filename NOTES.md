@@ -13,3 +13,10 @@
 5. Every span in the window is drawn, or counted in exactly one clump, and one that's wide enough to see is never merged.
 6. A label stays within the visible part of its bar.
 7. A row's drawing grows with its width in pixels, and not with how many spans it has.
+
+## Other rules that a user would notice
+- Sibling families are placed in the order that they start, each as high as it fits. On a tie the one that ends first is placed first, and then the one that's listed first. This doesn't always take the fewest rows.
+- Spans that only touch share a row. So do instants at one time, which stay in one clump at every zoom.
+- A span that only touches the window's edge is outside it, but an instant on either edge is inside.
+- Both ends of a bar or a clump are rounded down to a whole pixel.
+- The overview of a trace that's empty, or takes no time, is one unit long.
