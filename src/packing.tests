@@ -1,4 +1,5 @@
 import ./samples { Sketch, trace_of }
+import ./span { Place }
 
 fn root(start: Int, end: Int, track: Int = 0) -> Span {
   Span { start, end, place: :on_track(track) }
@@ -28,6 +29,18 @@ test "a child that runs outside its parent's time doesn't end up under a strange
 
 test "an instant shares a row with the ends of a span, but not with its middle" {
   expect rows([root(2, 6), root(2, 2), root(2, 2), root(6, 6), root(4, 4)]) == [0, 0, 0, 0, 1]
+}
+
+test "siblings that tie are placed in the order that they're listed" {
+  // A sort may treat a long list differently from a short one.
+  count = each(2, 3, 100)
+  expect rows(List.filled(count, root(0, 5))) == List.filled_by(count, at => at)
+  expect rows([root(0, 5)] + List.filled(count, child(1, 4, 0)))
+    == List.filled_by(count + 1, at => at)
+}
+
+test "of siblings that start together, the one that ends first is placed first" {
+  expect rows([root(0, 9), root(0, 5), root(0, 7)]) == [2, 0, 1]
 }
 
 test "tracks are stacked in the order of their ids" {
@@ -97,4 +110,60 @@ test "a track holds its own families, and no row is empty" (sketches: List<Sketc
   }
 
   expect packing.row_count == next_row
+}
+
+// The model, which follows NOTES.md, and tries each row in turn.
+
+// A family's times, and its members, each with its row counted from the head's.
+data Family { start: Int, end: Int, members: List<(Int, Int)> }
+
+fn Family.height(self) -> Int { 1 + (@members.map(member => member.1).max() else 0) }
+
+fn model_family(spans: [Span], head: Int) -> Family {
+  times = family_of(spans, head).flat_map(member => [spans[member].start, spans[member].end])
+  below = model_stack(spans, :under(head)).map(((member, row)) => (member, row + 1))
+  Family { start: times.min() else 0, end: times.max() else 0, members: below + [(head, 0)] }
+}
+
+// Stacks the families whose heads have one place, and returns their members with their rows.
+fn model_stack(spans: [Span], place: Place) -> List<(Int, Int)> {
+  heads = List.filled_by(spans.size, index => index).filter(index => spans[index].place == place)
+  families = heads
+    .map(head => (head, model_family(spans, head)))
+    .sorted_by(((head, family)) => (family.start, family.end, head))
+
+  var placed = List<(Int, Family)>(), members = List<(Int, Int)>()
+  for (_, family) in families {
+    running = placed.filter(((_, other)) => other.start < family.end and family.start < other.end)
+    var top = 0
+    while running.any(((at, other)) => at < top + family.height() and top < at + other.height()) {
+      top += 1
+    }
+
+    members.append(family.members.map(((member, row)) => (member, top + row)))
+    placed.push((top, family))
+  }
+
+  members
+}
+
+fn model_rows(spans: [Span]) -> List<Int> {
+  var row_by_span = List.filled(spans.size, -1)
+  for track in 0..3 {
+    first_row = 1 + (row_by_span.max() else -1)
+    for (member, row) in model_stack(spans, :on_track(track)) {
+      row_by_span[member] = first_row + row
+    }
+  }
+
+  row_by_span
+}
+
+test "each span gets the row that the model gives it" (sketches: List<Sketch>, seed: u8) {
+  // In coarser units, most spans tie with another.
+  unit = each(1, 20)
+  spans = trace_of(sketches, seed)
+    .map(span => Span { ..span, start: span.start / unit, end: span.end / unit })
+
+  expect rows(spans).map(row => Int(row)) == model_rows(spans)
 }
