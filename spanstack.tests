@@ -35,6 +35,17 @@ test "up close they're bars, and the request's label stays in sight" {
   expect drawing.bars[3].pixels == Pixels { x: 80, width: 20 } and drawing.bars[3].label is none
 }
 
+test "bars go from top to bottom and from left to right, however their spans are listed" {
+  layout = Layout.new([
+    Span { start: 6, end: 8, place: :under(2) },
+    Span { start: 1, end: 3, place: :under(3) },
+    Span { start: 5, end: 9 },
+    Span { start: 0, end: 4 },
+  ])
+
+  expect layout.draw(layout.overview(90)).bars.map(bar => bar.span) == [3, 2, 1, 0]
+}
+
 test "only the rows that are asked for are drawn, and they keep their numbers" {
   layout = Layout.new(List.filled(5, Span { start: 0, end: 9 }))
   whole = layout.overview(100)
@@ -99,6 +110,15 @@ fn can_be_seen(start: Int, end: Int, view: View) -> Bool {
   (i128(end) - start) * view.width / (i128(view.end) - view.start) >= view.min_bar_width
 }
 
+fn model_bars(spans: [Span], layout: Layout, view: View) -> List<Size> {
+  row_of = List.filled_by(spans.size, index => layout.row_of(index) else panic("it has a row"))
+  List
+    .filled_by(spans.size, index => Size(index))
+    .filter(index => is_in_window(spans[index], view) and is_asked_for(row_of[index], view))
+    .filter(index => can_be_seen(spans[index].start, spans[index].end, view))
+    .sorted_by(index => (row_of[index], spans[index].start))
+}
+
 fn model_clumps(spans: [Span], layout: Layout, view: View) -> List<List<Size>> {
   var clumps = List<List<Size>>()
   by_time = List
@@ -139,6 +159,7 @@ fn expect_rules(spans: [Span], view: View) {
     expect bars.all(bar => bar.row == row) and clumps.all(clump => clump.row == row)
   }
 
+  expect drawing.bars.map(bar => bar.span) == model_bars(spans, layout, view)
   expect drawing.clumps.map(clump => layout.spans_in(clump)) == model_clumps(spans, layout, view)
   expect drawing.bars.size + drawing.clumps.sum(clump => clump.count) == shown
 }
@@ -181,6 +202,18 @@ test "a row has few marks, which overlap only where one is a single pixel" (
       }
     }
   }
+}
+
+test "a row can have as many marks as its limit allows" {
+  // Bars that are just wide enough, with an instant between each two, and one cut off at each edge.
+  var spans = List<Span>()
+  for at in 0..12 {
+    start = 10 * at - 9
+    spans.extend([Span { start, end: start + 10 }, Span { start, end: start }])
+  }
+
+  drawing = Layout.new(spans).draw(View { start: 0, end: 102, width: 21 })
+  expect drawing.bars.size + drawing.clumps.size == 2 * (21 / 2) + 3
 }
 
 // Finds a mark's place by counting the pixels that are over by its start, and by its end.
