@@ -2,7 +2,7 @@
 // of the shapes would take a simpler design quadratic time, or overflow its stack.
 
 import random
-import spanstack { Layout, Span, View }
+import spanstack { Drawing, Layout, Span, View }
 
 const million = 1_000_000
 const width = 2000
@@ -71,8 +71,19 @@ fn check(holds: Bool, rule: Str) {
   if not holds { panic("it isn't true that {rule}") }
 }
 
+fn check_small(drawing: Drawing, view: View) {
+  var marks_by_row = Map<Size, Int>()
+  for bar in drawing.bars { marks_by_row.increment(bar.row) }
+  for clump in drawing.clumps { marks_by_row.increment(clump.row) }
+  most = 2 * (view.width / view.min_bar_width) + 3
+  check(marks_by_row.all((_, marks) => marks <= most), "each row's drawing stays small")
+}
+
 fn check_rules(spans: [Span], layout: Layout) {
-  drawing = layout.draw(layout.overview(width))
+  overview = layout.overview(width)
+  drawing = layout.draw(overview)
+  check_small(drawing, overview)
+
   var times_shown = List.filled(spans.size, 0), rows = List.filled(spans.size, 0)
   for bar in drawing.bars {
     times_shown[bar.span] += 1
@@ -103,6 +114,7 @@ fn zoom_in(layout: Layout) -> (Duration, Int) {
     began = Clock.monotonic()
     drawing = layout.draw(view)
     slowest = max(slowest, Clock.monotonic() - began)
+    check_small(drawing, view)
     most_marks = max(most_marks, drawing.bars.size + drawing.clumps.size)
     length = view.end - view.start
     view.start += length / 4
