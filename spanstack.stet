@@ -6,7 +6,7 @@ pub module
 
 import ./src/packing
 import ./src/row { Entry, Row }
-import ./src/span
+import ./src/span { are_good }
 import ./src/view { Scale, label_within }
 
 pub type Span = span.Span
@@ -43,6 +43,10 @@ pub type Layout { pub readonly tracks: List<Track>, row_by_span: List<Size>, row
 
 // Gives each span its row for good. The spans can be in any order.
 pub fn Layout.new(spans: [Span]) -> Layout fails BadSpan {
+  // Good spans are accepted, and a refusal names a span that's at fault.
+  claim succeeds == are_good(spans)
+  claim if fails problem { problem.is_true_of(spans) }
+
   // A child is below its parent.
   claim if succeeds {
     every index, each in spans {

@@ -1,6 +1,6 @@
 // Checks a list of spans, and sorts it into families.
 
-import ./span { BadSpan, Span }
+import ./span { BadSpan, Span, are_good, reaches_root }
 
 pub data Forest {
   roots_by_track: Map<Int, List<Size>>,
@@ -9,6 +9,8 @@ pub data Forest {
 }
 
 pub fn Forest.new(spans: [Span]) -> Forest fails BadSpan {
+  claim succeeds == are_good(spans)
+  claim if fails problem { problem.is_true_of(spans) }
   claim if succeeds { is_parents_first(result.parents_first, spans) }
   claim if succeeds {
     every index in 0..spans.size { result.parents_first.has(index) }
@@ -16,6 +18,9 @@ pub fn Forest.new(spans: [Span]) -> Forest fails BadSpan {
 
   var roots_by_track = Map<Int, List<Size>>(), children = List.filled(spans.size, List<Size>())
   for index, span in spans {
+    invariant are_children(children, spans, index)
+    invariant every done in spans[..index] { done.start <= done.end }
+
     if span.end < span.start { fail :ends_before_start(index) }
     match span.place {
       :on_track(track) => roots_by_track.get_or_insert(track, []).push(index)
@@ -32,7 +37,9 @@ pub fn Forest.new(spans: [Span]) -> Forest fails BadSpan {
 
 // This is a loop and not a recursion, since a chain of spans can be a million deep.
 fn walk_from_roots(spans: [Span], children: [List<Size>]) -> List<Size> fails BadSpan {
-  proved require are_children(children, spans)
+  proved require are_children(children, spans, spans.size)
+  claim succeeds == every index in 0..spans.size { reaches_root(index, spans, spans.size) }
+  claim if fails problem { problem.is_true_of(spans) }
   claim if succeeds { is_parents_first(result, spans) }
   claim if succeeds {
     every index in 0..spans.size { result.has(index) }
@@ -40,6 +47,10 @@ fn walk_from_roots(spans: [Span], children: [List<Size>]) -> List<Size> fails Ba
 
   var order = List<Size>()
   for index, span in spans {
+    invariant every done in 0..index {
+      if spans[done].place is :on_track(_) { order.has(done) }
+    }
+
     if span.place is :on_track(_) { order.push(index) }
   }
 
@@ -47,7 +58,10 @@ fn walk_from_roots(spans: [Span], children: [List<Size>]) -> List<Size> fails Ba
   while next < order.size {
     invariant next <= order.size and is_parents_first(order, spans)
     invariant every index in order { is_root_or_child_of(order[..next], spans[index]) }
-    invariant every index in 0..spans.size { not is_reached[index] or order.has(index) }
+    invariant every index in 0..spans.size { is_reached[index] == order[..next].has(index) }
+    invariant every index, span in spans {
+      if is_root_or_child_of(order[..next], span) { order.has(index) }
+    }
 
     parent = order[next]
     is_reached[parent] = true
@@ -56,6 +70,14 @@ fn walk_from_roots(spans: [Span], children: [List<Size>]) -> List<Size> fails Ba
     prove every child in children[parent] { not order.has(child) }
     order.extend(children[parent])
     next += 1
+  }
+
+  prove every index in 0..spans.size {
+    is_reached[index] == reaches_root(index, spans, spans.size)
+  } by {
+    pigeonhole_in_range(order, each => each, 0, spans.size)
+    listed_spans_reach_roots(order, spans, order.find(index) else 0, spans.size)
+    rooted_spans_are_listed(order, spans, index, spans.size)
   }
 
   if is_reached.find(false) is some(index) { fail :circular_parents(index) }
@@ -78,16 +100,50 @@ spec fn is_root_or_child_of(indexes: [Size], span: Span) -> Bool {
   }
 }
 
-spec fn are_children(children: [List<Size>], spans: [Span]) -> Bool {
-  children.size == spans.size and every parent, siblings in children {
-    is_distinct(siblings) and every child in siblings {
-      child < spans.size and spans[child].place is :under(named) and named == parent
+// True if each of the first `count` spans that has a parent is listed under it once, and nothing
+// else is listed.
+spec fn are_children(children: [List<Size>], spans: [Span], count: Int) -> Bool {
+  children.size == spans.size
+    and count <= spans.size
+    and (every parent, siblings in children {
+      is_distinct(siblings) and every child in siblings {
+        child < count and spans[child].place is :under(named) and named == parent
+      }
+    })
+    and every child in 0..count {
+      if spans[child].place is :under(parent) {
+        0 <= parent < spans.size and children[parent].has(child)
+      }
     }
-  }
 }
 
 spec fn is_distinct(indexes: [Size]) -> Bool {
   every i in 0..indexes.size {
     every j in 0..i { indexes[i] != indexes[j] }
+  }
+}
+
+proof fn listed_spans_reach_roots(order: [Size], spans: [Span], at: Int, steps: Int) {
+  require is_parents_first(order, spans), 0 <= at <= steps
+  decreases at
+  claim if at < order.size { reaches_root(order[at], spans, steps) }
+
+  if at < order.size and spans[order[at]].place is :under(parent) {
+    if order[..at].find_where(index => index == parent) is some(earlier) {
+      listed_spans_reach_roots(order, spans, earlier, steps - 1)
+    }
+  }
+}
+
+proof fn rooted_spans_are_listed(order: [Size], spans: [Span], index: Int, steps: Int) {
+  require every at, span in spans {
+    if is_root_or_child_of(order, span) { order.has(at) }
+  }
+
+  decreases steps
+  claim if reaches_root(index, spans, steps) { order.has(index) }
+
+  if 0 <= index < spans.size and steps > 0 and spans[index].place is :under(parent) {
+    rooted_spans_are_listed(order, spans, parent, steps - 1)
   }
 }

@@ -5,7 +5,7 @@
 
 import ./forest { Forest }
 import ./free_rows { FreeRows }
-import ./span { BadSpan, Span }
+import ./span { BadSpan, Span, are_good }
 
 // The band of rows that one track takes.
 pub data Track { id: Int, first_row: Size, row_count: Size }
@@ -20,6 +20,8 @@ type Block { start: Int, end: Int, height: Size = 1, offset: Size = 0 }
 type Packer { blocks: List<Block>, running: Heap<Block>, free_rows: FreeRows }
 
 pub fn pack(spans: [Span]) -> Packing fails BadSpan {
+  claim succeeds == are_good(spans)
+  claim if fails problem { problem.is_true_of(spans) }
   claim if succeeds {
     every index in 0..spans.size { is_below_parent(index, spans, result.row_by_span) }
   }

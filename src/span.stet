@@ -20,3 +20,36 @@ BadSpan is Shown {
     }
   }
 }
+
+// The claims about which spans are accepted are written in these terms.
+
+pub spec fn are_good(spans: [Span]) -> Bool {
+  every index, span in spans {
+    span.start <= span.end and reaches_root(index, spans, spans.size)
+  }
+}
+
+// True if following a span's parents leads to a root in at most this many steps.
+pub spec fn reaches_root(index: Int, spans: [Span], steps: Int) -> Bool {
+  decreases steps
+
+  0 <= index < spans.size and match spans[index].place {
+    :on_track(_) => true
+    :under(parent) => steps > 0 and reaches_root(parent, spans, steps - 1)
+  }
+}
+
+// True if the span that a failure names has the fault that it says.
+pub spec fn BadSpan.is_true_of(self, spans: [Span]) -> Bool {
+  match self {
+    :ends_before_start(index) => 0 <= index < spans.size and spans[index].end < spans[index].start
+    :missing_parent(index) => 0 <= index < spans.size
+      and spans[index].place is :under(parent)
+      and not (0 <= parent < spans.size)
+    :circular_parents(index) => 0 <= index < spans.size
+      and not reaches_root(index, spans, spans.size)
+      and every span in spans {
+        if span.place is :under(parent) { 0 <= parent < spans.size }
+      }
+  }
+}
