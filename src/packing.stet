@@ -4,7 +4,7 @@
 // Blocks never overlap, so nothing comes between a parent and its descendants.
 
 import ./forest { Forest }
-import ./free_rows { FreeRows }
+import ./free_rows { Band, FreeRows }
 import ./span { BadSpan, Span, are_good }
 
 // The band of rows that one track takes.
@@ -18,6 +18,9 @@ type Block { start: Int, end: Int, height: Size = 1, offset: Size = 0 }
 
 // `blocks` has one for each span. The other fields are scratch space, which `stack` leaves empty.
 type Packer { blocks: List<Block>, running: Heap<Block>, free_rows: FreeRows }
+  // Each running block holds a band of its own.
+  claim every block in @running.items() { @free_rows.held.has(block.band()) }
+  claim @running.items().all_distinct(block => block.offset)
 
 pub fn pack(spans: [Span]) -> Packing fails BadSpan {
   claim succeeds == are_good(spans)
@@ -77,9 +80,11 @@ fn Packer.stack(edit self, siblings: [Size]) -> Size {
   for sibling in siblings.sorted_by(index => (@blocks[index].start, @blocks[index].end)) {
     var block = @blocks[sibling]
     @release_ended_by(block.start)
+    spec running = @running.items()
     block.offset = @free_rows.occupy(block.height)
     height = max(height, block.offset + block.height)
     @running.push(block, ends_earlier)
+    proof permutation_distinct(@running.items(), running + [block], each => each.offset)
     @blocks[sibling] = block
   }
 
@@ -89,12 +94,16 @@ fn Packer.stack(edit self, siblings: [Size]) -> Size {
 
 fn Packer.release_ended_by(edit self, time: Int) {
   while @running.peek() is some(block) and block.end <= time {
+    spec running = @running.items()
     @free_rows.release(block.offset, block.height)
     @running.pop(ends_earlier)
+    proof permutation_distinct(@running.items() + [running[0]], running, each => each.offset)
   }
 }
 
 fn ends_earlier(a: Block, b: Block) -> Bool { a.end < b.end }
+
+spec fn Block.band(self) -> Band { Band { from: @offset, to: @offset + @height } }
 
 pub spec fn is_below_parent(index: Int, spans: [Span], rows: [Size]) -> Bool {
   rows.size == spans.size
