@@ -56,6 +56,9 @@ pub fn Layout.new(spans: [Span]) -> Layout fails BadSpan {
     }
   }
 
+  // Two spans in one row never overlap.
+  claim if succeeds { packing.never_overlap(spans, result.row_by_span) }
+
   packed = packing.pack(spans)
   rows = rows_of(spans, packed.row_by_span, packed.row_count)
   Layout { tracks: packed.tracks, row_by_span: packed.row_by_span, rows }

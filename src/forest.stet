@@ -11,6 +11,8 @@ pub data Forest {
 pub fn Forest.new(spans: [Span]) -> Forest fails BadSpan {
   claim succeeds == are_good(spans)
   claim if fails problem { problem.is_true_of(spans) }
+  claim if succeeds { are_roots(result.roots_by_track, spans, spans.size) }
+  claim if succeeds { are_children(result.children, spans, spans.size) }
   claim if succeeds { is_parents_first(result.parents_first, spans) }
   claim if succeeds {
     every index in 0..spans.size { result.parents_first.has(index) }
@@ -18,7 +20,7 @@ pub fn Forest.new(spans: [Span]) -> Forest fails BadSpan {
 
   var roots_by_track = Map<Int, List<Size>>(), children = List.filled(spans.size, List<Size>())
   for index, span in spans {
-    invariant are_children(children, spans, index)
+    invariant are_roots(roots_by_track, spans, index) and are_children(children, spans, index)
     invariant every done in spans[..index] { done.start <= done.end }
 
     if span.end < span.start { fail :ends_before_start(index) }
@@ -102,7 +104,7 @@ spec fn is_root_or_child_of(indexes: [Size], span: Span) -> Bool {
 
 // True if each of the first `count` spans that has a parent is listed under it once, and nothing
 // else is listed.
-spec fn are_children(children: [List<Size>], spans: [Span], count: Int) -> Bool {
+pub spec fn are_children(children: [List<Size>], spans: [Span], count: Int) -> Bool {
   children.size == spans.size
     and count <= spans.size
     and (every parent, siblings in children {
@@ -117,7 +119,21 @@ spec fn are_children(children: [List<Size>], spans: [Span], count: Int) -> Bool 
     }
 }
 
-spec fn is_distinct(indexes: [Size]) -> Bool {
+// The same, for the spans that have a track.
+pub spec fn are_roots(roots_by_track: Map<Int, List<Size>>, spans: [Span], count: Int) -> Bool {
+  count <= spans.size
+    and (every id, roots in roots_by_track {
+      is_distinct(roots)
+        and every root in roots { root < count and spans[root].place == :on_track(id) }
+    })
+    and every root in 0..count {
+      if spans[root].place is :on_track(id) {
+        roots_by_track.get(id) is some(roots) and roots.has(root)
+      }
+    }
+}
+
+pub spec fn is_distinct(indexes: [Size]) -> Bool {
   every i in 0..indexes.size {
     every j in 0..i { indexes[i] != indexes[j] }
   }

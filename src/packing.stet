@@ -3,9 +3,11 @@
 // A family is packed as one block, with the parent in the top row and its children's blocks below.
 // Blocks never overlap, so nothing comes between a parent and its descendants.
 
-import ./forest { Forest }
+part proofs/packing
+
+import ./forest { Forest, are_children, are_roots, is_distinct, is_parents_first }
 import ./free_rows { Band, FreeRows }
-import ./span { BadSpan, Span, are_good }
+import ./span { BadSpan, Span, are_good, is_in_family, reaches_root }
 
 // The band of rows that one track takes.
 pub data Track { id: Int, first_row: Size, row_count: Size }
@@ -29,40 +31,67 @@ pub fn pack(spans: [Span]) -> Packing fails BadSpan {
     every index in 0..spans.size { is_below_parent(index, spans, result.row_by_span) }
   }
 
+  claim if succeeds { never_overlap(spans, result.row_by_span) }
+
   forest = Forest.new(spans)
   var packer = Packer.new(spans)
-  for parent in reverse forest.parents_first { packer.enclose(parent, forest.children[parent]) }
+  packer.enclose_all(forest, proof_only(spans))
 
-  var row_by_span = List.filled(spans.size, Size(0)), row_count = 0, tracks = List<Track>()
-  for id in forest.roots_by_track.keys().sorted() {
-    roots = forest.roots_by_track[id]
-    track = Track { id, first_row: row_count, row_count: packer.stack(roots) }
-    for root in roots {
-      row_by_span[root] = track.first_row + packer.blocks[root].offset
-    }
-
-    row_count += track.row_count
-    tracks.push(track)
-  }
-
-  for at, index in forest.parents_first {
-    invariant every done in forest.parents_first[..at] { is_below_parent(done, spans, row_by_span) }
-
-    if spans[index].place is :under(parent) {
-      row_by_span[index] = row_by_span[parent] + 1 + packer.blocks[index].offset
-    }
-  }
-
-  Packing { row_by_span, row_count, tracks }
+  var packing = packer.stack_tracks(forest.roots_by_track, proof_only(spans))
+  prove are_enclosed(packer.blocks, forest.children, spans)
+  place_children(edit packing.row_by_span, forest.parents_first, spans, packer.blocks)
+  proof blocks_are_nested(packer.blocks, forest.children, spans, packing.row_by_span)
+  proof nested_spans_never_overlap(packer.blocks, spans, packing.row_by_span)
+  packing
 }
 
 fn Packer.new(spans: [Span]) -> Packer {
+  claim cover(result.blocks, spans)
+
   blocks = spans.map(span => Block { start: span.start, end: span.end })
   Packer { blocks, running: Heap(), free_rows: FreeRows.new() }
 }
 
+// Completes every block, from the leaves up.
+fn Packer.enclose_all(edit self, forest: Forest, spans: ProofOnly<List<Span>>) {
+  proved require cover(@blocks, spans) and are_children(forest.children, spans, spans.size)
+  proved require is_parents_first(forest.parents_first, spans)
+  proved require every index in 0..spans.size { forest.parents_first.has(index) }
+  claim are_enclosed(@blocks, forest.children, spans)
+
+  for at, parent in reverse forest.parents_first {
+    invariant cover(@blocks, spans)
+    invariant every done in forest.parents_first[at..] {
+      encloses(@blocks, done, forest.children[done])
+    }
+
+    spec before = @blocks
+    @enclose(parent, forest.children[parent])
+    prove every done in forest.parents_first[at + 1..] {
+      encloses(@blocks, done, forest.children[done])
+    } by {
+      prove done != parent
+      prove not forest.children[done].has(parent)
+      prove every child in forest.children[done] { @blocks[child] == before[child] }
+    }
+  }
+}
+
 // Grows a parent's block to hold its children's, which have to be complete.
 fn Packer.enclose(edit self, parent: Size, children: [Size]) {
+  proved require are_siblings(children, @blocks) and parent < @blocks.size
+  proved require not children.has(parent) and @blocks[parent].height >= 1
+  claim @blocks.size == old @blocks.size and encloses(@blocks, parent, children)
+  claim every index, was in old @blocks {
+    if index == parent {
+      @blocks[index].start <= was.start
+        and was.end <= @blocks[index].end
+        and @blocks[index].height >= 1
+    } else {
+      @blocks[index].is_same_box(was) and (children.has(index) or @blocks[index] == was)
+    }
+  }
+
   var block = @blocks[parent]
   block.height += @stack(children)
   for child in children {
@@ -73,18 +102,95 @@ fn Packer.enclose(edit self, parent: Size, children: [Size]) {
   @blocks[parent] = block
 }
 
+// Gives each track its band, and each root its row. The other spans are left in row 0.
+fn Packer.stack_tracks(
+  edit self,
+  roots_by_track: Map<Int, List<Size>>,
+  spans: ProofOnly<List<Span>>,
+) -> Packing {
+  proved require @blocks.size == spans.size and are_roots(roots_by_track, spans, spans.size)
+  claim only_roots_moved(old @blocks, @blocks, spans)
+  claim roots_are_apart(@blocks, spans, result.row_by_span, roots_by_track.keys())
+  claim every span in spans {
+    if span.place is :on_track(id) { roots_by_track.keys().has(id) }
+  }
+
+  var row_by_span = List.filled(@blocks.size, Size(0)), row_count = 0, tracks = List<Track>()
+  ids = roots_by_track.keys().sorted()
+  proof permutation_distinct(ids, roots_by_track.keys(), id => id)
+  for at, id in ids {
+    invariant only_roots_moved(old @blocks, @blocks, spans)
+    invariant roots_are_apart(@blocks, spans, row_by_span, ids[..at])
+    invariant every index, span in spans {
+      if is_root_on(span, ids[..at]) { row_by_span[index] + @blocks[index].height <= row_count }
+    }
+
+    roots = roots_by_track[id]
+    track = Track { id, first_row: row_count, row_count: @stack(roots) }
+    spec before = row_by_span
+    for done, root in roots {
+      invariant row_by_span.size == before.size
+      invariant every index, row in row_by_span {
+        row
+          == if roots[..done].has(index) {
+            track.first_row + @blocks[index].offset
+          } else {
+            before[index]
+          }
+      }
+
+      row_by_span[root] = track.first_row + @blocks[root].offset
+    }
+
+    prove every index, span in spans { roots.has(index) == (span.place == :on_track(id)) }
+    prove not ids[..at].has(id)
+    row_count += track.row_count
+    tracks.push(track)
+  }
+
+  Packing { row_by_span, row_count, tracks }
+}
+
+// Gives each child its row, from the roots down.
+fn place_children(edit rows: List<Size>, parents_first: [Size], spans: [Span], blocks: [Block]) {
+  proved require rows.size == spans.size == blocks.size and is_parents_first(parents_first, spans)
+  claim rows.size == spans.size
+    and every index in parents_first { is_at_offset(index, spans, rows, blocks) }
+  claim every index, span in spans {
+    if span.place is :on_track(_) { rows[index] == (old rows)[index] }
+  }
+
+  for at, index in parents_first {
+    invariant every done in parents_first[..at] { is_at_offset(done, spans, rows, blocks) }
+
+    if spans[index].place is :under(parent) {
+      rows[index] = rows[parent] + 1 + blocks[index].offset
+    }
+  }
+}
+
 // Puts each sibling's block as high as it fits, earliest first, and returns the rows that they
 // take.
 fn Packer.stack(edit self, siblings: [Size]) -> Size {
+  proved require are_siblings(siblings, @blocks)
+  claim only_moved(old @blocks, @blocks, siblings) and are_stacked(@blocks, siblings, result)
+
   var height = 0
-  for sibling in siblings.sorted_by(index => (@blocks[index].start, @blocks[index].end)) {
-    var block = @blocks[sibling]
-    @release_ended_by(block.start)
-    spec running = @running.items()
-    block.offset = @free_rows.occupy(block.height)
+  in_order = siblings.sorted_by(index => (@blocks[index].start, @blocks[index].end))
+  proof permutation_distinct(in_order, siblings, index => index)
+  for at, sibling in in_order {
+    invariant only_moved(old @blocks, @blocks, siblings)
+    invariant are_stacked(@blocks, in_order[..at], height)
+    invariant if at < in_order.size {
+      every done in in_order[..at] {
+        @blocks[done].end <= @blocks[in_order[at]].start or @running.items().has(@blocks[done])
+      }
+    }
+
+    @release_ended_by(@blocks[sibling].start)
+    block = @place(@blocks[sibling])
+    prove every done in in_order[..at] { done != sibling and @blocks[done].is_apart_from(block) }
     height = max(height, block.offset + block.height)
-    @running.push(block, ends_earlier)
-    proof permutation_distinct(@running.items(), running + [block], each => each.offset)
     @blocks[sibling] = block
   }
 
@@ -92,7 +198,24 @@ fn Packer.stack(edit self, siblings: [Size]) -> Size {
   height
 }
 
+// Moves a block to the topmost rows that no running block has, and adds it to those.
+fn Packer.place(edit self, unplaced: Block) -> Block {
+  claim @blocks == old @blocks and result.is_same_box(unplaced) and @running.items().has(result)
+  claim every other in old @running.items() {
+    @running.items().has(other) and other.is_apart_from(result)
+  }
+
+  spec running = @running.items()
+  block = Block { ..unplaced, offset: @free_rows.occupy(unplaced.height) }
+  @running.push(block, ends_earlier)
+  proof permutation_distinct(@running.items(), running + [block], each => each.offset)
+  block
+}
+
 fn Packer.release_ended_by(edit self, time: Int) {
+  claim @blocks == old @blocks
+  claim every block in old @running.items() { block.end <= time or @running.items().has(block) }
+
   while @running.peek() is some(block) and block.end <= time {
     spec running = @running.items()
     @free_rows.release(block.offset, block.height)
@@ -103,7 +226,7 @@ fn Packer.release_ended_by(edit self, time: Int) {
 
 fn ends_earlier(a: Block, b: Block) -> Bool { a.end < b.end }
 
-spec fn Block.band(self) -> Band { Band { from: @offset, to: @offset + @height } }
+// The claims on `pack` are written in these terms.
 
 pub spec fn is_below_parent(index: Int, spans: [Span], rows: [Size]) -> Bool {
   rows.size == spans.size
@@ -113,4 +236,12 @@ pub spec fn is_below_parent(index: Int, spans: [Span], rows: [Size]) -> Bool {
     } else {
       true
     }
+}
+
+pub spec fn never_overlap(spans: [Span], rows: [Size]) -> Bool {
+  rows.size == spans.size and every i, a in spans {
+    every j, b in spans {
+      i == j or rows[i] != rows[j] or a.end <= b.start or b.end <= a.start
+    }
+  }
 }

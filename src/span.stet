@@ -21,7 +21,7 @@ BadSpan is Shown {
   }
 }
 
-// The claims about which spans are accepted are written in these terms.
+// The claims about spans are written in these terms.
 
 pub spec fn are_good(spans: [Span]) -> Bool {
   every index, span in spans {
@@ -37,6 +37,17 @@ pub spec fn reaches_root(index: Int, spans: [Span], steps: Int) -> Bool {
     :on_track(_) => true
     :under(parent) => steps > 0 and reaches_root(parent, spans, steps - 1)
   }
+}
+
+// True if `member` is `head`, or is its descendant by at most this many steps.
+pub spec fn is_in_family(member: Int, head: Int, spans: [Span], steps: Int) -> Bool {
+  decreases steps
+
+  0 <= member < spans.size
+    and (member == head
+      or (steps > 0
+        and spans[member].place is :under(parent)
+        and is_in_family(parent, head, spans, steps - 1)))
 }
 
 // True if the span that a failure names has the fault that it says.

@@ -1,0 +1,197 @@
+// Why the packing keeps its rules. Each block holds its children's and is apart from its siblings',
+// so any two blocks are either nested or apart.
+
+part of packing
+
+spec fn Block.band(self) -> Band { Band { from: @offset, to: @offset + @height } }
+
+spec fn Block.is_same_box(self, other: Block) -> Bool {
+  @start == other.start and @end == other.end and @height == other.height
+}
+
+// True if two blocks share no time or no rows, when their tops are in these rows.
+spec fn are_apart(a: Block, a_row: Int, b: Block, b_row: Int) -> Bool {
+  a.end <= b.start or b.end <= a.start or a_row + a.height <= b_row or b_row + b.height <= a_row
+}
+
+spec fn Block.is_apart_from(self, sibling: Block) -> Bool {
+  are_apart(self, @offset, sibling, sibling.offset)
+}
+
+spec fn are_siblings(indexes: [Size], blocks: [Block]) -> Bool {
+  is_distinct(indexes) and every index in indexes { index < blocks.size }
+}
+
+spec fn are_stacked(blocks: [Block], siblings: [Size], height: Int) -> Bool {
+  (every a in siblings {
+    a < blocks.size and blocks[a].offset + blocks[a].height <= height
+  })
+    and every a in siblings {
+      every b in siblings { a == b or blocks[a].is_apart_from(blocks[b]) }
+    }
+}
+
+spec fn only_moved(before: [Block], after: [Block], moved: [Size]) -> Bool {
+  after.size == before.size and every index, was in before {
+    after[index].is_same_box(was) and (moved.has(index) or after[index] == was)
+  }
+}
+
+spec fn only_roots_moved(before: [Block], after: [Block], spans: [Span]) -> Bool {
+  after.size == before.size == spans.size and every index, was in before {
+    after[index].is_same_box(was) and (spans[index].place is :on_track(_) or after[index] == was)
+  }
+}
+
+// True if each block holds its own span.
+spec fn cover(blocks: [Block], spans: [Span]) -> Bool {
+  blocks.size == spans.size and every index, block in blocks {
+    block.start <= spans[index].start and spans[index].end <= block.end and block.height >= 1
+  }
+}
+
+spec fn encloses(blocks: [Block], parent: Int, children: [Size]) -> Bool {
+  0 <= parent < blocks.size
+    and are_stacked(blocks, children, blocks[parent].height - 1)
+    and every child in children {
+      blocks[parent].start <= blocks[child].start and blocks[child].end <= blocks[parent].end
+    }
+}
+
+spec fn are_enclosed(blocks: [Block], children: [List<Size>], spans: [Span]) -> Bool {
+  cover(blocks, spans) and every parent, siblings in children { encloses(blocks, parent, siblings) }
+}
+
+spec fn is_root_on(span: Span, track_ids: [Int]) -> Bool {
+  span.place is :on_track(id) and track_ids.has(id)
+}
+
+spec fn roots_are_apart(blocks: [Block], spans: [Span], rows: [Size], track_ids: [Int]) -> Bool {
+  blocks.size == rows.size == spans.size and every a in 0..spans.size {
+    every b in 0..spans.size {
+      if a != b and is_root_on(spans[a], track_ids) and is_root_on(spans[b], track_ids) {
+        are_apart(blocks[a], rows[a], blocks[b], rows[b])
+      }
+    }
+  }
+}
+
+spec fn is_at_offset(index: Int, spans: [Span], rows: [Size], blocks: [Block]) -> Bool {
+  blocks.size == rows.size == spans.size
+    and 0 <= index < spans.size
+    and if spans[index].place is :under(parent) {
+      0 <= parent < rows.size and rows[index] == rows[parent] + 1 + blocks[index].offset
+    } else {
+      true
+    }
+}
+
+// True if one block is wholly inside another, and below its top row.
+spec fn is_inside(inner: Int, outer: Int, blocks: [Block], rows: [Size]) -> Bool {
+  0 <= inner < blocks.size
+    and 0 <= outer < blocks.size == rows.size
+    and blocks[outer].start <= blocks[inner].start
+    and blocks[inner].end <= blocks[outer].end
+    and rows[outer] < rows[inner]
+    and rows[inner] + blocks[inner].height <= rows[outer] + blocks[outer].height
+}
+
+spec fn are_peers(a: Span, b: Span) -> Bool {
+  a.place == b.place or (a.place is :on_track(_) and b.place is :on_track(_))
+}
+
+spec fn are_nested(blocks: [Block], spans: [Span], rows: [Size]) -> Bool {
+  cover(blocks, spans)
+    and rows.size == spans.size
+    and (every index, span in spans {
+      if span.place is :under(parent) { is_inside(index, parent, blocks, rows) }
+    })
+    and every a in 0..spans.size {
+      every b in 0..spans.size {
+        if a != b and are_peers(spans[a], spans[b]) {
+          are_apart(blocks[a], rows[a], blocks[b], rows[b])
+        }
+      }
+    }
+}
+
+proof fn blocks_are_nested(blocks: [Block], children: [List<Size>], spans: [Span], rows: [Size]) {
+  require are_children(children, spans, spans.size), are_enclosed(blocks, children, spans)
+  require rows.size == spans.size
+  require every index in 0..spans.size { is_at_offset(index, spans, rows, blocks) }
+  require every a in 0..spans.size {
+    every b in 0..spans.size {
+      if a != b and spans[a].place is :on_track(_) and spans[b].place is :on_track(_) {
+        are_apart(blocks[a], rows[a], blocks[b], rows[b])
+      }
+    }
+  }
+
+  claim are_nested(blocks, spans, rows)
+}
+
+proof fn member_is_inside(
+  blocks: [Block],
+  spans: [Span],
+  rows: [Size],
+  member: Int,
+  head: Int,
+  steps: Int,
+) {
+  require are_nested(blocks, spans, rows)
+  decreases steps
+  claim if is_in_family(member, head, spans, steps) {
+    member == head or is_inside(member, head, blocks, rows)
+  }
+
+  if 0 <= member < spans.size and steps > 0 and spans[member].place is :under(parent) {
+    member_is_inside(blocks, spans, rows, parent, head, steps - 1)
+  }
+}
+
+proof fn related_or_apart(
+  blocks: [Block],
+  spans: [Span],
+  rows: [Size],
+  a: Int,
+  b: Int,
+  a_steps: Int,
+  b_steps: Int,
+) {
+  require are_nested(blocks, spans, rows), a_steps >= 0, b_steps >= 0
+  require reaches_root(a, spans, a_steps), reaches_root(b, spans, b_steps)
+  decreases a_steps + b_steps
+  claim is_in_family(a, b, spans, a_steps)
+    or is_in_family(b, a, spans, b_steps)
+    or are_apart(blocks[a], rows[a], blocks[b], rows[b])
+
+  if spans[a].place is :under(parent) {
+    related_or_apart(blocks, spans, rows, parent, b, a_steps - 1, b_steps)
+  }
+
+  if spans[b].place is :under(parent) {
+    related_or_apart(blocks, spans, rows, a, parent, a_steps, b_steps - 1)
+  }
+
+  // Unless one is in the other's family, each one's parent can only be in the other's if it's
+  // theirs too.
+  if spans[a].place is :under(a_parent) and spans[b].place is :under(b_parent) {
+    member_is_inside(blocks, spans, rows, a_parent, b_parent, a_steps - 1)
+    member_is_inside(blocks, spans, rows, b_parent, a_parent, b_steps - 1)
+  }
+}
+
+proof fn nested_spans_never_overlap(blocks: [Block], spans: [Span], rows: [Size]) {
+  require are_good(spans), are_nested(blocks, spans, rows)
+  claim never_overlap(spans, rows)
+
+  prove every i, a in spans {
+    every j, b in spans {
+      i == j or rows[i] != rows[j] or a.end <= b.start or b.end <= a.start
+    }
+  } by {
+    related_or_apart(blocks, spans, rows, i, j, spans.size, spans.size)
+    member_is_inside(blocks, spans, rows, i, j, spans.size)
+    member_is_inside(blocks, spans, rows, j, i, spans.size)
+  }
+}
