@@ -59,12 +59,21 @@ pub fn Layout.new(spans: [Span]) -> Layout fails BadSpan {
   // Two spans in one row never overlap.
   claim if succeeds { packing.never_overlap(spans, result.row_by_span) }
 
+  // A family stays together, on its root's track.
+  claim if succeeds { packing.families_stay_together(spans, result.row_by_span) }
+  claim if succeeds {
+    packing.are_on_their_tracks(spans, result.row_by_span, result.tracks)
+  }
+
+  claim if succeeds { packing.are_in_order(result.tracks, result.row_count()) }
+
   packed = packing.pack(spans)
   rows = rows_of(spans, packed.row_by_span, packed.row_count)
   Layout { tracks: packed.tracks, row_by_span: packed.row_by_span, rows }
 }
 
 fn rows_of(spans: [Span], row_by_span: [Size], row_count: Size) -> List<Row> {
+  claim result.size == row_count
   claim every number, row in result { all_belong_in(number, row.entries, row_by_span) }
 
   var unsorted = List.filled(row_count, List<Entry>())

@@ -32,6 +32,12 @@ pub fn pack(spans: [Span]) -> Packing fails BadSpan {
   }
 
   claim if succeeds { never_overlap(spans, result.row_by_span) }
+  claim if succeeds { families_stay_together(spans, result.row_by_span) }
+  claim if succeeds {
+    are_on_their_tracks(spans, result.row_by_span, result.tracks)
+  }
+
+  claim if succeeds { are_in_order(result.tracks, result.row_count) }
 
   forest = Forest.new(spans)
   var packer = Packer.new(spans)
@@ -42,6 +48,8 @@ pub fn pack(spans: [Span]) -> Packing fails BadSpan {
   place_children(edit packing.row_by_span, forest.parents_first, spans, packer.blocks)
   proof blocks_are_nested(packer.blocks, forest.children, spans, packing.row_by_span)
   proof nested_spans_never_overlap(packer.blocks, spans, packing.row_by_span)
+  proof nested_families_stay_together(packer.blocks, spans, packing.row_by_span)
+  proof nested_families_keep_to_tracks(packer.blocks, spans, packing.row_by_span, packing.tracks)
   packing
 }
 
@@ -111,6 +119,8 @@ fn Packer.stack_tracks(
   proved require @blocks.size == spans.size and are_roots(roots_by_track, spans, spans.size)
   claim only_roots_moved(old @blocks, @blocks, spans)
   claim roots_are_apart(@blocks, spans, result.row_by_span, roots_by_track.keys())
+  claim roots_are_on_tracks(@blocks, spans, result.row_by_span, result.tracks)
+  claim are_in_order(result.tracks, result.row_count)
   claim every span in spans {
     if span.place is :on_track(id) { roots_by_track.keys().has(id) }
   }
@@ -121,6 +131,9 @@ fn Packer.stack_tracks(
   for at, id in ids {
     invariant only_roots_moved(old @blocks, @blocks, spans)
     invariant roots_are_apart(@blocks, spans, row_by_span, ids[..at])
+    invariant tracks.size == at and every i, track in tracks { track.id == ids[i] }
+    invariant are_in_order(tracks, row_count)
+    invariant every track in tracks { holds_its_roots(track, @blocks, spans, row_by_span) }
     invariant every index, span in spans {
       if is_root_on(span, ids[..at]) { row_by_span[index] + @blocks[index].height <= row_count }
     }
@@ -244,4 +257,54 @@ pub spec fn never_overlap(spans: [Span], rows: [Size]) -> Bool {
       i == j or rows[i] != rows[j] or a.end <= b.start or b.end <= a.start
     }
   }
+}
+
+// No other span comes inside the box of rows and time that a span takes with its descendants.
+pub spec fn families_stay_together(spans: [Span], rows: [Size]) -> Bool {
+  rows.size == spans.size and every head in 0..spans.size {
+    every index in 0..spans.size {
+      if is_in_box(index, head, spans, rows) { is_in_family(index, head, spans, spans.size) }
+    }
+  }
+}
+
+spec fn is_in_box(index: Int, head: Int, spans: [Span], rows: [Size]) -> Bool {
+  require 0 <= index < spans.size, 0 <= head < spans.size, rows.size == spans.size
+
+  rows[head] <= rows[index]
+    and (any member in 0..spans.size {
+      is_in_family(member, head, spans, spans.size) and rows[index] <= rows[member]
+    })
+    and (any member, span in spans {
+      is_in_family(member, head, spans, spans.size) and span.start < spans[index].end
+    })
+    and any member, span in spans {
+      is_in_family(member, head, spans, spans.size) and spans[index].start < span.end
+    }
+}
+
+// Each root names a track that's listed, and its whole family is in that track's rows.
+pub spec fn are_on_their_tracks(spans: [Span], rows: [Size], tracks: [Track]) -> Bool {
+  rows.size == spans.size and every root, span in spans {
+    if span.place is :on_track(id) {
+      (any track in tracks { track.id == id }) and every track in tracks {
+        every member, row in rows {
+          if track.id == id and is_in_family(member, root, spans, spans.size) {
+            track.first_row <= row < track.first_row + track.row_count
+          }
+        }
+      }
+    }
+  }
+}
+
+// The tracks share out the rows from the top, in the order of their ids.
+pub spec fn are_in_order(tracks: [Track], row_count: Int) -> Bool {
+  row_count == end_of(tracks) and every at, track in tracks {
+    track.first_row == end_of(tracks[..at]) and every above in tracks[..at] { above.id < track.id }
+  }
+}
+
+spec fn end_of(tracks: [Track]) -> Int {
+  if tracks.last() is some(track) { track.first_row + track.row_count } else { 0 }
 }

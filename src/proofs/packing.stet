@@ -76,6 +76,23 @@ spec fn roots_are_apart(blocks: [Block], spans: [Span], rows: [Size], track_ids:
   }
 }
 
+spec fn holds_its_roots(track: Track, blocks: [Block], spans: [Span], rows: [Size]) -> Bool {
+  blocks.size == rows.size == spans.size and every root, span in spans {
+    if span.place == :on_track(track.id) {
+      track.first_row <= rows[root]
+        and rows[root] + blocks[root].height <= track.first_row + track.row_count
+    }
+  }
+}
+
+spec fn roots_are_on_tracks(blocks: [Block], spans: [Span], rows: [Size], tracks: [Track]) -> Bool {
+  (every track in tracks { holds_its_roots(track, blocks, spans, rows) }) and every span in spans {
+    if span.place is :on_track(id) {
+      any track in tracks { track.id == id }
+    }
+  }
+}
+
 spec fn is_at_offset(index: Int, spans: [Span], rows: [Size], blocks: [Block]) -> Bool {
   blocks.size == rows.size == spans.size
     and 0 <= index < spans.size
@@ -193,5 +210,51 @@ proof fn nested_spans_never_overlap(blocks: [Block], spans: [Span], rows: [Size]
     related_or_apart(blocks, spans, rows, i, j, spans.size, spans.size)
     member_is_inside(blocks, spans, rows, i, j, spans.size)
     member_is_inside(blocks, spans, rows, j, i, spans.size)
+  }
+}
+
+proof fn nested_families_stay_together(blocks: [Block], spans: [Span], rows: [Size]) {
+  require are_good(spans), are_nested(blocks, spans, rows)
+  claim families_stay_together(spans, rows)
+
+  prove every head in 0..spans.size {
+    every index in 0..spans.size {
+      if is_in_box(index, head, spans, rows) { is_in_family(index, head, spans, spans.size) }
+    }
+  } by {
+    related_or_apart(blocks, spans, rows, index, head, spans.size, spans.size)
+    member_is_inside(blocks, spans, rows, head, index, spans.size)
+    members_are_inside(blocks, spans, rows, head)
+  }
+}
+
+proof fn members_are_inside(blocks: [Block], spans: [Span], rows: [Size], head: Int) {
+  require are_nested(blocks, spans, rows)
+  claim every member in 0..spans.size {
+    if is_in_family(member, head, spans, spans.size) {
+      member == head or is_inside(member, head, blocks, rows)
+    }
+  } by {
+    member_is_inside(blocks, spans, rows, member, head, spans.size)
+  }
+}
+
+proof fn nested_families_keep_to_tracks(
+  blocks: [Block],
+  spans: [Span],
+  rows: [Size],
+  tracks: [Track],
+) {
+  require are_nested(blocks, spans, rows), roots_are_on_tracks(blocks, spans, rows, tracks)
+  claim are_on_their_tracks(spans, rows, tracks)
+
+  prove every root in 0..spans.size {
+    every member in 0..spans.size {
+      if is_in_family(member, root, spans, spans.size) {
+        member == root or is_inside(member, root, blocks, rows)
+      }
+    }
+  } by {
+    member_is_inside(blocks, spans, rows, member, root, spans.size)
   }
 }
