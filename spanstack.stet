@@ -5,7 +5,7 @@
 pub module
 
 import ./src/packing
-import ./src/row { Entry, Row }
+import ./src/row { Entry, Row, are_apart }
 import ./src/span { are_good }
 import ./src/view { Scale, label_within }
 
@@ -38,14 +38,22 @@ pub data Clump {
 // Both lists go from top to bottom, and from left to right in each row.
 pub data Drawing { bars: List<Bar>, clumps: List<Clump> }
 
-pub type Layout { pub readonly tracks: List<Track>, row_by_span: List<Size>, rows: List<Row> }
-  claim every number, row in @rows { all_belong_in(number, row.entries, @row_by_span) }
+// `spans` is the list that it was made from. Only claims can read it, and it takes no memory.
+pub type Layout {
+  pub readonly tracks: List<Track>,
+  spans: ProofOnly<List<Span>>,
+  row_by_span: List<Size>,
+  rows: List<Row>,
+}
+  claim are_filed(@rows, @spans, @row_by_span)
 
 // Gives each span its row for good. The spans can be in any order.
 pub fn Layout.new(spans: [Span]) -> Layout fails BadSpan {
   // Good spans are accepted, and a refusal names a span that's at fault.
   claim succeeds == are_good(spans)
   claim if fails problem { problem.is_true_of(spans) }
+
+  claim if succeeds { result.spans == spans }
 
   // A child is below its parent.
   claim if succeeds {
@@ -69,22 +77,32 @@ pub fn Layout.new(spans: [Span]) -> Layout fails BadSpan {
 
   packed = packing.pack(spans)
   rows = rows_of(spans, packed.row_by_span, packed.row_count)
-  Layout { tracks: packed.tracks, row_by_span: packed.row_by_span, rows }
+  Layout { tracks: packed.tracks, spans: proof_only(spans), row_by_span: packed.row_by_span, rows }
 }
 
 fn rows_of(spans: [Span], row_by_span: [Size], row_count: Size) -> List<Row> {
-  claim result.size == row_count
-  claim every number, row in result { all_belong_in(number, row.entries, row_by_span) }
+  proved require packing.never_overlap(spans, row_by_span)
+  claim result.size == row_count and are_filed(result, spans, row_by_span)
 
   var unsorted = List.filled(row_count, List<Entry>())
   for index, each in spans {
-    invariant every number, entries in unsorted { all_belong_in(number, entries, row_by_span) }
+    invariant unsorted.size == row_count and every row in row_by_span[..index] { row < row_count }
+    invariant every number, entries in unsorted {
+      are_apart(entries) and is_row_of(entries, number, spans[..index], row_by_span)
+    }
 
     unsorted[row_by_span[index]].push(Entry { span: index, start: each.start, end: each.end })
   }
 
   var rows = List<Row>()
-  for entries in take unsorted { rows.push(Row.new(entries)) }
+  for entries in take unsorted {
+    invariant every number, row in rows {
+      row.entries.all_distinct(entry => entry.span)
+        and is_row_of(row.entries, number, spans, row_by_span)
+    }
+
+    rows.push(Row.new(entries))
+  }
 
   rows
 }
@@ -158,10 +176,29 @@ pub fn Layout.spans_in(self, clump: Clump) -> List<Size> {
 
 // The claims above are written in these terms.
 
-spec fn all_belong_in(row: Int, entries: [Entry], row_by_span: [Size]) -> Bool {
-  every entry in entries {
-    entry.span < row_by_span.size and row_by_span[entry.span] == row
-  }
+// Each span is filed once, in its own row and with its own times.
+spec fn are_filed(rows: [Row], spans: [Span], row_by_span: [Size]) -> Bool {
+  row_by_span.size == spans.size
+    and (every row in row_by_span { row < rows.size })
+    and every number, row in rows {
+      row.entries.all_distinct(entry => entry.span)
+        and is_row_of(row.entries, number, spans, row_by_span)
+    }
+}
+
+spec fn is_row_of(entries: [Entry], row: Int, spans: [Span], row_by_span: [Size]) -> Bool {
+  spans.size <= row_by_span.size
+    and (every entry in entries {
+      entry.span < spans.size
+        and row_by_span[entry.span] == row
+        and entry.start == spans[entry.span].start
+        and entry.end == spans[entry.span].end
+    })
+    and every index in 0..spans.size {
+      if row_by_span[index] == row {
+        any entry in entries { entry.span == index }
+      }
+    }
 }
 
 spec fn Layout.is_in_own_row(self, clump: Clump) -> Bool {

@@ -14,13 +14,15 @@ pub type Row { pub readonly entries: List<Entry>, peaks: List<u64> }
   claim is_in_order(@entries)
   claim @peaks.size == @entries.size and every at, peak in @peaks { is_peak(@entries, at, peak) }
 
-// Panics if two entries overlap, which would be a bug in the packing.
 pub fn Row.new(take entries: List<Entry>) -> Row {
+  proved require are_apart(entries)
   claim is_permutation(result.entries, old entries)
+  claim result.entries.all_distinct(entry => entry.span)
 
+  spec unsorted = entries
   entries.sort_by(entry => (entry.start, entry.end))
-  for at in 1..entries.size {
-    if entries[at].start < entries[at - 1].end { panic("two spans overlap in one row") }
+  prove are_apart(entries) by {
+    permutation_all_pairs(entries, unsorted, (a, b) => a.is_apart_from(b))
   }
 
   peaks = peaks_of(entries)
@@ -104,6 +106,16 @@ fn spread(entries: [Entry], at: Size) -> u64 {
 fn stride(at: Size) -> Int { max(at & -at, 1) }
 
 // The claims above are written in these terms.
+
+spec fn Entry.is_apart_from(self, other: Entry) -> Bool {
+  @span != other.span and (@end <= other.start or other.end <= @start)
+}
+
+pub spec fn are_apart(entries: [Entry]) -> Bool {
+  every later in 0..entries.size {
+    every earlier in 0..later { entries[earlier].is_apart_from(entries[later]) }
+  }
+}
 
 spec fn is_in_order(entries: [Entry]) -> Bool {
   every later in 0..entries.size {

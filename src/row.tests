@@ -2,7 +2,12 @@ import ./view { View }
 
 // Describes the runs in the window 0..1000, where it takes 10 to be seen.
 fn runs_of(times: [(Int, Int)]) -> Text {
-  row = Row.new(times.map(((start, end)) => Entry { span: 0, start, end }))
+  row = Row.new(List.filled_by(times.size, at => Entry {
+    span: at,
+    start: times[at].0,
+    end: times[at].1,
+  }))
+
   runs = row.runs(Scale.new(View { start: 0, end: 1000, width: 200 }), 2)
   runs.map(run => if run.is_bar { "bar {run.from}" } else { "{run.from}..{run.to}" }).join(", ")
 }
