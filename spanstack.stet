@@ -144,6 +144,15 @@ pub fn Layout.draw(self, view: View) -> Drawing fails BadView {
     }
   }
 
+  // Each bar and clump is where its spans' times put it, and so is its label.
+  claim if succeeds {
+    every bar in result.bars { @places_bar(bar, view) }
+  }
+
+  claim if succeeds {
+    every clump in result.clumps { @places_clump(clump, view) }
+  }
+
   scale = Scale.new(view)
   var drawing = Drawing { bars: [], clumps: [] }
   end_row = min(view.first_row + (view.max_rows else @rows.size), @rows.size)
@@ -207,6 +216,28 @@ spec fn Layout.is_in_own_row(self, clump: Clump) -> Bool {
     and every at in clump.first..clump.first + clump.count {
       @row_of(@rows[clump.row].entries[at].span) == clump.row
     }
+}
+
+spec fn Layout.places_bar(self, bar: Bar, view: View) -> Bool {
+  @spans.get(bar.span) is some(each)
+    and view.puts_at(each.start, each.end, bar.pixels)
+    and view.is_label_of(bar.label, bar.pixels)
+}
+
+spec fn Layout.places_clump(self, clump: Clump, view: View) -> Bool {
+  @is_in_own_row(clump)
+    and clump.count > 0
+    and clump.start == @member(clump, 0).start
+    and clump.end == @member(clump, clump.count - 1).end
+    and view.puts_at(clump.start, clump.end, clump.pixels)
+    and view.is_label_of(clump.label, clump.pixels)
+}
+
+// One of the spans that a clump counts.
+spec fn Layout.member(self, clump: Clump, at: Int) -> Span {
+  require @is_in_own_row(clump), 0 <= at < clump.count
+
+  @spans[@rows[clump.row].entries[clump.first + at].span]
 }
 
 spec fn is_in_sight(pixels: Pixels, label: Pixels?, view: View) -> Bool {

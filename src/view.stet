@@ -41,6 +41,7 @@ pub spec fn Pixels.is_within(self, outer: Pixels) -> Bool {
 pub fn label_within(visible: Pixels, view: View) -> Pixels? {
   claim (result is none) == (visible.width < view.min_label_width + 2 * view.label_padding)
   claim if result is some(label) { label.is_within(visible) }
+  claim view.is_label_of(result, visible)
 
   room = visible.width - 2 * view.label_padding
   if room < view.min_label_width { return none }
@@ -53,6 +54,7 @@ pub type Scale { pub readonly start: Int, pub readonly end: Int, pub readonly wi
 
 pub fn Scale.new(view: View) -> Scale fails BadView {
   claim fails == (view.end <= view.start or view.width < 1)
+  claim if succeeds { result.is_of(view) }
 
   if view.end <= view.start { fail :empty_window }
   if view.width < 1 { fail :no_width }
@@ -75,6 +77,7 @@ pub fn Scale.time_for(self, pixels: Width) -> i128 {
 // Returns the pixel that a time falls in. A time outside the window is cut off at its edge.
 fn Scale.x_of(self, time: Int) -> Int {
   claim 0 <= result <= @width
+  claim result == pixel_at(time, @start, @end, @width)
 
   elapsed = time_between(@start, time.clamp(@start, @end))
   Int(i128(elapsed) * @width / time_between(@start, @end))
@@ -84,7 +87,44 @@ fn Scale.x_of(self, time: Int) -> Int {
 // nothing, it gets one pixel, which it may share with a neighbor.
 pub fn Scale.pixels(self, start: Int, end: Int) -> Pixels {
   claim result.x + result.width <= @width
+  claim every view: View {
+    if @is_of(view) { view.puts_at(start, end, result) }
+  }
 
   x = min(@x_of(start), @width - 1)
   Pixels { x, width: max(@x_of(end) - x, 1) }
+}
+
+// The claims about a drawing are written in these terms.
+
+pub spec fn Scale.is_of(self, view: View) -> Bool {
+  @start == view.start and @end == view.end and @width == view.width
+}
+
+// The pixel that a time falls in, which is 0 before the window and `width` after it.
+spec fn pixel_at(time: Int, start: Int, end: Int, width: Int) -> Int {
+  if time <= start {
+    0
+  } else if time >= end {
+    width
+  } else {
+    (time - start) * width / (end - start)
+  }
+}
+
+// True if these are the pixels for a stretch of time: both of its ends are rounded down, and if
+// that leaves nothing, it gets one pixel.
+pub spec fn View.puts_at(self, start: Int, end: Int, pixels: Pixels) -> Bool {
+  pixels.x == min(pixel_at(start, @start, @end, @width), @width - 1)
+    and pixels.x + pixels.width == max(pixel_at(end, @start, @end, @width), pixels.x + 1)
+}
+
+// True if the label is all of the pixels but the padding, or is none because that's too few.
+pub spec fn View.is_label_of(self, label: Pixels?, pixels: Pixels) -> Bool {
+  room = pixels.width - 2 * @label_padding
+  match label {
+    some(found) =>
+      found.x == pixels.x + @label_padding and found.width == room and room >= @min_label_width
+    none => room < @min_label_width
+  }
 }
