@@ -1,5 +1,7 @@
 // The spans of one row, indexed so that a run of slivers is counted without visiting each of them.
 
+part proofs/row
+
 import ./view { Scale, Width, time_between }
 
 pub data Entry { span: Size, start: Int, end: Int } where start <= end
@@ -37,11 +39,24 @@ pub fn Row.runs(self, scale: Scale, min_bar_width: Width) -> List<Run> {
   // A span that's wide enough to see is never merged, and a sliver is never a bar.
   claim every run in result { is_right_kind(run, @entries, scale, min_bar_width) }
 
+  // The runs follow each other, and slivers merge unless a bar or a visible gap is between them.
+  claim every at in 1..result.size { result[at - 1].to == result[at].from }
+  claim every run in result { run.is_bar or is_whole(run, @entries, scale, min_bar_width) }
+
+  // However many spans there are, there are few runs.
+  claim result.size <= 2 * (scale.width / min_bar_width) + 3
+
   visible_time = scale.time_for(min_bar_width)
   (first, limit) = @window(scale)
   var runs = List<Run>(), from = first
   while from < limit {
     invariant every at in 0..@entries.size { runs_holding(runs, at) == Int(first <= at < from) }
+    invariant from == (runs.last()?.to else first) and first <= from
+    invariant every at in 1..runs.size { runs[at - 1].to == runs[at].from }
+    invariant every run in runs { run.is_bar or is_whole(run, @entries, scale, min_bar_width) }
+    invariant every run in runs {
+      first <= run.from and run.to <= limit and ends_visibly(run, @entries, limit, visible_time)
+    }
 
     is_bar = time_between(@entries[from].start, @entries[from].end) >= visible_time
     to = if is_bar { from + 1 } else { @end_of_slivers(from + 1, limit, visible_time) }
@@ -49,6 +64,7 @@ pub fn Row.runs(self, scale: Scale, min_bar_width: Width) -> List<Run> {
     from = to
   }
 
+  proof few_runs(runs, @entries, limit, scale, visible_time, min_bar_width)
   runs
 }
 
@@ -66,7 +82,8 @@ fn Row.window(self, scale: Scale) -> (Size, Size) {
 fn Row.end_of_slivers(self, from: Size, limit: Size, visible_time: i128) -> Size {
   require from <= limit <= @entries.size
   claim from <= result <= limit
-  claim every entry in @entries[from..result] { entry.end - entry.start < visible_time }
+  claim every at in from..result { spread_at(@entries, at) < visible_time }
+  claim result == limit or spread_at(@entries, result) >= visible_time
 
   var at = from
   while at < limit and spread(@entries, at) < visible_time {
@@ -85,7 +102,7 @@ fn peaks_of(entries: [Entry]) -> List<u64> {
 
     var peak = spread(entries, at), next = at + 1
     while next < min(at + stride(at), entries.size) {
-      invariant every i in at..min(next, entries.size) { entries[i].end - entries[i].start <= peak }
+      invariant every i in at..min(next, entries.size) { spread_at(entries, i) <= peak }
 
       peak = max(peak, peaks[next])
       next += stride(next)
@@ -98,6 +115,8 @@ fn peaks_of(entries: [Entry]) -> List<u64> {
 }
 
 fn spread(entries: [Entry], at: Size) -> u64 {
+  claim result == spread_at(entries, at)
+
   gap = if at == 0 { 0 } else { time_between(entries[at - 1].end, entries[at].start) }
   max(gap, time_between(entries[at].start, entries[at].end))
 }
@@ -123,8 +142,15 @@ spec fn is_in_order(entries: [Entry]) -> Bool {
   }
 }
 
+spec fn spread_at(entries: [Entry], at: Int) -> Int {
+  require 0 <= at < entries.size
+
+  length = entries[at].end - entries[at].start
+  if at == 0 { length } else { max(length, entries[at].start - entries[at - 1].end) }
+}
+
 spec fn is_peak(entries: [Entry], at: Size, peak: Int) -> Bool {
-  every i in at..min(at + stride(at), entries.size) { entries[i].end - entries[i].start <= peak }
+  every i in at..min(at + stride(at), entries.size) { spread_at(entries, i) <= peak }
 }
 
 spec fn is_in_window(entry: Entry, scale: Scale) -> Bool {
@@ -135,8 +161,8 @@ spec fn is_in_window(entry: Entry, scale: Scale) -> Bool {
   }
 }
 
-spec fn is_wide(entry: Entry, scale: Scale, pixels: Int) -> Bool {
-  (entry.end - entry.start) * scale.width >= pixels * (scale.end - scale.start)
+spec fn is_wide(time: Int, scale: Scale, pixels: Int) -> Bool {
+  time * scale.width >= pixels * (scale.end - scale.start)
 }
 
 spec fn runs_holding(runs: [Run], at: Int) -> Int { runs.count(run => run.from <= at < run.to) }
@@ -144,5 +170,18 @@ spec fn runs_holding(runs: [Run], at: Int) -> Int { runs.count(run => run.from <
 spec fn is_right_kind(run: Run, entries: [Entry], scale: Scale, min_bar_width: Int) -> Bool {
   run.to <= entries.size
     and (not run.is_bar or run.to == run.from + 1)
-    and every at in run.from..run.to { is_wide(entries[at], scale, min_bar_width) == run.is_bar }
+    and every at in run.from..run.to {
+      is_wide(entries[at].end - entries[at].start, scale, min_bar_width) == run.is_bar
+    }
+}
+
+// True if a run of slivers has no visible gap in it, and couldn't take in the next entry.
+spec fn is_whole(run: Run, entries: [Entry], scale: Scale, min_bar_width: Int) -> Bool {
+  run.to <= entries.size
+    and (every at in run.from + 1..run.to {
+      not is_wide(spread_at(entries, at), scale, min_bar_width)
+    })
+    and (run.to == entries.size
+      or not is_in_window(entries[run.to], scale)
+      or is_wide(spread_at(entries, run.to), scale, min_bar_width))
 }
