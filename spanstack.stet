@@ -4,8 +4,10 @@
 
 pub module
 
+part proofs/spanstack
+
 import ./src/packing
-import ./src/row { Entry, Row, are_apart }
+import ./src/row { Entry, Row, Run, are_apart, is_right_kind, is_whole, runs_holding }
 import ./src/span { are_good }
 import ./src/view { Scale, label_within }
 
@@ -131,6 +133,19 @@ pub fn Layout.overview(self, width: Int) -> View {
 pub fn Layout.draw(self, view: View) -> Drawing fails BadView {
   claim fails == (view.end <= view.start or view.width < 1)
 
+  // Each span in view is one bar if it's wide enough to see, and otherwise is in one clump. No
+  // other span is in either.
+  claim if succeeds {
+    every index, each in @spans {
+      @is_shown(
+        index,
+        view.has_row(@row_by_span[index]) and view.has_time(each.start, each.end),
+        view,
+        result,
+      )
+    }
+  }
+
   // Whatever the view, each span is in its own row, and each label is within what's visible.
   claim if succeeds {
     every bar in result.bars {
@@ -157,21 +172,66 @@ pub fn Layout.draw(self, view: View) -> Drawing fails BadView {
   var drawing = Drawing { bars: [], clumps: [] }
   end_row = min(view.first_row + (view.max_rows else @rows.size), @rows.size)
   for row in view.first_row..end_row {
-    entries = @rows[row].entries
-    for run in @rows[row].runs(scale, view.min_bar_width) {
-      (start, end) = (entries[run.from].start, entries[run.to - 1].end)
-      pixels = scale.pixels(start, end)
-      label = label_within(pixels, view)
-      if run.is_bar {
-        drawing.bars.push(Bar { span: entries[run.from].span, row, pixels, label })
-      } else {
-        count = run.to - run.from
-        drawing.clumps.push(Clump { count, row, pixels, label, start, end, first: run.from })
-      }
+    invariant @are_right(drawing, view)
+    invariant every index, each in @spans {
+      @is_shown(
+        index,
+        view.first_row <= @row_by_span[index] < row and view.has_time(each.start, each.end),
+        view,
+        drawing,
+      )
     }
+
+    @draw_row(row, view, scale, edit drawing)
   }
 
   drawing
+}
+
+fn Layout.draw_row(self, row: Size, view: View, scale: Scale, edit drawing: Drawing) {
+  proved require row < @rows.size and scale.is_of(view) and @are_right(drawing, view)
+  claim @are_right(drawing, view)
+  claim every index, each in @spans {
+    @adds(
+      index,
+      Int(@row_by_span[index] == row and view.has_time(each.start, each.end)),
+      view,
+      old drawing,
+      drawing,
+    )
+  }
+
+  runs = @rows[row].runs(scale, view.min_bar_width)
+  for done, run in runs {
+    invariant @are_right(drawing, view)
+    invariant every index in 0..@spans.size {
+      @adds(index, @times_in(runs[..done], row, index), view, old drawing, drawing)
+    }
+
+    @draw_run(run, row, view, scale, edit drawing)
+  }
+
+  proof row_is_shown(self, row, runs, view, scale)
+}
+
+fn Layout.draw_run(self, run: Run, row: Size, view: View, scale: Scale, edit drawing: Drawing) {
+  proved require row < @rows.size and scale.is_of(view) and @are_right(drawing, view)
+  proved require is_right_kind(run, @rows[row].entries, scale, view.min_bar_width)
+  claim @are_right(drawing, view)
+  claim every index in 0..@spans.size {
+    @adds(index, Int(@is_among(index, row, run.from, run.to)), view, old drawing, drawing)
+  }
+
+  entries = @rows[row].entries
+  (start, end) = (entries[run.from].start, entries[run.to - 1].end)
+  pixels = scale.pixels(start, end)
+  label = label_within(pixels, view)
+  if run.is_bar {
+    drawing.bars.push(Bar { span: entries[run.from].span, row, pixels, label })
+  } else {
+    count = run.to - run.from
+    drawing.clumps.push(Clump { count, row, pixels, label, start, end, first: run.from })
+  }
 }
 
 // Returns the indexes of the spans that a clump counts, earliest first. The clump has to be one
@@ -179,6 +239,8 @@ pub fn Layout.draw(self, view: View) -> Drawing fails BadView {
 pub fn Layout.spans_in(self, clump: Clump) -> List<Size> {
   require clump.row < @rows.size, clump.first + clump.count <= @rows[clump.row].entries.size
   claim result.size == clump.count and every index in result { @row_of(index) == clump.row }
+  claim result.all_distinct(index => index)
+  claim every index in 0..@spans.size { result.has(index) == @counts(clump, index) }
 
   @rows[clump.row].entries[clump.first..clump.first + clump.count].map(entry => entry.span)
 }
@@ -208,6 +270,26 @@ spec fn is_row_of(entries: [Entry], row: Int, spans: [Span], row_by_span: [Size]
         any entry in entries { entry.span == index }
       }
     }
+}
+
+// True if a span is drawn just once, in the way that its width calls for, or if it isn't in view,
+// isn't drawn at all.
+spec fn Layout.is_shown(self, index: Int, is_in_view: Bool, view: View, drawing: Drawing) -> Bool {
+  require 0 <= index < @spans.size
+
+  is_wide = view.can_see(@spans[index].end - @spans[index].start)
+  drawing.bars.count(bar => bar.span == index) == Int(is_in_view and is_wide)
+    and drawing.clumps.count(clump => @counts(clump, index)) == Int(is_in_view and not is_wide)
+}
+
+// True if `spans_in` lists this span for the clump.
+spec fn Layout.counts(self, clump: Clump, index: Int) -> Bool {
+  @is_among(index, clump.row, clump.first, clump.first + clump.count)
+}
+
+spec fn Layout.is_among(self, index: Int, row: Int, from: Int, to: Int) -> Bool {
+  0 <= row < @rows.size
+    and any at, entry in @rows[row].entries { from <= at < to and entry.span == index }
 }
 
 spec fn Layout.is_in_own_row(self, clump: Clump) -> Bool {

@@ -34,7 +34,7 @@ pub fn Row.new(take entries: List<Entry>) -> Row {
 // Splits the entries that are in the window into runs, from left to right.
 pub fn Row.runs(self, scale: Scale, min_bar_width: Width) -> List<Run> {
   // Every span in the window is in exactly one run, and no other span is in any.
-  claim every at, entry in @entries { runs_holding(result, at) == Int(is_in_window(entry, scale)) }
+  claim every at, entry in @entries { runs_holding(result, at) == Int(entry.is_in_window(scale)) }
 
   // A span that's wide enough to see is never merged, and a sliver is never a bar.
   claim every run in result { is_right_kind(run, @entries, scale, min_bar_width) }
@@ -71,7 +71,7 @@ pub fn Row.runs(self, scale: Scale, min_bar_width: Width) -> List<Run> {
 // Returns the range of entries that are in the window.
 fn Row.window(self, scale: Scale) -> (Size, Size) {
   claim result.1 <= @entries.size
-  claim every at, entry in @entries { (result.0 <= at < result.1) == is_in_window(entry, scale) }
+  claim every at, entry in @entries { (result.0 <= at < result.1) == entry.is_in_window(scale) }
 
   first = @entries.partition_point(entry => entry.end <= scale.start and entry.start < scale.start)
   limit = @entries.partition_point(entry => entry.start < scale.end or entry.end <= scale.end)
@@ -153,21 +153,21 @@ spec fn is_peak(entries: [Entry], at: Size, peak: Int) -> Bool {
   every i in at..min(at + stride(at), entries.size) { spread_at(entries, i) <= peak }
 }
 
-spec fn is_in_window(entry: Entry, scale: Scale) -> Bool {
-  if entry.start == entry.end {
-    scale.start <= entry.start <= scale.end
+pub spec fn Entry.is_in_window(self, scale: Scale) -> Bool {
+  if @start == @end {
+    scale.start <= @start <= scale.end
   } else {
-    entry.start < scale.end and scale.start < entry.end
+    @start < scale.end and scale.start < @end
   }
 }
 
-spec fn is_wide(time: Int, scale: Scale, pixels: Int) -> Bool {
+pub spec fn is_wide(time: Int, scale: Scale, pixels: Int) -> Bool {
   time * scale.width >= pixels * (scale.end - scale.start)
 }
 
-spec fn runs_holding(runs: [Run], at: Int) -> Int { runs.count(run => run.from <= at < run.to) }
+pub spec fn runs_holding(runs: [Run], at: Int) -> Int { runs.count(run => run.from <= at < run.to) }
 
-spec fn is_right_kind(run: Run, entries: [Entry], scale: Scale, min_bar_width: Int) -> Bool {
+pub spec fn is_right_kind(run: Run, entries: [Entry], scale: Scale, min_bar_width: Int) -> Bool {
   run.to <= entries.size
     and (not run.is_bar or run.to == run.from + 1)
     and every at in run.from..run.to {
@@ -176,12 +176,12 @@ spec fn is_right_kind(run: Run, entries: [Entry], scale: Scale, min_bar_width: I
 }
 
 // True if a run of slivers has no visible gap in it, and couldn't take in the next entry.
-spec fn is_whole(run: Run, entries: [Entry], scale: Scale, min_bar_width: Int) -> Bool {
+pub spec fn is_whole(run: Run, entries: [Entry], scale: Scale, min_bar_width: Int) -> Bool {
   run.to <= entries.size
     and (every at in run.from + 1..run.to {
       not is_wide(spread_at(entries, at), scale, min_bar_width)
     })
     and (run.to == entries.size
-      or not is_in_window(entries[run.to], scale)
+      or not entries[run.to].is_in_window(scale)
       or is_wide(spread_at(entries, run.to), scale, min_bar_width))
 }

@@ -101,6 +101,20 @@ pub spec fn Scale.is_of(self, view: View) -> Bool {
   @start == view.start and @end == view.end and @width == view.width
 }
 
+pub spec fn View.has_row(self, row: Int) -> Bool {
+  @first_row <= row and if @max_rows is some(most) { row < @first_row + most } else { true }
+}
+
+// True if some of this time is in the window. An instant on the window's edge counts.
+pub spec fn View.has_time(self, start: Int, end: Int) -> Bool {
+  max(start, @start) < min(end, @end) or (start == end and @start <= start <= @end)
+}
+
+// True if this much time is wide enough to see.
+pub spec fn View.can_see(self, time: Int) -> Bool {
+  time * @width >= @min_bar_width * (@end - @start)
+}
+
 // The pixel that a time falls in, which is 0 before the window and `width` after it.
 spec fn pixel_at(time: Int, start: Int, end: Int, width: Int) -> Int {
   if time <= start {

@@ -41,7 +41,7 @@ proof fn few_runs(
   min_bar_width: Int,
 ) {
   require are_spaced(runs, entries, limit, visible_time)
-  require every run in runs { is_in_window(entries[run.from], scale) }
+  require every run in runs { entries[run.from].is_in_window(scale) }
   require min_bar_width >= 1, is_wide(visible_time, scale, min_bar_width)
   claim runs.size <= 2 * (scale.width / min_bar_width) + 3
 

@@ -1,0 +1,64 @@
+// Why a drawing keeps its rules: what each run and each row adds to it.
+
+part of spanstack
+
+spec fn Layout.are_right(self, drawing: Drawing, view: View) -> Bool {
+  (every bar in drawing.bars {
+    @row_of(bar.span) == bar.row
+      and is_in_sight(bar.pixels, bar.label, view)
+      and @places_bar(bar, view)
+  })
+    and every clump in drawing.clumps {
+      is_in_sight(clump.pixels, clump.label, view) and @places_clump(clump, view)
+    }
+}
+
+// True if a span is in this many more marks than it was, all of the kind that its width calls for.
+spec fn Layout.adds(
+  self,
+  index: Int,
+  times: Int,
+  view: View,
+  before: Drawing,
+  after: Drawing,
+) -> Bool {
+  require 0 <= index < @spans.size
+
+  is_wide = view.can_see(@spans[index].end - @spans[index].start)
+  more_bars =
+    after.bars.count(bar => bar.span == index) - before.bars.count(bar => bar.span == index)
+  more_clumps = after.clumps.count(clump => @counts(clump, index))
+    - before.clumps.count(clump => @counts(clump, index))
+  if is_wide {
+    more_bars == times and more_clumps == 0
+  } else {
+    more_bars == 0 and more_clumps == times
+  }
+}
+
+spec fn Layout.times_in(self, runs: [Run], row: Int, index: Int) -> Int {
+  runs.count(run => @is_among(index, row, run.from, run.to))
+}
+
+// A span is in a row's runs as often as its one entry is.
+proof fn row_is_shown(layout: Layout, row: Int, runs: [Run], view: View, scale: Scale) {
+  require 0 <= row < layout.rows.size, scale.is_of(view)
+  require every at, entry in layout.rows[row].entries {
+    runs_holding(runs, at) == Int(entry.is_in_window(scale))
+  }
+
+  claim every index, each in layout.spans {
+    layout.times_in(runs, row, index)
+      == Int(layout.row_by_span[index] == row and view.has_time(each.start, each.end))
+  } by {
+    if layout.rows[row].entries.find_where(entry => entry.span == index) is some(at) {
+      count_same(
+        runs,
+        run => layout.is_among(index, row, run.from, run.to),
+        run => run.from <= at < run.to,
+      )
+    } else {
+      count_range(runs, run => layout.is_among(index, row, run.from, run.to))
+    }
+  }
+}
