@@ -7,7 +7,7 @@ pub module
 part proofs/spanstack
 
 import ./src/packing
-import ./src/row { Entry, Row, Run, are_apart, is_right_kind, is_whole, runs_holding }
+import ./src/row { Entry, Row, Run, are_apart, is_right_kind, is_whole, runs_holding, spread_at }
 import ./src/span { are_good }
 import ./src/view { Scale, label_within }
 
@@ -168,11 +168,31 @@ pub fn Layout.draw(self, view: View) -> Drawing fails BadView {
     every clump in result.clumps { @places_clump(clump, view) }
   }
 
+  // Slivers merge unless a bar or a visible gap is between them.
+  claim if succeeds {
+    every clump in result.clumps { @is_whole(clump, view) }
+  }
+
+  // However many spans a row has, it has few bars and clumps.
+  claim if succeeds {
+    every row in 0..@rows.size {
+      result.marks_in(row) <= 2 * (view.width / view.min_bar_width) + 3
+    }
+  }
+
+  // Both lists go from top to bottom, and from left to right in each row.
+  claim if succeeds { @is_in_order(result) }
+
   scale = Scale.new(view)
   var drawing = Drawing { bars: [], clumps: [] }
   end_row = min(view.first_row + (view.max_rows else @rows.size), @rows.size)
   for row in view.first_row..end_row {
-    invariant @are_right(drawing, view)
+    invariant @are_right(drawing, view) and @stops_by(drawing, row, 0)
+    invariant every other in 0..@rows.size {
+      drawing.marks_in(other)
+        <= if other < row { 2 * (view.width / view.min_bar_width) + 3 } else { 0 }
+    }
+
     invariant every index, each in @spans {
       @is_shown(
         index,
@@ -190,7 +210,13 @@ pub fn Layout.draw(self, view: View) -> Drawing fails BadView {
 
 fn Layout.draw_row(self, row: Size, view: View, scale: Scale, edit drawing: Drawing) {
   proved require row < @rows.size and scale.is_of(view) and @are_right(drawing, view)
-  claim @are_right(drawing, view)
+  proved require @stops_by(drawing, row, 0)
+  claim @are_right(drawing, view) and @stops_by(drawing, row + 1, 0)
+  claim every other in 0..@rows.size {
+    drawing.marks_in(other) - (old drawing).marks_in(other)
+      <= if other == row { 2 * (view.width / view.min_bar_width) + 3 } else { 0 }
+  }
+
   claim every index, each in @spans {
     @adds(
       index,
@@ -203,7 +229,11 @@ fn Layout.draw_row(self, row: Size, view: View, scale: Scale, edit drawing: Draw
 
   runs = @rows[row].runs(scale, view.min_bar_width)
   for done, run in runs {
-    invariant @are_right(drawing, view)
+    invariant @are_right(drawing, view) and @stops_by(drawing, row, runs[..done].last()?.to else 0)
+    invariant every other in 0..@rows.size {
+      drawing.marks_in(other) == (old drawing).marks_in(other) + if other == row { done } else { 0 }
+    }
+
     invariant every index in 0..@spans.size {
       @adds(index, @times_in(runs[..done], row, index), view, old drawing, drawing)
     }
@@ -217,7 +247,13 @@ fn Layout.draw_row(self, row: Size, view: View, scale: Scale, edit drawing: Draw
 fn Layout.draw_run(self, run: Run, row: Size, view: View, scale: Scale, edit drawing: Drawing) {
   proved require row < @rows.size and scale.is_of(view) and @are_right(drawing, view)
   proved require is_right_kind(run, @rows[row].entries, scale, view.min_bar_width)
-  claim @are_right(drawing, view)
+  proved require run.is_bar or is_whole(run, @rows[row].entries, scale, view.min_bar_width)
+  proved require @stops_by(drawing, row, run.from)
+  claim @are_right(drawing, view) and @stops_by(drawing, row, run.to)
+  claim every other in 0..@rows.size {
+    drawing.marks_in(other) == (old drawing).marks_in(other) + Int(other == row)
+  }
+
   claim every index in 0..@spans.size {
     @adds(index, Int(@is_among(index, row, run.from, run.to)), view, old drawing, drawing)
   }
@@ -230,7 +266,9 @@ fn Layout.draw_run(self, run: Run, row: Size, view: View, scale: Scale, edit dra
     drawing.bars.push(Bar { span: entries[run.from].span, row, pixels, label })
   } else {
     count = run.to - run.from
-    drawing.clumps.push(Clump { count, row, pixels, label, start, end, first: run.from })
+    clump = Clump { count, row, pixels, label, start, end, first: run.from }
+    proof clump_is_whole(self, clump, run, view, scale)
+    drawing.clumps.push(clump)
   }
 }
 
@@ -320,6 +358,42 @@ spec fn Layout.member(self, clump: Clump, at: Int) -> Span {
   require @is_in_own_row(clump), 0 <= at < clump.count
 
   @spans[@rows[clump.row].entries[clump.first + at].span]
+}
+
+// True if no visible gap is inside a clump, and the next span in its row couldn't join it.
+spec fn Layout.is_whole(self, clump: Clump, view: View) -> Bool {
+  if not @is_in_own_row(clump) { return false }
+  entries = @rows[clump.row].entries
+  (every at in 1..clump.count {
+    not view.can_see(@member(clump, at).start - @member(clump, at - 1).end)
+  })
+    and if entries.get(clump.first + clump.count) is some(next) {
+      not view.has_time(next.start, next.end)
+        or view.can_see(next.end - next.start)
+        or view.can_see(next.start - clump.end)
+    } else {
+      true
+    }
+}
+
+spec fn Drawing.marks_in(self, row: Int) -> Int {
+  @bars.count(bar => bar.row == row) + @clumps.count(clump => clump.row == row)
+}
+
+spec fn Layout.is_in_order(self, drawing: Drawing) -> Bool {
+  (every at in 1..drawing.bars.size { @is_before(drawing.bars[at - 1], drawing.bars[at]) })
+    and every at in 1..drawing.clumps.size { drawing.clumps[at - 1].is_before(drawing.clumps[at]) }
+}
+
+spec fn Layout.is_before(self, a: Bar, b: Bar) -> Bool {
+  a.row < b.row
+    or (a.row == b.row
+      and max(a.span, b.span) < @spans.size
+      and @spans[a.span].end <= @spans[b.span].start)
+}
+
+spec fn Clump.is_before(self, other: Clump) -> Bool {
+  @row < other.row or (@row == other.row and @end <= other.start)
 }
 
 spec fn is_in_sight(pixels: Pixels, label: Pixels?, view: View) -> Bool {

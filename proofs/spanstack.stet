@@ -3,13 +3,26 @@
 part of spanstack
 
 spec fn Layout.are_right(self, drawing: Drawing, view: View) -> Bool {
+  @is_in_order(drawing)
+    and (every bar in drawing.bars {
+      @row_of(bar.span) == bar.row
+        and is_in_sight(bar.pixels, bar.label, view)
+        and @places_bar(bar, view)
+    })
+    and every clump in drawing.clumps {
+      is_in_sight(clump.pixels, clump.label, view)
+        and @places_clump(clump, view)
+        and @is_whole(clump, view)
+    }
+}
+
+// True if the drawing has nothing from this entry of this row on.
+spec fn Layout.stops_by(self, drawing: Drawing, row: Int, at: Int) -> Bool {
   (every bar in drawing.bars {
-    @row_of(bar.span) == bar.row
-      and is_in_sight(bar.pixels, bar.label, view)
-      and @places_bar(bar, view)
+    bar.row < row or (bar.row == row and @is_among(bar.span, row, 0, at))
   })
     and every clump in drawing.clumps {
-      is_in_sight(clump.pixels, clump.label, view) and @places_clump(clump, view)
+      clump.row < row or (clump.row == row and clump.first + clump.count <= at)
     }
 }
 
@@ -60,5 +73,23 @@ proof fn row_is_shown(layout: Layout, row: Int, runs: [Run], view: View, scale: 
     } else {
       count_range(runs, run => layout.is_among(index, row, run.from, run.to))
     }
+  }
+}
+
+proof fn clump_is_whole(layout: Layout, clump: Clump, run: Run, view: View, scale: Scale) {
+  spec entries = layout.rows[clump.row].entries
+
+  require clump.row < layout.rows.size, clump.first == run.from, clump.count == run.to - run.from
+  require scale.is_of(view), is_whole(run, entries, scale, view.min_bar_width)
+  require clump.end == entries[run.to - 1].end
+
+  claim layout.is_whole(clump, view)
+
+  prove every at in 1..clump.count {
+    not view.can_see(layout.member(clump, at).start - layout.member(clump, at - 1).end)
+  } by {
+    spec gap = entries[run.from + at].start - entries[run.from + at - 1].end
+    prove gap == layout.member(clump, at).start - layout.member(clump, at - 1).end
+    prove gap * view.width <= spread_at(entries, run.from + at) * view.width
   }
 }

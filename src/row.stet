@@ -142,7 +142,7 @@ spec fn is_in_order(entries: [Entry]) -> Bool {
   }
 }
 
-spec fn spread_at(entries: [Entry], at: Int) -> Int {
+pub spec fn spread_at(entries: [Entry], at: Int) -> Int {
   require 0 <= at < entries.size
 
   length = entries[at].end - entries[at].start
