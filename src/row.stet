@@ -2,6 +2,8 @@
 
 part proofs/row
 
+import cost
+
 import ./view { Scale, Width, time_between }
 
 pub data Entry { span: Size, start: Int, end: Int } where start <= end
@@ -46,11 +48,15 @@ pub fn Row.runs(self, scale: Scale, min_bar_width: Width) -> List<Run> {
   // However many spans there are, there are few runs.
   claim result.size <= 2 * (scale.width / min_bar_width) + 3
 
+  // The work follows the number of runs, and not of spans.
+  claim cost.steps() <= 200 + 3300 * result.size
+
   visible_time = scale.time_for(min_bar_width)
   (first, limit) = @window(scale)
   var runs = List<Run>(), from = first
   while from < limit {
     invariant every at in 0..@entries.size { runs_holding(runs, at) == Int(first <= at < from) }
+    invariant cost.steps() <= 200 + 3300 * runs.size
     invariant from == (runs.last()?.to else first) and first <= from
     invariant every at in 1..runs.size { runs[at - 1].to == runs[at].from }
     invariant every run in runs { run.is_bar or is_whole(run, @entries, scale, min_bar_width) }
@@ -71,6 +77,7 @@ pub fn Row.runs(self, scale: Scale, min_bar_width: Width) -> List<Run> {
 // Returns the range of entries that are in the window.
 fn Row.window(self, scale: Scale) -> (Size, Size) {
   claim result.1 <= @entries.size
+  claim cost.steps() <= 150
   claim every at, entry in @entries { (result.0 <= at < result.1) == entry.is_in_window(scale) }
 
   first = @entries.partition_point(entry => entry.end <= scale.start and entry.start < scale.start)
@@ -85,8 +92,19 @@ fn Row.end_of_slivers(self, from: Size, limit: Size, visible_time: i128) -> Size
   claim every at in from..result { spread_at(@entries, at) < visible_time }
   claim result == limit or spread_at(@entries, result) >= visible_time
 
+  // However many slivers there are, it takes at most 57 strides at each of 57 levels.
+  proved require from > 0
+  claim cost.steps() <= 57 * 57
+
   var at = from
+  spec var within = 0
   while at < limit and spread(@entries, at) < visible_time {
+    invariant from <= at <= limit and cost.steps() <= 57 * 57
+    invariant if at < limit { is_closing_in(@entries, at, within, visible_time) }
+    invariant if at < limit { cost.steps() <= most_steps(at, within) }
+
+    proof strides_close_in(@entries, at, within, @peaks[at], visible_time)
+    spec within = if @peaks[at] < visible_time { within } else { at }
     at = min(limit, at + if @peaks[at] < visible_time { stride(at) } else { 1 })
   }
 
@@ -103,7 +121,9 @@ fn peaks_of(entries: [Entry]) -> List<u64> {
     var peak = spread(entries, at), next = at + 1
     while next < min(at + stride(at), entries.size) {
       invariant every i in at..min(next, entries.size) { spread_at(entries, i) <= peak }
+      invariant any i in at..min(at + stride(at), entries.size) { spread_at(entries, i) == peak }
 
+      proof strides_nest(at, next)
       peak = max(peak, peaks[next])
       next += stride(next)
     }
@@ -150,7 +170,9 @@ pub spec fn spread_at(entries: [Entry], at: Int) -> Int {
 }
 
 spec fn is_peak(entries: [Entry], at: Size, peak: Int) -> Bool {
-  every i in at..min(at + stride(at), entries.size) { spread_at(entries, i) <= peak }
+  end = min(at + stride(at), entries.size)
+  (every i in at..end { spread_at(entries, i) <= peak })
+    and any i in at..end { spread_at(entries, i) == peak }
 }
 
 pub spec fn Entry.is_in_window(self, scale: Scale) -> Bool {

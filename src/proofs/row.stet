@@ -1,4 +1,4 @@
-// Why a row has few runs: any two in a row take up a time that's wide enough to see.
+// Why a row has few runs, and why each is found in few steps.
 
 part of row
 
@@ -17,6 +17,7 @@ spec fn are_spaced(runs: [Run], entries: [Entry], limit: Int, visible_time: Int)
     and every run in runs { ends_visibly(run, entries, limit, visible_time) }
 }
 
+// Any two runs that follow each other take up a time that's wide enough to see.
 proof fn runs_take_time(runs: [Run], entries: [Entry], limit: Int, visible_time: Int, pairs: Int) {
   require are_spaced(runs, entries, limit, visible_time), 0 <= pairs, 2 * pairs + 1 < runs.size
   decreases pairs
@@ -61,4 +62,82 @@ proof fn few_fit(count: Int, time: Int, window: Int, width: Int, pixels: Int) {
   prove count * time * width <= window * width
   prove count * pixels * window <= count * time * width
   prove count * pixels <= width
+}
+
+// A search's strides double until one holds a wide spread. It then steps inside that one, where the
+// strides double again, but can't get as long. `within` is where the last such stride began, or 0.
+spec fn is_closing_in(entries: [Entry], at: Int, within: Int, visible_time: Int) -> Bool {
+  0 <= within < at < entries.size <= 1 << 56
+    and (within == 0 or any wide in at..min(within + stride(within), entries.size) {
+      spread_at(entries, wide) >= visible_time
+    })
+}
+
+spec fn most_steps(at: Int, within: Int) -> Int {
+  require 0 <= within <= 1 << 56, 0 <= at <= 1 << 56
+
+  ceiling = if within == 0 { 57 } else { log2(stride(within)) }
+  57 * (57 - ceiling) + log2(stride(at))
+}
+
+spec fn log2(n: Int) -> Int {
+  decreases n
+  claim result >= 0
+
+  if n <= 1 { 0 } else { 1 + log2(n / 2) }
+}
+
+proof fn log2_grows(small: Int, large: Int) {
+  require small >= 1, 2 * small <= large
+  decreases small
+  claim log2(small) < log2(large)
+
+  if small > 1 { log2_grows(small / 2, large / 2) }
+}
+
+proof fn log2_is_small(n: Int, bits: Int) {
+  require bits >= 0, n <= 1 << bits
+  decreases bits
+  claim log2(n) <= bits
+
+  if n > 1 { log2_is_small(n / 2, bits - 1) }
+}
+
+proof fn strides_nest(outer: Size, inner: Size) {
+  claim if outer < inner < outer + stride(outer) {
+    2 * stride(inner) <= stride(outer) and inner + stride(inner) <= outer + stride(outer)
+  } by bits
+}
+
+proof fn strides_double(at: Size, next: Size) {
+  claim if at > 0 and next == at + stride(at) { 2 * stride(at) <= stride(next) } by bits
+}
+
+proof fn strides_close_in(entries: [Entry], at: Size, within: Int, peak: Int, visible_time: Int) {
+  spec next = at + stride(at)
+
+  require is_closing_in(entries, at, within, visible_time), is_peak(entries, at, peak)
+  require spread_at(entries, at) < visible_time
+
+  claim most_steps(at, within) < 57 * 57
+  claim if peak < visible_time and next < entries.size {
+    is_closing_in(entries, next, within, visible_time)
+      and most_steps(at, within) < most_steps(next, within)
+  }
+
+  claim if peak >= visible_time {
+    is_closing_in(entries, at + 1, at, visible_time)
+      and most_steps(at, within) < most_steps(at + 1, at)
+  }
+
+  log2_is_small(stride(at), 56)
+  if within > 0 {
+    strides_nest(Size(within), at)
+    log2_grows(stride(at), stride(within))
+  }
+
+  if next < entries.size {
+    strides_double(at, Size(next))
+    log2_grows(stride(at), stride(next))
+  }
 }
