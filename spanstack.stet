@@ -58,6 +58,7 @@ pub fn Layout.new(spans: [Span]) -> Layout fails BadSpan {
   claim if fails problem { problem.is_true_of(spans) }
 
   claim if succeeds { result.spans == spans }
+  claim terminates
 
   // A child is below its parent.
   claim if succeeds {
@@ -118,8 +119,19 @@ pub fn Layout.row_of(self, index: Int) -> Size? { try @row_by_span.get(index) }
 
 // Returns a view that's just long enough to show every span.
 pub fn Layout.overview(self, width: Int) -> View {
+  claim result.start < result.end and result.width == width
+  claim every index, each in @spans {
+    result.has_row(@row_by_span[index]) and result.start <= each.start and each.end <= result.end
+  }
+
   start = @rows.filter_map(row => row.entries.first()?.start).min() else 0
   end = @rows.filter_map(row => row.entries.last()?.end).max() else 0
+  prove every index, each in @spans { start <= each.start and each.end <= end } by {
+    spec row = @rows[@row_by_span[index]]
+    prove row.entries.first() is some(first) and first.start <= each.start and start <= first.start
+    prove row.entries.last() is some(last) and each.end <= last.end and last.end <= end
+  }
+
   if start < end { return View { start, end, width } }
 
   // A window can't be empty, so a trace that takes no time gets one unit.
@@ -134,6 +146,7 @@ pub fn Layout.overview(self, width: Int) -> View {
 // on how many spans are in each clump.
 pub fn Layout.draw(self, view: View) -> Drawing fails BadView {
   claim fails == (view.end <= view.start or view.width < 1)
+  claim never panics
 
   // Each span in view is one bar if it's wide enough to see, and otherwise is in one clump. No
   // other span is in either.

@@ -58,6 +58,7 @@ fn walk_from_roots(spans: [Span], children: [List<Size>]) -> List<Size> fails Ba
 
   var is_reached = List.filled(spans.size, false), next = 0
   while next < order.size {
+    decreases spans.size - next
     invariant next <= order.size and is_parents_first(order, spans)
     invariant every index in order { is_root_or_child_of(order[..next], spans[index]) }
     invariant every index in 0..spans.size { is_reached[index] == order[..next].has(index) }
@@ -65,6 +66,7 @@ fn walk_from_roots(spans: [Span], children: [List<Size>]) -> List<Size> fails Ba
       if is_root_or_child_of(order[..next], span) { order.has(index) }
     }
 
+    proof pigeonhole_in_range(order, each => each, 0, spans.size)
     parent = order[next]
     is_reached[parent] = true
 

@@ -42,8 +42,9 @@ pub fn FreeRows.occupy(edit self, height: Size) -> Size {
   claim every higher in 0..result { not are_free(old @held, higher, higher + height) }
   claim @held == old @held + [Band { from: result, to: result + height }]
 
-  while @tree.levels[@tree.root_level()][0].longest < height {
+  while @tree.longest_gap() < height {
     invariant @tree.is_complete() and @tree.describes(@held)
+    decreases if @tree.longest_gap() < height { 1 + max(height - @tree.row_count(), 0) } else { 0 }
 
     @tree.double(@held)
   }
@@ -73,14 +74,18 @@ type Tree { levels: List<List<Gaps>> }
 
 fn Tree.root_level(self) -> Size { @levels.size - 1 }
 
+fn Tree.longest_gap(self) -> Size { @levels[@root_level()][0].longest }
+
 // Adds as many free rows at the bottom as there are rows already.
 fn Tree.double(edit self, held: ProofOnly<List<Band>>) {
   proved require @is_complete() and @describes(held)
   claim @is_complete() and @describes(held)
+  claim @row_count() == 2 * (old self).row_count() and @longest_gap() >= (old self).row_count()
 
   for level, edit nodes in @levels { nodes.grow_by(nodes.size, uniform(1 << level)) }
   @levels.push([@from_halves(@levels.size, 0)])
   proof doubling_is_right(old self, self, held)
+  proof edges(@levels.size - 2, 0)
 }
 
 fn Tree.from_halves(self, level: Size, index: Size) -> Gaps {
@@ -90,7 +95,7 @@ fn Tree.from_halves(self, level: Size, index: Size) -> Gaps {
 
 fn Tree.first_gap(self, height: Size, held: ProofOnly<List<Band>>) -> Size {
   proved require @is_complete() and @describes(held)
-  proved require 0 < height <= @levels[@levels.size - 1][0].longest
+  proved require 0 < height <= @longest_gap()
   claim are_free(held, result, result + height) and result + height <= @row_count()
   claim every higher in 0..result { not are_free(held, higher, higher + height) }
 
