@@ -80,6 +80,9 @@ pub fn Layout.new(spans: [Span]) -> Layout fails BadSpan {
 
   claim if succeeds { packing.are_in_order(result.tracks, result.row_count()) }
 
+  // There are never more rows than spans.
+  claim if succeeds { result.row_count() <= spans.size }
+
   packed = packing.pack(spans)
   rows = rows_of(spans, packed.row_by_span, packed.row_count)
   Layout { tracks: packed.tracks, spans: proof_only(spans), row_by_span: packed.row_by_span, rows }

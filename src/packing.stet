@@ -20,9 +20,12 @@ type Block { start: Int, end: Int, height: Size = 1, offset: Size = 0 }
 
 // `blocks` has one for each span. The other fields are scratch space, which `stack` leaves empty.
 type Packer { blocks: List<Block>, running: Heap<Block>, free_rows: FreeRows }
-  // Each running block holds a band of its own.
+  // Each running block holds a band of its own, and no other band is held.
   claim every block in @running.items() { @free_rows.held.has(block.band()) }
   claim @running.items().all_distinct(block => block.offset)
+  claim every band in @free_rows.held {
+    any block in @running.items() { block.band() == band }
+  }
 
 pub fn pack(spans: [Span]) -> Packing fails BadSpan {
   claim succeeds == are_good(spans)
@@ -38,11 +41,14 @@ pub fn pack(spans: [Span]) -> Packing fails BadSpan {
   }
 
   claim if succeeds { are_in_order(result.tracks, result.row_count) }
+  claim if succeeds { result.row_count <= spans.size }
 
   forest = Forest.new(spans)
   var packer = Packer.new(spans)
   packer.enclose_all(forest, proof_only(spans))
 
+  prove rows_on(packer.blocks, spans, forest.roots_by_track.keys())
+    <= loose_rows(packer.blocks, spans, forest.parents_first)
   var packing = packer.stack_tracks(forest.roots_by_track, proof_only(spans))
   prove are_enclosed(packer.blocks, forest.children, spans)
   place_children(edit packing.row_by_span, forest.parents_first, spans, packer.blocks)
@@ -54,7 +60,8 @@ pub fn pack(spans: [Span]) -> Packing fails BadSpan {
 }
 
 fn Packer.new(spans: [Span]) -> Packer {
-  claim cover(result.blocks, spans)
+  claim cover(result.blocks, spans) and result.running.is_empty()
+  claim every block in result.blocks { block.height == 1 }
 
   blocks = spans.map(span => Block { start: span.start, end: span.end })
   Packer { blocks, running: Heap(), free_rows: FreeRows.new() }
@@ -65,16 +72,25 @@ fn Packer.enclose_all(edit self, forest: Forest, spans: ProofOnly<List<Span>>) {
   proved require cover(@blocks, spans) and are_children(forest.children, spans, spans.size)
   proved require is_parents_first(forest.parents_first, spans)
   proved require every index in 0..spans.size { forest.parents_first.has(index) }
-  claim are_enclosed(@blocks, forest.children, spans)
+  proved require @running.is_empty() and every block in @blocks { block.height == 1 }
+  claim are_enclosed(@blocks, forest.children, spans) and @running.is_empty()
+  claim loose_rows(@blocks, spans, forest.parents_first) <= spans.size
 
   for at, parent in reverse forest.parents_first {
-    invariant cover(@blocks, spans)
+    invariant cover(@blocks, spans) and @running.is_empty()
+    invariant loose_rows(@blocks, spans, forest.parents_first[at..]) <= spans.size
     invariant every done in forest.parents_first[at..] {
       encloses(@blocks, done, forest.children[done])
     }
 
     spec before = @blocks
+    spec enclosing = forest.parents_first[at + 1..]
+    prove not enclosing.has(parent)
+    prove not is_under_any(spans[parent], [parent] + enclosing)
+    proof children_are_loose(before, spans, forest.children, enclosing, parent)
     @enclose(parent, forest.children[parent])
+    proof enclosing_adds_no_rows(before, @blocks, spans, enclosing, parent)
+    prove forest.parents_first[at..] == [parent] + enclosing
     prove every done in forest.parents_first[at + 1..] {
       encloses(@blocks, done, forest.children[done])
     } by {
@@ -89,6 +105,10 @@ fn Packer.enclose_all(edit self, forest: Forest, spans: ProofOnly<List<Span>>) {
 fn Packer.enclose(edit self, parent: Size, children: [Size]) {
   proved require are_siblings(children, @blocks) and parent < @blocks.size
   proved require not children.has(parent) and @blocks[parent].height >= 1
+  proved require @running.is_empty()
+    and @blocks[parent].height + total_height(@blocks, children) <= @blocks.size
+  claim @running.is_empty()
+  claim @blocks[parent].height <= (old @blocks)[parent].height + total_height(old @blocks, children)
   claim @blocks.size == old @blocks.size and encloses(@blocks, parent, children)
   claim every index, was in old @blocks {
     if index == parent {
@@ -117,6 +137,9 @@ fn Packer.stack_tracks(
   spans: ProofOnly<List<Span>>,
 ) -> Packing {
   proved require @blocks.size == spans.size and are_roots(roots_by_track, spans, spans.size)
+  proved require cover(@blocks, spans) and @running.is_empty()
+  proved require rows_on(@blocks, spans, roots_by_track.keys()) <= spans.size
+  claim result.row_count <= spans.size
   claim only_roots_moved(old @blocks, @blocks, spans)
   claim roots_are_apart(@blocks, spans, result.row_by_span, roots_by_track.keys())
   claim roots_are_on_tracks(@blocks, spans, result.row_by_span, result.tracks)
@@ -129,7 +152,8 @@ fn Packer.stack_tracks(
   ids = roots_by_track.keys().sorted()
   proof permutation_distinct(ids, roots_by_track.keys(), id => id)
   for at, id in ids {
-    invariant only_roots_moved(old @blocks, @blocks, spans)
+    invariant only_roots_moved(old @blocks, @blocks, spans) and @running.is_empty()
+    invariant 0 <= row_count <= rows_on(old @blocks, spans, ids[..at])
     invariant roots_are_apart(@blocks, spans, row_by_span, ids[..at])
     invariant tracks.size == at and every i, track in tracks { track.id == ids[i] }
     invariant are_in_order(tracks, row_count)
@@ -139,6 +163,12 @@ fn Packer.stack_tracks(
     }
 
     roots = roots_by_track[id]
+    prove every index, span in spans { roots.has(index) == (span.place == :on_track(id)) }
+    prove not ids[..at].has(id)
+    proof track_adds_its_roots(old @blocks, @blocks, spans, ids[..at], id, roots)
+    prove ids[..at + 1] == ids[..at] + [id]
+    prove rows_on(old @blocks, spans, ids[..at + 1])
+      <= rows_on(old @blocks, spans, roots_by_track.keys())
     track = Track { id, first_row: row_count, row_count: @stack(roots) }
     spec before = row_by_span
     for done, root in roots {
@@ -155,8 +185,6 @@ fn Packer.stack_tracks(
       row_by_span[root] = track.first_row + @blocks[root].offset
     }
 
-    prove every index, span in spans { roots.has(index) == (span.place == :on_track(id)) }
-    prove not ids[..at].has(id)
     row_count += track.row_count
     tracks.push(track)
   }
@@ -186,7 +214,9 @@ fn place_children(edit rows: List<Size>, parents_first: [Size], spans: [Span], b
 // take.
 fn Packer.stack(edit self, siblings: [Size]) -> Size {
   proved require are_siblings(siblings, @blocks)
+  proved require @running.is_empty() and total_height(@blocks, siblings) <= @blocks.size
   claim only_moved(old @blocks, @blocks, siblings) and are_stacked(@blocks, siblings, result)
+  claim @running.is_empty() and result <= total_height(old @blocks, siblings)
 
   var height = 0
   in_order = siblings.sorted_by(index => (@blocks[index].start, @blocks[index].end))
@@ -194,6 +224,8 @@ fn Packer.stack(edit self, siblings: [Size]) -> Size {
   for at, sibling in in_order {
     invariant only_moved(old @blocks, @blocks, siblings)
     invariant are_stacked(@blocks, in_order[..at], height)
+    invariant 0 <= height <= total_height(old @blocks, in_order[..at])
+    invariant every block in @running.items() { block.offset + block.height <= height }
     invariant if at < in_order.size {
       every done in in_order[..at] {
         @blocks[done].end <= @blocks[in_order[at]].start or @running.items().has(@blocks[done])
@@ -202,6 +234,7 @@ fn Packer.stack(edit self, siblings: [Size]) -> Size {
 
     @release_ended_by(@blocks[sibling].start)
     block = @place(@blocks[sibling])
+    prove block.offset <= height
     prove every done in in_order[..at] { done != sibling and @blocks[done].is_apart_from(block) }
     height = max(height, block.offset + block.height)
     @blocks[sibling] = block
@@ -213,9 +246,17 @@ fn Packer.stack(edit self, siblings: [Size]) -> Size {
 
 // Moves a block to the topmost rows that no running block has, and adds it to those.
 fn Packer.place(edit self, unplaced: Block) -> Block {
+  require unplaced.height > 0
   claim @blocks == old @blocks and result.is_same_box(unplaced) and @running.items().has(result)
   claim every other in old @running.items() {
     @running.items().has(other) and other.is_apart_from(result)
+  }
+
+  claim every other in @running.items() { other == result or (old @running.items()).has(other) }
+  claim every bottom: Size {
+    if every other in old @running.items() { other.offset + other.height <= bottom } {
+      result.offset <= bottom
+    }
   }
 
   spec running = @running.items()
@@ -228,6 +269,8 @@ fn Packer.place(edit self, unplaced: Block) -> Block {
 fn Packer.release_ended_by(edit self, time: Int) {
   claim @blocks == old @blocks
   claim every block in old @running.items() { block.end <= time or @running.items().has(block) }
+  claim every block in @running.items() { (old @running.items()).has(block) }
+  claim if time == Int.max_value() { @running.is_empty() }
 
   while @running.peek() is some(block) and block.end <= time {
     spec running = @running.items()

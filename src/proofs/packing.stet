@@ -19,7 +19,8 @@ spec fn Block.is_apart_from(self, sibling: Block) -> Bool {
 }
 
 spec fn are_siblings(indexes: [Size], blocks: [Block]) -> Bool {
-  is_distinct(indexes) and every index in indexes { index < blocks.size }
+  is_distinct(indexes)
+    and every index in indexes { index < blocks.size and blocks[index].height >= 1 }
 }
 
 spec fn are_stacked(blocks: [Block], siblings: [Size], height: Int) -> Bool {
@@ -257,4 +258,97 @@ proof fn nested_families_keep_to_tracks(
   } by {
     member_is_inside(blocks, spans, rows, member, root, spans.size)
   }
+}
+
+// There are no more rows than spans, since a block is no taller than its span and its children's
+// blocks put together. That's why no count of rows can overflow.
+
+spec fn height_of(blocks: [Block], index: Int) -> Int { blocks.get(index)?.height else 0 }
+
+spec fn total_height(blocks: [Block], indexes: [Size]) -> Int {
+  indexes.sum(index => height_of(blocks, index))
+}
+
+spec fn is_under_any(span: Span, parents: [Size]) -> Bool {
+  span.place is :under(parent) and any index in parents { index == parent }
+}
+
+// The total height of the blocks that these parents' blocks don't hold.
+spec fn loose_rows(blocks: [Block], spans: [Span], parents: [Size]) -> Int {
+  range_list(0, spans.size)
+    .sum(index => if is_under_any(spans[index], parents) { 0 } else { height_of(blocks, index) })
+}
+
+// The total height of the roots' blocks on these tracks.
+spec fn rows_on(blocks: [Block], spans: [Span], track_ids: [Int]) -> Int {
+  range_list(0, spans.size)
+    .sum(index => if is_root_on(spans[index], track_ids) { height_of(blocks, index) } else { 0 })
+}
+
+spec fn height_among(blocks: [Block], indexes: [Size], count: Int) -> Int {
+  range_list(0, count).sum(index => if any listed in indexes { listed == index } {
+    height_of(blocks, index)
+  } else {
+    0
+  })
+}
+
+proof fn total_by_index(blocks: [Block], indexes: [Size], count: Int) {
+  require is_distinct(indexes), every index in indexes { index < count }
+  decreases indexes.size
+  claim total_height(blocks, indexes) == height_among(blocks, indexes, count)
+
+  if indexes.last() is some(last) {
+    total_by_index(blocks, indexes[..indexes.size - 1], count)
+    prove height_among(blocks, indexes, count)
+      == height_among(blocks, indexes[..indexes.size - 1], count) + height_of(blocks, last)
+  }
+}
+
+proof fn children_are_loose(
+  blocks: [Block],
+  spans: [Span],
+  children: [List<Size>],
+  parents: [Size],
+  parent: Size,
+) {
+  require are_children(children, spans, spans.size), blocks.size == spans.size, parent < spans.size
+  require not parents.has(parent), not is_under_any(spans[parent], [parent] + parents)
+  claim loose_rows(blocks, spans, parents)
+    == loose_rows(blocks, spans, [parent] + parents) + total_height(blocks, children[parent])
+  claim blocks[parent].height <= loose_rows(blocks, spans, [parent] + parents)
+
+  total_by_index(blocks, children[parent], spans.size)
+}
+
+proof fn enclosing_adds_no_rows(
+  before: [Block],
+  after: [Block],
+  spans: [Span],
+  parents: [Size],
+  parent: Size,
+) {
+  require before.size == after.size == spans.size, parent < spans.size
+  require not is_under_any(spans[parent], [parent] + parents)
+  require every index, was in before { index == parent or after[index].height == was.height }
+  claim loose_rows(after, spans, [parent] + parents)
+    == loose_rows(before, spans, [parent] + parents) + after[parent].height - before[parent].height
+}
+
+proof fn track_adds_its_roots(
+  before: [Block],
+  blocks: [Block],
+  spans: [Span],
+  track_ids: [Int],
+  id: Int,
+  roots: [Size],
+) {
+  require only_roots_moved(before, blocks, spans),
+    not track_ids.has(id),
+    are_siblings(roots, blocks)
+  require every index, span in spans { roots.has(index) == (span.place == :on_track(id)) }
+  claim rows_on(before, spans, track_ids + [id])
+    == rows_on(before, spans, track_ids) + total_height(blocks, roots)
+
+  total_by_index(blocks, roots, spans.size)
 }
