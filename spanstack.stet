@@ -58,6 +58,9 @@ pub fn Layout.new(spans: [Span]) -> Layout fails BadSpan {
   claim if fails problem { problem.is_true_of(spans) }
 
   claim if succeeds { result.spans == spans }
+
+  // No list of spans can crash or hang it. Its one recursion goes as deep as the rows' logarithm.
+  claim never panics except ["deep recursion"]
   claim terminates
 
   // A child is below its parent.
@@ -89,12 +92,13 @@ pub fn Layout.new(spans: [Span]) -> Layout fails BadSpan {
 }
 
 fn rows_of(spans: [Span], row_by_span: [Size], row_count: Size) -> List<Row> {
-  proved require packing.never_overlap(spans, row_by_span)
+  proved require are_good(spans) and packing.never_overlap(spans, row_by_span)
+  proved require row_count <= spans.size and every row in row_by_span { row < row_count }
   claim result.size == row_count and are_filed(result, spans, row_by_span)
 
   var unsorted = List.filled(row_count, List<Entry>())
   for index, each in spans {
-    invariant unsorted.size == row_count and every row in row_by_span[..index] { row < row_count }
+    invariant unsorted.size == row_count
     invariant every number, entries in unsorted {
       are_apart(entries) and is_row_of(entries, number, spans[..index], row_by_span)
     }

@@ -149,8 +149,10 @@ fn Tree.mark(
   proved require not is_within(level + 1, index / 2, from, to)
   proved require @describes_under(before, level, index)
   claim @is_same_outside(old self, level, index) and @describes_under(after, level, index)
+  claim never panics except ["deep recursion"]
   claim terminates
 
+  proof node_is_in_range(self, level, index)
   top = index << level
   bottom = (index + 1) << level
   proof effect_of_change(before, after, from, to, is_free, level, index)

@@ -42,6 +42,9 @@ pub fn pack(spans: [Span]) -> Packing fails BadSpan {
 
   claim if succeeds { are_in_order(result.tracks, result.row_count) }
   claim if succeeds { result.row_count <= spans.size }
+  claim if succeeds {
+    every row in result.row_by_span { row < result.row_count }
+  }
 
   forest = Forest.new(spans)
   var packer = Packer.new(spans)
@@ -51,7 +54,13 @@ pub fn pack(spans: [Span]) -> Packing fails BadSpan {
     <= loose_rows(packer.blocks, spans, forest.parents_first)
   var packing = packer.stack_tracks(forest.roots_by_track, proof_only(spans))
   prove are_enclosed(packer.blocks, forest.children, spans)
-  place_children(edit packing.row_by_span, forest.parents_first, spans, packer.blocks)
+  place_children(
+    edit packing.row_by_span,
+    forest.parents_first,
+    spans,
+    packer.blocks,
+    proof_only(packing.row_count),
+  )
   proof blocks_are_nested(packer.blocks, forest.children, spans, packing.row_by_span)
   proof nested_spans_never_overlap(packer.blocks, spans, packing.row_by_span)
   proof nested_families_stay_together(packer.blocks, spans, packing.row_by_span)
@@ -140,6 +149,7 @@ fn Packer.stack_tracks(
   proved require cover(@blocks, spans) and @running.is_empty()
   proved require rows_on(@blocks, spans, roots_by_track.keys()) <= spans.size
   claim result.row_count <= spans.size
+  claim roots_fit(@blocks, spans, result.row_by_span, result.row_count)
   claim only_roots_moved(old @blocks, @blocks, spans)
   claim roots_are_apart(@blocks, spans, result.row_by_span, roots_by_track.keys())
   claim roots_are_on_tracks(@blocks, spans, result.row_by_span, result.tracks)
@@ -193,8 +203,16 @@ fn Packer.stack_tracks(
 }
 
 // Gives each child its row, from the roots down.
-fn place_children(edit rows: List<Size>, parents_first: [Size], spans: [Span], blocks: [Block]) {
+fn place_children(
+  edit rows: List<Size>,
+  parents_first: [Size],
+  spans: [Span],
+  blocks: [Block],
+  row_count: ProofOnly<Size>,
+) {
   proved require rows.size == spans.size == blocks.size and is_parents_first(parents_first, spans)
+  proved require children_fit(blocks, spans) and roots_fit(blocks, spans, rows, row_count)
+  claim every index in parents_first { rows[index] + blocks[index].height <= row_count }
   claim rows.size == spans.size
     and every index in parents_first { is_at_offset(index, spans, rows, blocks) }
   claim every index, span in spans {
@@ -203,6 +221,8 @@ fn place_children(edit rows: List<Size>, parents_first: [Size], spans: [Span], b
 
   for at, index in parents_first {
     invariant every done in parents_first[..at] { is_at_offset(done, spans, rows, blocks) }
+    invariant every done in parents_first[..at] { rows[done] + blocks[done].height <= row_count }
+    invariant roots_fit(blocks, spans, rows, row_count)
 
     if spans[index].place is :under(parent) {
       rows[index] = rows[parent] + 1 + blocks[index].offset
@@ -246,7 +266,7 @@ fn Packer.stack(edit self, siblings: [Size]) -> Size {
 
 // Moves a block to the topmost rows that no running block has, and adds it to those.
 fn Packer.place(edit self, unplaced: Block) -> Block {
-  require unplaced.height > 0
+  proved require unplaced.height > 0
   claim @blocks == old @blocks and result.is_same_box(unplaced) and @running.items().has(result)
   claim every other in old @running.items() {
     @running.items().has(other) and other.is_apart_from(result)

@@ -112,6 +112,7 @@ fn Row.end_of_slivers(self, from: Size, limit: Size, visible_time: i128) -> Size
 }
 
 fn peaks_of(entries: [Entry]) -> List<u64> {
+  proved require is_in_order(entries)
   claim result.size == entries.size and every at, peak in result { is_peak(entries, at, peak) }
 
   var peaks = List.filled(entries.size, u64(0))
@@ -135,6 +136,7 @@ fn peaks_of(entries: [Entry]) -> List<u64> {
 }
 
 fn spread(entries: [Entry], at: Size) -> u64 {
+  proved require at < entries.size and is_in_order(entries)
   claim result == spread_at(entries, at)
 
   gap = if at == 0 { 0 } else { time_between(entries[at - 1].end, entries[at].start) }

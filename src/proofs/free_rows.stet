@@ -379,6 +379,20 @@ proof fn effect_of_change(
   }
 }
 
+// No list is long enough for a node's rows to overflow.
+proof fn node_is_in_range(tree: Tree, level: Int, index: Int) {
+  spec root = tree.levels.size - 1
+
+  require tree.is_complete(), tree.levels[0].size <= 1 << 48
+  require 0 <= level <= root, 0 <= index < tree.levels[level].size
+
+  claim level <= 48 and (index + 1) << level <= 1 << 48
+
+  edges(root, 0)
+  edges(root - level, 0)
+  shift_of_sum(level, root - level)
+}
+
 proof fn root_has_first_gap(tree: Tree, held: [Band], height: Int) {
   spec root = tree.levels.size - 1
 

@@ -94,6 +94,21 @@ spec fn roots_are_on_tracks(blocks: [Block], spans: [Span], rows: [Size], tracks
   }
 }
 
+spec fn roots_fit(blocks: [Block], spans: [Span], rows: [Size], row_count: Int) -> Bool {
+  blocks.size == rows.size == spans.size and every index, span in spans {
+    if span.place is :on_track(_) { rows[index] + blocks[index].height <= row_count }
+  }
+}
+
+spec fn children_fit(blocks: [Block], spans: [Span]) -> Bool {
+  cover(blocks, spans) and every index, span in spans {
+    if span.place is :under(parent) {
+      0 <= parent < blocks.size
+        and blocks[index].offset + blocks[index].height < blocks[parent].height
+    }
+  }
+}
+
 spec fn is_at_offset(index: Int, spans: [Span], rows: [Size], blocks: [Block]) -> Bool {
   blocks.size == rows.size == spans.size
     and 0 <= index < spans.size
