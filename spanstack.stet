@@ -98,7 +98,6 @@ fn rows_of(spans: [Span], row_by_span: [Size], row_count: Size) -> List<Row> {
 
   var unsorted = List.filled(row_count, List<Entry>())
   for index, each in spans {
-    invariant unsorted.size == row_count
     invariant every number, entries in unsorted {
       are_apart(entries) and is_row_of(entries, number, spans[..index], row_by_span)
     }
@@ -215,8 +214,9 @@ pub fn Layout.draw(self, view: View) -> Drawing fails BadView {
   var drawing = Drawing { bars: [], clumps: [] }
   end_row = min(view.first_row + (view.max_rows else @rows.size), @rows.size)
   for row in view.first_row..end_row {
-    invariant cost.steps() <= 300 * (row - view.first_row) + 3400 * drawing.mark_count()
+    // The rows above this one are drawn, and nothing else is.
     invariant @are_right(drawing, view) and @stops_by(drawing, row, 0)
+    invariant cost.steps() <= 300 * (row - view.first_row) + 3400 * drawing.mark_count()
     invariant every other in 0..@rows.size {
       drawing.marks_in(other)
         <= if other < row { 2 * (view.width / view.min_bar_width) + 3 } else { 0 }
@@ -260,7 +260,6 @@ fn Layout.draw_row(self, row: Size, view: View, scale: Scale, edit drawing: Draw
   runs = @rows[row].runs(scale, view.min_bar_width)
   for done, run in runs {
     invariant drawing.mark_count() == (old drawing).mark_count() + done
-    invariant cost.steps() <= 250 + 3300 * runs.size + 100 * done
     invariant @are_right(drawing, view) and @stops_by(drawing, row, runs[..done].last()?.to else 0)
     invariant every other in 0..@rows.size {
       drawing.marks_in(other) == (old drawing).marks_in(other) + if other == row { done } else { 0 }

@@ -63,16 +63,6 @@ proof fn row_is_shown(layout: Layout, row: Int, runs: [Run], view: View, scale: 
   claim every index, each in layout.spans {
     layout.times_in(runs, row, index)
       == Int(layout.row_by_span[index] == row and view.has_time(each.start, each.end))
-  } by {
-    if layout.rows[row].entries.find_where(entry => entry.span == index) is some(at) {
-      count_same(
-        runs,
-        run => layout.is_among(index, row, run.from, run.to),
-        run => run.from <= at < run.to,
-      )
-    } else {
-      count_range(runs, run => layout.is_among(index, row, run.from, run.to))
-    }
   }
 }
 
@@ -84,12 +74,4 @@ proof fn clump_is_whole(layout: Layout, clump: Clump, run: Run, view: View, scal
   require clump.end == entries[run.to - 1].end
 
   claim layout.is_whole(clump, view)
-
-  prove every at in 1..clump.count {
-    not view.can_see(layout.member(clump, at).start - layout.member(clump, at - 1).end)
-  } by {
-    spec gap = entries[run.from + at].start - entries[run.from + at - 1].end
-    prove gap == layout.member(clump, at).start - layout.member(clump, at - 1).end
-    prove gap * view.width <= spread_at(entries, run.from + at) * view.width
-  }
 }

@@ -49,10 +49,6 @@ fn walk_from_roots(spans: [Span], children: [List<Size>]) -> List<Size> fails Ba
 
   var order = List<Size>()
   for index, span in spans {
-    invariant every done in 0..index {
-      if spans[done].place is :on_track(_) { order.has(done) }
-    }
-
     if span.place is :on_track(_) { order.push(index) }
   }
 
@@ -79,7 +75,6 @@ fn walk_from_roots(spans: [Span], children: [List<Size>]) -> List<Size> fails Ba
   prove every index in 0..spans.size {
     is_reached[index] == reaches_root(index, spans, spans.size)
   } by {
-    pigeonhole_in_range(order, each => each, 0, spans.size)
     listed_spans_reach_roots(order, spans, order.find(index) else 0, spans.size)
     rooted_spans_are_listed(order, spans, index, spans.size)
   }

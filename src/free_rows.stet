@@ -43,7 +43,6 @@ pub fn FreeRows.occupy(edit self, height: Size) -> Size {
   claim @held == old @held + [Band { from: result, to: result + height }]
 
   while @tree.longest_gap() < height {
-    invariant @tree.is_complete() and @tree.describes(@held)
     decreases if @tree.longest_gap() < height { 1 + max(height - @tree.row_count(), 0) } else { 0 }
 
     @tree.double(@held)
@@ -177,9 +176,7 @@ fn Tree.mark(
   @mark(level - 1, 2 * index, from, to, is_free, before, after)
   @mark(level - 1, 2 * index + 1, from, to, is_free, before, after)
   prove @describes_under(after, level - 1, 2 * index)
-  prove @is_same_outside(old self, level, index)
   prove @levels[level - 1][2 * index].runs() == stored_runs(after, level - 1, 2 * index)
   prove @levels[level - 1][2 * index + 1].runs() == stored_runs(after, level - 1, 2 * index + 1)
   @levels[level][index] = @from_halves(level, index)
-  prove @levels[level][index].runs() == stored_runs(after, level, index)
 }

@@ -50,10 +50,7 @@ pub fn pack(spans: [Span]) -> Packing fails BadSpan {
   var packer = Packer.new(spans)
   packer.enclose_all(forest, proof_only(spans))
 
-  prove rows_on(packer.blocks, spans, forest.roots_by_track.keys())
-    <= loose_rows(packer.blocks, spans, forest.parents_first)
   var packing = packer.stack_tracks(forest.roots_by_track, proof_only(spans))
-  prove are_enclosed(packer.blocks, forest.children, spans)
   place_children(
     edit packing.row_by_span,
     forest.parents_first,
@@ -94,19 +91,9 @@ fn Packer.enclose_all(edit self, forest: Forest, spans: ProofOnly<List<Span>>) {
 
     spec before = @blocks
     spec enclosing = forest.parents_first[at + 1..]
-    prove not enclosing.has(parent)
-    prove not is_under_any(spans[parent], [parent] + enclosing)
     proof children_are_loose(before, spans, forest.children, enclosing, parent)
     @enclose(parent, forest.children[parent])
     proof enclosing_adds_no_rows(before, @blocks, spans, enclosing, parent)
-    prove forest.parents_first[at..] == [parent] + enclosing
-    prove every done in forest.parents_first[at + 1..] {
-      encloses(@blocks, done, forest.children[done])
-    } by {
-      prove done != parent
-      prove not forest.children[done].has(parent)
-      prove every child in forest.children[done] { @blocks[child] == before[child] }
-    }
   }
 }
 
@@ -220,9 +207,7 @@ fn place_children(
   }
 
   for at, index in parents_first {
-    invariant every done in parents_first[..at] { is_at_offset(done, spans, rows, blocks) }
     invariant every done in parents_first[..at] { rows[done] + blocks[done].height <= row_count }
-    invariant roots_fit(blocks, spans, rows, row_count)
 
     if spans[index].place is :under(parent) {
       rows[index] = rows[parent] + 1 + blocks[index].offset

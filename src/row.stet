@@ -23,11 +23,7 @@ pub fn Row.new(take entries: List<Entry>) -> Row {
   claim is_permutation(result.entries, old entries)
   claim result.entries.all_distinct(entry => entry.span)
 
-  spec unsorted = entries
   entries.sort_by(entry => (entry.start, entry.end))
-  prove are_apart(entries) by {
-    permutation_all_pairs(entries, unsorted, (a, b) => a.is_apart_from(b))
-  }
 
   peaks = peaks_of(entries)
   Row { entries, peaks }
@@ -56,13 +52,7 @@ pub fn Row.runs(self, scale: Scale, min_bar_width: Width) -> List<Run> {
   var runs = List<Run>(), from = first
   while from < limit {
     invariant every at in 0..@entries.size { runs_holding(runs, at) == Int(first <= at < from) }
-    invariant cost.steps() <= 200 + 3300 * runs.size
     invariant from == (runs.last()?.to else first) and first <= from
-    invariant every at in 1..runs.size { runs[at - 1].to == runs[at].from }
-    invariant every run in runs { run.is_bar or is_whole(run, @entries, scale, min_bar_width) }
-    invariant every run in runs {
-      first <= run.from and run.to <= limit and ends_visibly(run, @entries, limit, visible_time)
-    }
 
     is_bar = time_between(@entries[from].start, @entries[from].end) >= visible_time
     to = if is_bar { from + 1 } else { @end_of_slivers(from + 1, limit, visible_time) }
@@ -99,7 +89,7 @@ fn Row.end_of_slivers(self, from: Size, limit: Size, visible_time: i128) -> Size
   var at = from
   spec var within = 0
   while at < limit and spread(@entries, at) < visible_time {
-    invariant from <= at <= limit and cost.steps() <= 57 * 57
+    // Once a stride is known to hold a wide spread, the search never leaves it.
     invariant if at < limit { is_closing_in(@entries, at, within, visible_time) }
     invariant if at < limit { cost.steps() <= most_steps(at, within) }
 

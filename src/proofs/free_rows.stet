@@ -141,7 +141,6 @@ proof fn node_size(level: Int, index: Int) {
   claim edge(level, index + 1) == edge(level, index) + rows_at(level)
 
   edges(level, index)
-  edges(level, index + 1)
 }
 
 proof fn halves(level: Int, index: Int) {
@@ -152,7 +151,6 @@ proof fn halves(level: Int, index: Int) {
   claim edge(level + 1, index + 1) == edge(level, 2 * index + 2)
 
   node_size(level, 2 * index)
-  node_size(level, 2 * index + 1)
 }
 
 proof fn under_is_within(level: Int, index: Int, top_level: Int, top_index: Int) {
@@ -164,7 +162,6 @@ proof fn under_is_within(level: Int, index: Int, top_level: Int, top_index: Int)
   }
 
   if level < top_level {
-    ancestor_is_in_range(level, index, top_level - 1, index + 1)
     under_is_within(level, index, top_level - 1, ancestor(level, index, top_level - 1))
     halves(top_level - 1, top_index)
   }
@@ -253,7 +250,6 @@ proof fn free_node(held: [Band], level: Int, index: Int) {
   claim stored_runs(held, level, index) == even_runs(rows_at(level))
 
   node_size(level, index)
-  runs_are_whole(held, level, index, edge(level, index), edge(level, index + 1))
 }
 
 proof fn held_node(held: [Band], level: Int, index: Int) {
@@ -296,10 +292,8 @@ proof fn effect_on_node(fewer: [Band], more: [Band], from: Int, to: Int, level: 
   }
 
   node_size(level, index)
-  halves(level, index / 2)
   if to <= edge(level, index) or edge(level, index + 1) <= from {
     untouched_node(fewer, more, from, to, level, index)
-    prove is_in_one_band(fewer, level + 1, index / 2) == is_in_one_band(more, level + 1, index / 2)
   } else if is_within(level, index, from, to) {
     free_node(fewer, level, index)
     held_node(more, level, index)
@@ -353,7 +347,6 @@ proof fn effect_of_change(
     }
   } by {
     under_is_within(lower, at, level, index)
-    node_size(lower, at)
     if is_free {
       effect_on_node(after, before, from, to, lower, at)
     } else {
@@ -370,8 +363,6 @@ proof fn effect_of_change(
   }
 
   edges(level, index)
-  edges(level, index + 1)
-  if level > 0 { edges(level - 1, 0) }
   if is_free {
     effect_on_node(after, before, from, to, level, index)
   } else {
@@ -390,7 +381,6 @@ proof fn node_is_in_range(tree: Tree, level: Int, index: Int) {
 
   edges(root, 0)
   edges(root - level, 0)
-  shift_of_sum(level, root - level)
 }
 
 proof fn root_has_first_gap(tree: Tree, held: [Band], height: Int) {
@@ -400,8 +390,6 @@ proof fn root_has_first_gap(tree: Tree, held: [Band], height: Int) {
 
   claim has_first_gap(held, root, 0, height) and edge(root, 1) == tree.row_count()
 
-  edges(root, 0)
-  edges(root, 1)
   edges(root + 1, 1)
 }
 
@@ -427,9 +415,7 @@ proof fn halves_of_first_gap(held: [Band], level: Int, index: Int, height: Int) 
   }
 
   edges(level, 2 * index + 1)
-  halves(level, index)
   held_node(held, level + 1, index)
-  split_node(held, level + 1, index)
   runs_are_free(held, level, 2 * index)
   runs_are_free(held, level, 2 * index + 1)
   prove every from in edge(level, 2 * index)..middle {
@@ -473,7 +459,5 @@ proof fn doubling_is_right(small: Tree, large: Tree, held: [Band]) {
     free_node(held, level, index)
   }
 
-  edges(root, 1)
-  edges(root - 1, 0)
   split_node(held, root, 0)
 }

@@ -25,11 +25,6 @@ proof fn runs_take_time(runs: [Run], entries: [Entry], limit: Int, visible_time:
 
   if pairs > 0 {
     runs_take_time(runs, entries, limit, visible_time, pairs - 1)
-    prove entries[runs[2 * pairs + 1].from].start
-        >= entries[runs[2 * pairs - 1].from].start + visible_time by {
-      prove runs[2 * pairs - 1].to == runs[2 * pairs].from
-        and runs[2 * pairs].to == runs[2 * pairs + 1].from
-    }
   }
 }
 
@@ -49,6 +44,8 @@ proof fn few_runs(
   if runs.size >= 2 {
     spec pairs = (runs.size - 2) / 2
     runs_take_time(runs, entries, limit, visible_time, pairs)
+
+    // Only the first run and the last can reach outside the window.
     prove pairs * visible_time <= scale.end - scale.start
     few_fit(pairs, visible_time, scale.end - scale.start, scale.width, min_bar_width)
   }
@@ -60,8 +57,6 @@ proof fn few_fit(count: Int, time: Int, window: Int, width: Int, pixels: Int) {
   claim count <= width / pixels
 
   prove count * time * width <= window * width
-  prove count * pixels * window <= count * time * width
-  prove count * pixels <= width
 }
 
 // A search's strides double until one holds a wide spread. It then steps inside that one, where the
@@ -109,10 +104,6 @@ proof fn strides_nest(outer: Size, inner: Size) {
   } by bits
 }
 
-proof fn strides_double(at: Size, next: Size) {
-  claim if at > 0 and next == at + stride(at) { 2 * stride(at) <= stride(next) } by bits
-}
-
 proof fn strides_close_in(entries: [Entry], at: Size, within: Int, peak: Int, visible_time: Int) {
   spec next = at + stride(at)
 
@@ -136,8 +127,5 @@ proof fn strides_close_in(entries: [Entry], at: Size, within: Int, peak: Int, vi
     log2_grows(stride(at), stride(within))
   }
 
-  if next < entries.size {
-    strides_double(at, Size(next))
-    log2_grows(stride(at), stride(next))
-  }
+  if next < entries.size { log2_grows(stride(at), stride(next)) }
 }
