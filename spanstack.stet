@@ -59,7 +59,7 @@ pub fn Layout.new(spans: [Span]) -> Layout fails BadSpan {
 
   claim if succeeds { result.spans == spans }
 
-  // No list of spans can crash or hang it. Its one recursion goes as deep as the rows' logarithm.
+  // No list of spans can crash or hang it. Its one recursion goes down a tree of at most 49 levels.
   claim never panics except ["deep recursion"]
   claim terminates
 
@@ -121,10 +121,15 @@ fn rows_of(spans: [Span], row_by_span: [Size], row_count: Size) -> List<Row> {
 pub fn Layout.row_count(self) -> Size { @rows.size }
 
 // Returns the row of the span at an index, or none if there's no such span. The top row is 0.
-pub fn Layout.row_of(self, index: Int) -> Size? { try @row_by_span.get(index) }
+pub fn Layout.row_of(self, index: Int) -> Size? {
+  claim result == if 0 <= index < @spans.size { some(@row_by_span[index]) } else { none }
+
+  try @row_by_span.get(index)
+}
 
 // Returns a view that's just long enough to show every span.
 pub fn Layout.overview(self, width: Int) -> View {
+  claim never panics
   claim result.start < result.end and result.width == width
   claim every index, each in @spans {
     result.has_row(@row_by_span[index]) and result.start <= each.start and each.end <= result.end
@@ -309,7 +314,9 @@ fn Layout.draw_run(self, run: Run, row: Size, view: View, scale: Scale, edit dra
 pub fn Layout.spans_in(self, clump: Clump) -> List<Size> {
   require clump.row < @rows.size, clump.first + clump.count <= @rows[clump.row].entries.size
   claim result.size == clump.count and every index in result { @row_of(index) == clump.row }
+  claim never panics
   claim result.all_distinct(index => index)
+  claim every at in 1..result.size { @spans[result[at - 1]].end <= @spans[result[at]].start }
   claim every index in 0..@spans.size { result.has(index) == @counts(clump, index) }
 
   @rows[clump.row].entries[clump.first..clump.first + clump.count].map(entry => entry.span)

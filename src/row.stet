@@ -24,7 +24,6 @@ pub fn Row.new(take entries: List<Entry>) -> Row {
   claim result.entries.all_distinct(entry => entry.span)
 
   entries.sort_by(entry => (entry.start, entry.end))
-
   peaks = peaks_of(entries)
   Row { entries, peaks }
 }
@@ -78,12 +77,12 @@ fn Row.window(self, scale: Scale) -> (Size, Size) {
 // Returns the first entry in from..limit whose spread is wide enough to see, or else `limit`.
 fn Row.end_of_slivers(self, from: Size, limit: Size, visible_time: i128) -> Size {
   require from <= limit <= @entries.size
+  proved require from > 0
   claim from <= result <= limit
   claim every at in from..result { spread_at(@entries, at) < visible_time }
   claim result == limit or spread_at(@entries, result) >= visible_time
 
   // However many slivers there are, it takes at most 57 strides at each of 57 levels.
-  proved require from > 0
   claim cost.steps() <= 57 * 57
 
   var at = from
