@@ -67,17 +67,35 @@ demo/ paints a build of 100,000 spans at three zooms, with tracks and labels:
 **Speed.** On one core, a million spans of requests were packed in 0.2 s, and 60 rows at 2,000 pixels were drawn in under 1 ms at each zoom. The slowest shape in test/million.stet, where all million run at once, took 2 s to pack. That whole script needs under 300 MB.
 
 ## What's proved, and what isn't
-Proved, for every call that returns:
-- A child is below its parent.
+The claims are on the functions in spanstack.stet, and `stet prove --list-claims` lists them. They're about the spans that you pass in and the drawing that you get back. None rests on a check at run time.
+
+Proved of `Layout.new`, for any list of spans:
+- It accepts all good spans and no bad ones, and a refusal names a span that has that fault.
+- A child is below its parent, and two spans in a row never overlap.
+- A family stays together: no other span comes inside its box of rows and time. It's in the rows of its root's track, and the tracks follow each other in the order of their ids.
+- There are never more rows than spans.
+- It ends, and doesn't panic.
+
+Proved of `draw`, for any layout and any view:
+- It refuses only an empty window or a width under 1, and doesn't panic.
+- Each span that's in the window, and in a row that you asked for, is exactly one bar if it's wide enough to see, and otherwise is counted in exactly one clump. No other span is drawn or counted.
 - At any zoom, a bar or a clump is in the row that the layout gave its spans.
-- A label is within its bar's or clump's pixels, and those are within the drawing's width.
-- When a row is split into bars and clumps, each of its spans in the window goes in exactly one, and none from outside does. A span is a bar of its own exactly when it's wide enough to see. The steps around that, which file each span in its row and copy the pieces into the drawing, are only tested not to lose or change any.
-- `draw` refuses only an empty window or a width under 1.
+- Its pixels are those that its spans' times fall in, within the drawing's width. Its label is those pixels less the padding, or none if that's too few.
+- Slivers merge unless a bar or a visible gap is between them.
+- A row has at most `2 * (width / min_bar_width) + 3` bars and clumps.
+- Bars and clumps are each listed from top to bottom, and in a row from earliest to latest.
+- It takes at most 300 steps for each row that you ask for and 3,400 for each bar or clump, however many spans there are. A step is about one pass of a loop, in Stet's model of work, so this isn't a limit on time.
 
-Checked each time that a layout is made, and also tested: spans in a row never overlap.
+It's also proved that `spans_in` lists just the spans that a clump counts, once each and earliest first, and that an overview's window and rows hold every span.
 
-Only tested, on examples and generated traces:
-- Families stay together, on their own track, and no row is empty.
-- Good spans are accepted, and bad ones are refused.
-- Bars and clumps are at the right pixels, and a clump takes in all the slivers that it should.
-- The drawing stays small, with a million spans too.
+Where the proofs stop:
+- They take Stet's own library, such as its sort, on trust. They don't cover running out of memory, or out of stack in the packing's one recursion, which is at most 49 calls deep.
+- `spans_in` checks at run time that the clump lies within one of the layout's rows, and panics if it doesn't. Every clump that this layout drew passes. One from another layout may pass too, and then gets the wrong spans.
+
+Only tested, on examples, generated traces and plain models:
+- Which row a family gets: each goes as high as it fits, in the order that NOTES.md gives, and no row is empty.
+- An overview is no longer than the trace.
+- Marks in a row share a pixel only where one of them is a single pixel wide.
+- Which `BadView` a bad view gets.
+
+test/million.stet runs a million spans in six shapes, and checks the limit on marks in every row that it draws. The times and the memory above are only measured, so nothing but that script's time limit would notice if packing got slower.
