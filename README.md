@@ -84,7 +84,7 @@ Proved of `draw`, for any layout and any view:
 - Slivers merge unless a bar or a visible gap is between them.
 - A row has at most `2 * (width / min_bar_width) + 3` bars and clumps.
 - Bars and clumps are each listed from top to bottom, and in a row from earliest to latest.
-- It takes at most 300 steps for each row that you ask for and 3,400 for each bar or clump, however many spans there are. A step is about one pass of a loop, in Stet's model of work, so this isn't a limit on time.
+- The search for a clump's end makes at most 3,249 passes of its loop, however many slivers there are. That nothing else in a frame visits each sliver is only tested.
 
 It's also proved that `spans_in` lists just the spans that a clump counts, once each and earliest first, and that an overview's window and rows hold every span.
 
@@ -98,4 +98,4 @@ Only tested, on examples, generated traces and plain models:
 - Marks in a row share a pixel only where one of them is a single pixel wide.
 - Which `BadView` a bad view gets.
 
-test/million.stet runs a million spans in six shapes, and checks the limit on marks in every row that it draws. The times and the memory above are only measured, so nothing but that script's time limit would notice if packing got slower.
+test/million.stet runs a million spans in six shapes, and checks the limit on marks in every row that it draws. It also checks that a clump of a million slivers takes at most 30 times as long to draw as one of a thousand. The times and the memory under Speed are only measured, and no test holds the package to them.

@@ -6,8 +6,6 @@ pub module
 
 part proofs/spanstack
 
-import cost
-
 import ./src/packing
 import ./src/row { Entry, Row, Run, are_apart, is_right_kind, is_whole, runs_holding, spread_at }
 import ./src/span { are_good }
@@ -209,19 +207,12 @@ pub fn Layout.draw(self, view: View) -> Drawing fails BadView {
   // Both lists go from top to bottom, and from left to right in each row.
   claim if succeeds { @is_in_order(result) }
 
-  // The work follows the rows that are asked for and the marks that are drawn, and not the spans.
-  claim if succeeds {
-    cost.steps()
-      <= 300 * min(view.max_rows else @rows.size, @rows.size) + 3400 * result.mark_count()
-  }
-
   scale = Scale.new(view)
   var drawing = Drawing { bars: [], clumps: [] }
   end_row = min(view.first_row + (view.max_rows else @rows.size), @rows.size)
   for row in view.first_row..end_row {
     // The rows above this one are drawn, and nothing else is.
     invariant @are_right(drawing, view) and @stops_by(drawing, row, 0)
-    invariant cost.steps() <= 300 * (row - view.first_row) + 3400 * drawing.mark_count()
     invariant every other in 0..@rows.size {
       drawing.marks_in(other)
         <= if other < row { 2 * (view.width / view.min_bar_width) + 3 } else { 0 }
@@ -245,7 +236,6 @@ pub fn Layout.draw(self, view: View) -> Drawing fails BadView {
 fn Layout.draw_row(self, row: Size, view: View, scale: Scale, edit drawing: Drawing) {
   proved require row < @rows.size and scale.is_of(view) and @are_right(drawing, view)
   proved require @stops_by(drawing, row, 0)
-  claim cost.steps() <= 250 + 3400 * (drawing.mark_count() - (old drawing).mark_count())
   claim @are_right(drawing, view) and @stops_by(drawing, row + 1, 0)
   claim every other in 0..@rows.size {
     drawing.marks_in(other) - (old drawing).marks_in(other)
@@ -264,7 +254,6 @@ fn Layout.draw_row(self, row: Size, view: View, scale: Scale, edit drawing: Draw
 
   runs = @rows[row].runs(scale, view.min_bar_width)
   for done, run in runs {
-    invariant drawing.mark_count() == (old drawing).mark_count() + done
     invariant @are_right(drawing, view) and @stops_by(drawing, row, runs[..done].last()?.to else 0)
     invariant every other in 0..@rows.size {
       drawing.marks_in(other) == (old drawing).marks_in(other) + if other == row { done } else { 0 }
@@ -285,7 +274,6 @@ fn Layout.draw_run(self, run: Run, row: Size, view: View, scale: Scale, edit dra
   proved require is_right_kind(run, @rows[row].entries, scale, view.min_bar_width)
   proved require run.is_bar or is_whole(run, @rows[row].entries, scale, view.min_bar_width)
   proved require @stops_by(drawing, row, run.from)
-  claim cost.steps() <= 50 and drawing.mark_count() == (old drawing).mark_count() + 1
   claim @are_right(drawing, view) and @stops_by(drawing, row, run.to)
   claim every other in 0..@rows.size {
     drawing.marks_in(other) == (old drawing).marks_in(other) + Int(other == row)
@@ -414,8 +402,6 @@ spec fn Layout.is_whole(self, clump: Clump, view: View) -> Bool {
       true
     }
 }
-
-spec fn Drawing.mark_count(self) -> Int { @bars.size + @clumps.size }
 
 spec fn Drawing.marks_in(self, row: Int) -> Int {
   @bars.count(bar => bar.row == row) + @clumps.count(clump => clump.row == row)

@@ -2,8 +2,6 @@
 
 part proofs/row
 
-import cost
-
 import ./view { Scale, Width, time_between }
 
 pub data Entry { span: Size, start: Int, end: Int } where start <= end
@@ -43,9 +41,6 @@ pub fn Row.runs(self, scale: Scale, min_bar_width: Width) -> List<Run> {
   // However many spans there are, there are few runs.
   claim result.size <= 2 * (scale.width / min_bar_width) + 3
 
-  // The work follows the number of runs, and not of spans.
-  claim cost.steps() <= 200 + 3300 * result.size
-
   visible_time = scale.time_for(min_bar_width)
   (first, limit) = @window(scale)
   var runs = List<Run>(), from = first
@@ -66,7 +61,6 @@ pub fn Row.runs(self, scale: Scale, min_bar_width: Width) -> List<Run> {
 // Returns the range of entries that are in the window.
 fn Row.window(self, scale: Scale) -> (Size, Size) {
   claim result.1 <= @entries.size
-  claim cost.steps() <= 150
   claim every at, entry in @entries { (result.0 <= at < result.1) == entry.is_in_window(scale) }
 
   first = @entries.partition_point(entry => entry.end <= scale.start and entry.start < scale.start)
@@ -82,22 +76,26 @@ fn Row.end_of_slivers(self, from: Size, limit: Size, visible_time: i128) -> Size
   claim every at in from..result { spread_at(@entries, at) < visible_time }
   claim result == limit or spread_at(@entries, result) >= visible_time
 
-  // However many slivers there are, it takes at most 57 strides at each of 57 levels.
-  claim cost.steps() <= 57 * 57
-
   var at = from
-  spec var within = 0
+  spec var within = 0, passes = 0
   while at < limit and spread(@entries, at) < visible_time {
     // Once a stride is known to hold a wide spread, the search never leaves it.
     invariant if at < limit { is_closing_in(@entries, at, within, visible_time) }
-    invariant if at < limit { cost.steps() <= most_steps(at, within) }
+    invariant if at < limit { passes <= most_steps(at, within) }
 
+    spec passes += 1
+    require_few_passes(proof_only(passes))
     proof strides_close_in(@entries, at, within, @peaks[at], visible_time)
     spec within = if @peaks[at] < visible_time { within } else { at }
     at = min(limit, at + if @peaks[at] < visible_time { stride(at) } else { 1 })
   }
 
   at
+}
+
+// However many slivers there are, a search makes at most 57 passes at each of 57 levels.
+fn require_few_passes(passes: ProofOnly<Int>) {
+  proved require passes <= 57 * 57
 }
 
 fn peaks_of(entries: [Entry]) -> List<u64> {

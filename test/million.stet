@@ -125,7 +125,33 @@ fn zoom_in(layout: Layout) -> (Duration, Int) {
   (slowest, most_marks)
 }
 
+// Returns the time for a hundred frames in which all of a row's slivers are one clump. It's the
+// best of many tries, so that a busy machine doesn't count.
+fn time_for_clump(slivers: Int) -> Duration {
+  layout = Layout.new(List.filled_by(slivers, at => Span { start: at, end: at + 1 }))
+  times = List.filled_by(30, _ => {
+    began = Clock.monotonic()
+    for frame in 0..100 {
+      drawing = layout.draw(layout.overview(100 + frame))
+      check(drawing.clumps.map(clump => clump.count) == [slivers], "the slivers are one clump")
+    }
+
+    Clock.monotonic() - began
+  })
+
+  times.min() else panic("there was a try")
+}
+
+// A frame that visited each sliver would take about a thousand times as long for a million as for a
+// thousand.
+fn check_slivers_are_skipped() {
+  (few, many) = (time_for_clump(1000), time_for_clump(million))
+  Console.print("100 frames of a clump took {few} for a thousand slivers, and {many} for a million")
+  check(many <= few * 30, "a frame doesn't visit each sliver")
+}
+
 fn main() {
+  check_slivers_are_skipped()
   for shape in Shape.all {
     spans = spans_of(shape)
     began = Clock.monotonic()
