@@ -155,38 +155,45 @@ fn Packer.stack_tracks(
     invariant tracks.size == at and every i, track in tracks { track.id == ids[i] }
     invariant are_in_order(tracks, row_count)
     invariant every track in tracks { holds_its_roots(track, @blocks, spans, row_by_span) }
-    invariant every index, span in spans {
-      if is_root_on(span, ids[..at]) { row_by_span[index] + @blocks[index].height <= row_count }
-    }
+    invariant roots_end_by(@blocks, spans, row_by_span, ids[..at], row_count)
 
     roots = roots_by_track[id]
     prove every index, span in spans { roots.has(index) == (span.place == :on_track(id)) }
     prove not ids[..at].has(id)
     proof track_adds_its_roots(old @blocks, @blocks, spans, ids[..at], id, roots)
     prove ids[..at + 1] == ids[..at] + [id]
-    prove rows_on(old @blocks, spans, ids[..at + 1])
-      <= rows_on(old @blocks, spans, roots_by_track.keys())
+    proof fewer_tracks_take_fewer_rows(old @blocks, spans, ids[..at + 1], roots_by_track.keys())
+    spec rows_before = row_by_span
+    spec blocks_before = @blocks
     track = Track { id, first_row: row_count, row_count: @stack(roots) }
-    spec before = row_by_span
-    for done, root in roots {
-      invariant row_by_span.size == before.size
-      invariant every index, row in row_by_span {
-        row
-          == if roots[..done].has(index) {
-            track.first_row + @blocks[index].offset
-          } else {
-            before[index]
-          }
-      }
-
-      row_by_span[root] = track.first_row + @blocks[root].offset
-    }
-
+    place_roots(edit row_by_span, roots, track, @blocks)
+    proof track_is_apart(
+      blocks_before,
+      @blocks,
+      spans,
+      rows_before,
+      row_by_span,
+      ids[..at],
+      track,
+      roots,
+    )
+    proof track_is_in_order(tracks, track)
     row_count += track.row_count
     tracks.push(track)
   }
 
+  proof fewer_tracks_take_fewer_rows(old @blocks, spans, ids, roots_by_track.keys())
   Packing { row_by_span, row_count, tracks }
+}
+
+fn place_roots(edit rows: List<Size>, roots: [Size], track: Track, blocks: [Block]) {
+  proved require rows.size == blocks.size and are_stacked(blocks, roots, track.row_count)
+  proved require track.first_row + track.row_count <= blocks.size
+  claim rows.size == blocks.size and every index, row in rows {
+    row == if roots.has(index) { track.first_row + blocks[index].offset } else { (old rows)[index] }
+  }
+
+  for root in roots { rows[root] = track.first_row + blocks[root].offset }
 }
 
 // Gives each child its row, from the roots down.
@@ -207,6 +214,8 @@ fn place_children(
   }
 
   for at, index in parents_first {
+    // Each block is inside its parent's, and so inside its root's.
+    invariant roots_fit(blocks, spans, rows, row_count)
     invariant every done in parents_first[..at] { rows[done] + blocks[done].height <= row_count }
 
     if spans[index].place is :under(parent) {

@@ -81,11 +81,12 @@ fn Row.end_of_slivers(self, from: Size, limit: Size, visible_time: i128) -> Size
   while at < limit and spread(@entries, at) < visible_time {
     // Once a stride is known to hold a wide spread, the search never leaves it.
     invariant if at < limit { is_closing_in(@entries, at, within, visible_time) }
+
     invariant if at < limit { passes <= most_steps(at, within) }
 
     spec passes += 1
-    require_few_passes(proof_only(passes))
     proof strides_close_in(@entries, at, within, @peaks[at], visible_time)
+    require_few_passes(proof_only(passes))
     spec within = if @peaks[at] < visible_time { within } else { at }
     at = min(limit, at + if @peaks[at] < visible_time { stride(at) } else { 1 })
   }

@@ -77,6 +77,18 @@ spec fn roots_are_apart(blocks: [Block], spans: [Span], rows: [Size], track_ids:
   }
 }
 
+spec fn roots_end_by(
+  blocks: [Block],
+  spans: [Span],
+  rows: [Size],
+  track_ids: [Int],
+  row: Int,
+) -> Bool {
+  blocks.size == rows.size == spans.size and every index, span in spans {
+    if is_root_on(span, track_ids) { rows[index] + blocks[index].height <= row }
+  }
+}
+
 spec fn holds_its_roots(track: Track, blocks: [Block], spans: [Span], rows: [Size]) -> Bool {
   blocks.size == rows.size == spans.size and every root, span in spans {
     if span.place == :on_track(track.id) {
@@ -146,6 +158,41 @@ spec fn are_nested(blocks: [Block], spans: [Span], rows: [Size]) -> Bool {
         }
       }
     }
+}
+
+// A new track's roots are apart from each other, and below those of the tracks before it.
+proof fn track_is_apart(
+  before: [Block],
+  blocks: [Block],
+  spans: [Span],
+  rows_before: [Size],
+  rows: [Size],
+  track_ids: [Int],
+  track: Track,
+  roots: [Size],
+) {
+  require roots_are_apart(before, spans, rows_before, track_ids), not track_ids.has(track.id)
+  require roots_end_by(before, spans, rows_before, track_ids, track.first_row)
+  require only_moved(before, blocks, roots), are_stacked(blocks, roots, track.row_count)
+  require every index, span in spans { roots.has(index) == (span.place == :on_track(track.id)) }
+  require rows.size == spans.size,
+    every index, row in rows {
+      row
+        == if roots.has(index) {
+          track.first_row + blocks[index].offset
+        } else {
+          rows_before[index]
+        }
+    }
+
+  claim roots_are_apart(blocks, spans, rows, track_ids + [track.id])
+  claim roots_end_by(blocks, spans, rows, track_ids + [track.id], track.first_row + track.row_count)
+  claim holds_its_roots(track, blocks, spans, rows)
+}
+
+proof fn track_is_in_order(tracks: [Track], track: Track) {
+  require are_in_order(tracks, track.first_row), every above in tracks { above.id < track.id }
+  claim are_in_order(tracks + [track], track.first_row + track.row_count)
 }
 
 proof fn blocks_are_nested(blocks: [Block], children: [List<Size>], spans: [Span], rows: [Size]) {
@@ -300,23 +347,35 @@ spec fn rows_on(blocks: [Block], spans: [Span], track_ids: [Int]) -> Int {
     .sum(index => if is_root_on(spans[index], track_ids) { height_of(blocks, index) } else { 0 })
 }
 
-spec fn height_among(blocks: [Block], indexes: [Size], count: Int) -> Int {
-  range_list(0, count).sum(index => if any listed in indexes { listed == index } {
-    height_of(blocks, index)
-  } else {
-    0
-  })
+spec fn height_if_among(blocks: [Block], indexes: [Size], index: Int) -> Int {
+  if any listed in indexes { listed == index } { height_of(blocks, index) } else { 0 }
 }
 
 proof fn total_by_index(blocks: [Block], indexes: [Size], count: Int) {
   require is_distinct(indexes), every index in indexes { index < count }
   decreases indexes.size
-  claim total_height(blocks, indexes) == height_among(blocks, indexes, count)
+  claim total_height(blocks, indexes)
+    == range_list(0, count).sum(index => height_if_among(blocks, indexes, index))
 
   if indexes.last() is some(last) {
-    total_by_index(blocks, indexes[..indexes.size - 1], count)
-    prove height_among(blocks, indexes, count)
-      == height_among(blocks, indexes[..indexes.size - 1], count) + height_of(blocks, last)
+    spec others = indexes[..indexes.size - 1]
+    total_by_index(blocks, others, count)
+
+    // The last index adds just its own term. Without these steps the search is a long one.
+    prove total_height(blocks, indexes) == total_height(blocks, others) + height_of(blocks, last)
+    prove height_if_among(blocks, others, last) == 0
+    prove height_if_among(blocks, indexes, last) == height_of(blocks, last)
+    prove every index in 0..count {
+      index == last
+        or height_if_among(blocks, indexes, index) == height_if_among(blocks, others, index)
+    }
+
+    sum_differs_at(
+      range_list(0, count),
+      last,
+      index => height_if_among(blocks, indexes, index),
+      index => height_if_among(blocks, others, index),
+    )
   }
 }
 
@@ -334,6 +393,18 @@ proof fn children_are_loose(
   claim blocks[parent].height <= loose_rows(blocks, spans, [parent] + parents)
 
   total_by_index(blocks, children[parent], spans.size)
+
+  // The parent's own block is one of the loose ones.
+  sum_le(
+    range_list(0, spans.size),
+    index => height_if_among(blocks, [parent], index),
+    index => if is_under_any(spans[index], [parent] + parents) {
+      0
+    } else {
+      height_of(blocks, index)
+    },
+  )
+  total_by_index(blocks, [parent], spans.size)
 }
 
 proof fn enclosing_adds_no_rows(
@@ -366,4 +437,9 @@ proof fn track_adds_its_roots(
     == rows_on(before, spans, track_ids) + total_height(blocks, roots)
 
   total_by_index(blocks, roots, spans.size)
+}
+
+proof fn fewer_tracks_take_fewer_rows(blocks: [Block], spans: [Span], fewer: [Int], more: [Int]) {
+  require every id in fewer { more.has(id) }
+  claim rows_on(blocks, spans, fewer) <= rows_on(blocks, spans, more)
 }

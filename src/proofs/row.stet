@@ -69,7 +69,10 @@ spec fn is_closing_in(entries: [Entry], at: Int, within: Int, visible_time: Int)
 }
 
 spec fn most_steps(at: Int, within: Int) -> Int {
+  opaque
+
   require 0 <= within <= 1 << 56, 0 <= at <= 1 << 56
+  claim if within == 0 { result >= 0 }
 
   ceiling = if within == 0 { 57 } else { log2(stride(within)) }
   57 * (57 - ceiling) + log2(stride(at))
