@@ -147,11 +147,10 @@ fn Packer.stack_tracks(
 
   var row_by_span = List.filled(@blocks.size, Size(0)), row_count = 0, tracks = List<Track>()
   ids = roots_by_track.keys().sorted()
-  proof permutation_distinct(ids, roots_by_track.keys(), id => id)
   for at, id in ids {
-    invariant only_roots_moved(old @blocks, @blocks, spans) and @running.is_empty()
-    invariant 0 <= row_count <= rows_on(old @blocks, spans, ids[..at])
+    // The roots on the tracks that are done are apart from each other.
     invariant roots_are_apart(@blocks, spans, row_by_span, ids[..at])
+    invariant 0 <= row_count <= rows_on(old @blocks, spans, ids[..at])
     invariant tracks.size == at and every i, track in tracks { track.id == ids[i] }
     invariant are_in_order(tracks, row_count)
     invariant every track in tracks { holds_its_roots(track, @blocks, spans, row_by_span) }
@@ -159,9 +158,7 @@ fn Packer.stack_tracks(
 
     roots = roots_by_track[id]
     prove every index, span in spans { roots.has(index) == (span.place == :on_track(id)) }
-    prove not ids[..at].has(id)
     proof track_adds_its_roots(old @blocks, @blocks, spans, ids[..at], id, roots)
-    prove ids[..at + 1] == ids[..at] + [id]
     proof fewer_tracks_take_fewer_rows(old @blocks, spans, ids[..at + 1], roots_by_track.keys())
     spec rows_before = row_by_span
     spec blocks_before = @blocks
@@ -177,12 +174,10 @@ fn Packer.stack_tracks(
       track,
       roots,
     )
-    proof track_is_in_order(tracks, track)
     row_count += track.row_count
     tracks.push(track)
   }
 
-  proof fewer_tracks_take_fewer_rows(old @blocks, spans, ids, roots_by_track.keys())
   Packing { row_by_span, row_count, tracks }
 }
 

@@ -190,11 +190,6 @@ proof fn track_is_apart(
   claim holds_its_roots(track, blocks, spans, rows)
 }
 
-proof fn track_is_in_order(tracks: [Track], track: Track) {
-  require are_in_order(tracks, track.first_row), every above in tracks { above.id < track.id }
-  claim are_in_order(tracks + [track], track.first_row + track.row_count)
-}
-
 proof fn blocks_are_nested(blocks: [Block], children: [List<Size>], spans: [Span], rows: [Size]) {
   require are_children(children, spans, spans.size), are_enclosed(blocks, children, spans)
   require rows.size == spans.size
@@ -361,14 +356,8 @@ proof fn total_by_index(blocks: [Block], indexes: [Size], count: Int) {
     spec others = indexes[..indexes.size - 1]
     total_by_index(blocks, others, count)
 
-    // The last index adds just its own term. Without these steps the search is a long one.
+    // The last index adds just its own term.
     prove total_height(blocks, indexes) == total_height(blocks, others) + height_of(blocks, last)
-    prove height_if_among(blocks, others, last) == 0
-    prove height_if_among(blocks, indexes, last) == height_of(blocks, last)
-    prove every index in 0..count {
-      index == last
-        or height_if_among(blocks, indexes, index) == height_if_among(blocks, others, index)
-    }
 
     sum_differs_at(
       range_list(0, count),
