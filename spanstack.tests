@@ -1,3 +1,6 @@
+import sim
+import tasks
+
 import ./src/samples { Sketch, Tick, trace_of }
 
 // A request that makes a hundred short queries, and then one long call.
@@ -54,6 +57,19 @@ test "only the rows that are asked for are drawn, and they keep their numbers" {
   expect layout.draw(View { ..whole, first_row: 4 }).bars.map(bar => bar.row) == [4]
   expect layout.draw(View { ..whole, first_row: 7 }).bars.is_empty()
   expect layout.draw(View { ..whole, max_rows: 0 }).bars.is_empty()
+}
+
+// Returns none if `spans_in` refuses the clump.
+fn try_spans_in(layout: Layout, clump: Clump) -> List<Size>? {
+  sim.allow_panics(1)
+  tasks.isolated(() => some(layout.spans_in(clump))) catch _ { none }
+}
+
+test "a clump that was drawn before a span was added isn't given that span" {
+  slivers: List<Span> = [Span { start: 500, end: 501 }, Span { start: 501, end: 502 }]
+  stale = Layout.new(slivers).draw(View { start: 0, end: 1000, width: 100 }).clumps[0]
+  layout = Layout.new(slivers + [Span { start: 0, end: 400 }])
+  expect try_spans_in(layout, stale) is none
 }
 
 test "an overview runs from the first start to the last end" {
