@@ -307,6 +307,10 @@ pub fn Layout.spans_in(self, clump: Clump) -> List<Size> {
   claim every at in 1..result.size { @spans[result[at - 1]].end <= @spans[result[at]].start }
   claim every index in 0..@spans.size { result.has(index) == @counts(clump, index) }
 
+  // Wherever the clump came from, the spans that are listed take just the time that it shows.
+  claim result.first() is some(first) and @spans[first].start == clump.start
+  claim result.last() is some(last) and @spans[last].end == clump.end
+
   @rows[clump.row].entries[clump.first..clump.first + clump.count].map(entry => entry.span)
 }
 
