@@ -51,7 +51,7 @@ demo/ paints a build of 100,000 spans at three zooms, with tracks and labels:
 | `layout.row_of(index)`, `layout.row_count()` | Give a span's row, from 0 at the top, and how many rows there are. |
 | `layout.tracks` | Each track's `id`, `first_row` and `row_count`, in the order of their ids. |
 
-**Spans.** Times are Ints in any unit, and nanoseconds since 1970 stay exact. A span is known by its index in your list, so keep names and colors in a list beside it. Its place is `:on_track(id)` or `:under(parent_index)`. A child may start before its parent, or outlast it. To add spans, make a new layout.
+**Spans.** Times are Ints in any unit, and nanoseconds since 1970 stay exact. A span is known by its index in your list, so keep names and colors in a list beside it. Its place is `:on_track(id)` or `:under(parent_index)`. A child may start before its parent, or outlast it. To add spans, make a new layout, and draw it before you call `spans_in`, which can panic on an old layout's clump.
 
 **Views.** Besides `start`, `end` and `width`, a `View` has these options. Widths are in pixels.
 
@@ -67,7 +67,7 @@ demo/ paints a build of 100,000 spans at three zooms, with tracks and labels:
 **Speed.** On one core, a million spans of requests were packed in 0.2 s, and 60 rows at 2,000 pixels were drawn in under 1 ms at each zoom. The slowest shape in test/million.stet, where all million run at once, took 2 s to pack. That whole script needs under 300 MB.
 
 ## What's proved, and what isn't
-The claims are on the functions in spanstack.stet, and `stet prove --list-claims` lists them. They're about the spans that you pass in and the drawing that you get back. None rests on a check at run time. A program that adds the package proves some of them again, which takes about ten seconds the first time.
+The claims are on the functions in spanstack.stet, and `stet prove --list-claims` lists them. They're about the spans that you pass in and the drawing that you get back. Only those on `spans_in` rest on a check at run time. A program that adds the package proves some of them again, which takes about ten seconds the first time.
 
 Proved of `Layout.new`, for any list of spans:
 - It accepts all good spans and no bad ones, and a refusal names a span that has that fault.
@@ -90,7 +90,7 @@ It's also proved that `spans_in` lists just the spans that a clump counts, once 
 
 Where the proofs stop:
 - They take Stet's own library, such as its sort, on trust. They don't cover running out of memory, or out of stack in the packing's one recursion, which is at most 49 calls deep.
-- `spans_in` checks at run time that the clump lies within one of the layout's rows, and panics if it doesn't. Every clump that this layout drew passes. One from another layout may pass too, and then gets the wrong spans.
+- `spans_in` checks on every call that the layout's spans at the clump's position start and end when the clump does, and panics if they don't. It's proved that every clump that this layout drew passes. One from another layout passes if its position and times happen to match, and then gets this layout's spans there.
 
 Only tested, on examples, generated traces and plain models:
 - Which row a family gets: each goes as high as it fits, in the order that NOTES.md gives, and no row is empty.

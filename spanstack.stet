@@ -197,6 +197,11 @@ pub fn Layout.draw(self, view: View) -> Drawing fails BadView {
     every clump in result.clumps { @is_whole(clump, view) }
   }
 
+  // `spans_in` accepts every clump.
+  claim if succeeds {
+    every clump in result.clumps { @matches(clump) }
+  }
+
   // However many spans a row has, it has few bars and clumps.
   claim if succeeds {
     every row in 0..@rows.size {
@@ -300,7 +305,7 @@ fn Layout.draw_run(self, run: Run, row: Size, view: View, scale: Scale, edit dra
 // Returns the indexes of the spans that a clump counts, earliest first. The clump has to be one
 // that this layout drew.
 pub fn Layout.spans_in(self, clump: Clump) -> List<Size> {
-  require clump.row < @rows.size, clump.first + clump.count <= @rows[clump.row].entries.size
+  require @matches(clump)
   claim result.size == clump.count and every index in result { @row_of(index) == clump.row }
   claim never panics
   claim result.all_distinct(index => index)
@@ -312,6 +317,15 @@ pub fn Layout.spans_in(self, clump: Clump) -> List<Size> {
   claim result.last() is some(last) and @spans[last].end == clump.end
 
   @rows[clump.row].entries[clump.first..clump.first + clump.count].map(entry => entry.span)
+}
+
+// True if the spans at a clump's position start and end when it does. The position alone could name
+// other spans, if the clump is from an older layout.
+fn Layout.matches(self, clump: Clump) -> Bool {
+  clump.count > 0
+    and @rows.get(clump.row) is some(row)
+    and row.entries.get(clump.first)?.start == clump.start
+    and row.entries.get(clump.first + clump.count - 1)?.end == clump.end
 }
 
 // The claims above are written in these terms.
