@@ -86,7 +86,7 @@ Proved of `draw`, for any layout and any view:
 - Bars and clumps are each listed from top to bottom, and in a row from earliest to latest.
 - The search for a clump's end makes at most 3,249 passes of its loop, however many slivers there are. That nothing else in a frame visits each sliver is only tested.
 
-It's also proved that `spans_in` lists just the spans that a clump counts, once each and earliest first, and that an overview's window and rows hold every span.
+It's also proved that `spans_in` lists just the spans that a clump counts, once each and earliest first. An overview is proved to hold every span and to have the default options. It runs from the first start to the last end, or for one unit if the trace takes no time.
 
 Where the proofs stop:
 - They take Stet's own library, such as its sort, on trust. They don't cover running out of memory, or out of stack in the packing's one recursion, which is at most 49 calls deep.
@@ -94,7 +94,6 @@ Where the proofs stop:
 
 Only tested, on examples, generated traces and plain models:
 - Which row a family gets: each goes as high as it fits, in the order that NOTES.md gives, and no row is empty.
-- An overview is no longer than the trace.
 - Marks in a row share a pixel only where one of them is a single pixel wide.
 - Which `BadView` a bad view gets.
 

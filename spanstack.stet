@@ -128,10 +128,15 @@ pub fn Layout.row_of(self, index: Int) -> Size? {
 // Returns a view that's just long enough to show every span.
 pub fn Layout.overview(self, width: Int) -> View {
   claim never panics
-  claim result.start < result.end and result.width == width
+  claim result.start < result.end and result == View { start: result.start, end: result.end, width }
   claim every index, each in @spans {
     result.has_row(@row_by_span[index]) and result.start <= each.start and each.end <= result.end
   }
+
+  // It's no longer than the trace, unless that takes no time.
+  claim result.end - result.start == 1
+    or ((any each in @spans { each.start == result.start })
+      and any each in @spans { each.end == result.end })
 
   start = @rows.filter_map(row => row.entries.first()?.start).min() else 0
   end = @rows.filter_map(row => row.entries.last()?.end).max() else 0
@@ -141,6 +146,14 @@ pub fn Layout.overview(self, width: Int) -> View {
     prove row.entries.last() is some(last) and each.end <= last.end and last.end <= end
   }
 
+  prove every row in @rows {
+    every entry in row.entries {
+      any each in @spans { each.start == entry.start and each.end == entry.end }
+    }
+  }
+
+  prove start == end or any row in @rows { row.entries.first()?.start == start }
+  prove start == end or any row in @rows { row.entries.last()?.end == end }
   if start < end { return View { start, end, width } }
 
   // A window can't be empty, so a trace that takes no time gets one unit.
