@@ -77,7 +77,7 @@ Proved of `Layout.new`, for any list of spans:
 - It ends, and doesn't panic.
 
 Proved of `draw`, for any layout and any view:
-- It refuses only an empty window or a width under 1, and doesn't panic.
+- It refuses only an empty window or a width under 1, and a refusal names a fault that the view has. It ends, and doesn't panic.
 - Each span that's in the window, and in a row that you asked for, is exactly one bar if it's wide enough to see, and otherwise is counted in exactly one clump. No other span is drawn or counted.
 - At any zoom, a bar or a clump is in the row that the layout gave its spans.
 - Its pixels are those that its spans' times fall in, within the drawing's width. Its label is those pixels less the padding, or none if that's too few.
@@ -95,6 +95,5 @@ Where the proofs stop:
 Only tested, on examples, generated traces and plain models:
 - Which row a family gets: each goes as high as it fits, in the order that NOTES.md gives, and no row is empty.
 - Marks in a row share a pixel only where one of them is a single pixel wide.
-- Which `BadView` a bad view gets.
 
 test/million.stet runs a million spans in six shapes, and checks the limit on marks in every row that it draws. It also checks that a clump of a million slivers takes at most 30 times as long to draw as one of a thousand. The times and the memory under Speed are only measured, and no test holds the package to them.

@@ -168,7 +168,9 @@ pub fn Layout.overview(self, width: Int) -> View {
 // on how many spans are in each clump.
 pub fn Layout.draw(self, view: View) -> Drawing fails BadView {
   claim fails == (view.end <= view.start or view.width < 1)
+  claim if fails problem { problem.is_true_of(view) }
   claim never panics
+  claim terminates
 
   // Each span in view is one bar if it's wide enough to see, and otherwise is in one clump. No
   // other span is in either.

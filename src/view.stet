@@ -97,6 +97,14 @@ pub fn Scale.pixels(self, start: Int, end: Int) -> Pixels {
 
 // The claims about a drawing are written in these terms.
 
+// True if the view has the fault that a failure says.
+pub spec fn BadView.is_true_of(self, view: View) -> Bool {
+  match self {
+    :empty_window => view.end <= view.start
+    :no_width => view.width < 1
+  }
+}
+
 pub spec fn Scale.is_of(self, view: View) -> Bool {
   @start == view.start and @end == view.end and @width == view.width
 }
