@@ -81,6 +81,7 @@ Proved of `draw`, for any layout and any view:
 - Each span that's in the window, and in a row that you asked for, is exactly one bar if it's wide enough to see, and otherwise is counted in exactly one clump. No other span is drawn or counted.
 - At any zoom, a bar or a clump is in the row that the layout gave its spans.
 - Its pixels are those that its spans' times fall in, within the drawing's width. Its label is those pixels less the padding, or none if that's too few.
+- Marks whose times don't overlap share at most one pixel, and only if one of them is a single pixel wide.
 - Slivers merge unless a bar or a visible gap is between them.
 - A row has at most `2 * (width / min_bar_width) + 3` bars and clumps.
 - Bars and clumps are each listed from top to bottom, and in a row from earliest to latest.
@@ -94,6 +95,5 @@ Where the proofs stop:
 
 Only tested, on examples, generated traces and plain models:
 - Which row a family gets: each goes as high as it fits, in the order that NOTES.md gives, and no row is empty.
-- Marks in a row share a pixel only where one of them is a single pixel wide.
 
 test/million.stet runs a million spans in six shapes, and checks the limit on marks in every row that it draws. It also checks that a clump of a million slivers takes at most 30 times as long to draw as one of a thousand. The times and the memory under Speed are only measured, and no test holds the package to them.

@@ -95,6 +95,16 @@ pub fn Scale.pixels(self, start: Int, end: Int) -> Pixels {
   Pixels { x, width: max(@x_of(end) - x, 1) }
 }
 
+// Stretches of time that follow each other share at most one pixel, which is all of one of them.
+pub proof fn neighbors_barely_overlap(scale: Scale, earlier: (Int, Int), later: (Int, Int)) {
+  spec left = scale.pixels(earlier.0, earlier.1)
+  spec right = scale.pixels(later.0, later.1)
+
+  require earlier.0 <= earlier.1 <= later.0 <= later.1
+
+  claim left.x + left.width - right.x <= if min(left.width, right.width) == 1 { 1 } else { 0 }
+}
+
 // The claims about a drawing are written in these terms.
 
 // True if the view has the fault that a failure says.
