@@ -162,8 +162,11 @@ fn model_rows(spans: [Span]) -> List<Int> {
 test "each span gets the row that the model gives it" (sketches: List<Sketch>, seed: u8) {
   // In coarser units, most spans tie with another.
   unit = each(1, 20)
+
+  // Far from 0, a float couldn't tell these times apart.
+  origin = each(0, Int.min_value(), Int.max_value() - 80)
   spans = trace_of(sketches, seed)
-    .map(span => Span { ..span, start: span.start / unit, end: span.end / unit })
+    .map(span => Span { ..span, start: origin + span.start / unit, end: origin + span.end / unit })
 
   expect rows(spans).map(row => Int(row)) == model_rows(spans)
 }
