@@ -51,7 +51,7 @@ demo/ paints a build of 100,000 spans at three zooms, with tracks and labels:
 | `layout.row_of(index)`, `layout.row_count()` | Give a span's row, from 0 at the top, and how many rows there are. |
 | `layout.tracks` | Each track's `id`, `first_row` and `row_count`, in the order of their ids. |
 
-**Spans.** Times are Ints in any unit, and nanoseconds since 1970 stay exact. A span is known by its index in your list, so keep names and colors in a list beside it. Its place is `:on_track(id)` or `:under(parent_index)`. A child may start before its parent, or outlast it. To add spans, make a new layout, and draw it before you call `spans_in`, which can panic on an old layout's clump.
+**Spans.** Times are Ints in any unit, and nanoseconds since 1970 stay exact. A span is known by its index in your list, so keep names and colors in a list beside it. Its place is `:on_track(id)` or `:under(parent_index)`, and by default track 0. A child may start before its parent, or outlast it. To add spans, make a new layout, and draw it before you call `spans_in`, which can panic on an old layout's clump.
 
 **Views.** Besides `start`, `end` and `width`, a `View` has these options. Widths are in pixels.
 
@@ -95,5 +95,6 @@ Where the proofs stop:
 
 Only tested, on examples, generated traces and plain models:
 - Which row a family gets: each goes as high as it fits, in the order that NOTES.md gives, and no row is empty.
+- The defaults' values, and the wording of refusals.
 
 test/million.stet runs a million spans in six shapes, and checks the limit on marks in every row that it draws. It also checks that a clump of a million slivers takes at most 30 times as long to draw as one of a thousand. The times and the memory under Speed are only measured, and no test holds the package to them.

@@ -95,6 +95,22 @@ test "a layout may have no spans" {
   expect layout.draw(View { start: 0, end: 1, width: 1 }) == Drawing { bars: [], clumps: [] }
 }
 
+test "the defaults are those in the README" {
+  expect Span { start: 0, end: 1 }.place == :on_track(0)
+
+  plain = View { start: 0, end: 1, width: 1 }
+  expect plain.first_row == 0 and plain.max_rows is none
+  expect (plain.min_bar_width, plain.label_padding, plain.min_label_width) == (2, 4, 16)
+}
+
+test "a refusal says what's wrong" {
+  expect "{BadSpan.ends_before_start(3)}" == "span 3 ends before it starts"
+  expect "{BadSpan.missing_parent(3)}" == "the parent of span 3 isn't in the list"
+  expect "{BadSpan.circular_parents(3)}" == "the ancestors of span 3 go in a circle"
+  expect "{BadView.empty_window}" == "the window has to end after it starts"
+  expect "{BadView.no_width}" == "the drawing has to be at least one pixel wide"
+}
+
 // Views of a generated trace, at zooms where some of its spans are slivers and some aren't.
 type Small = Int where 1 <= it <= 4
 type Medium = Int where 1 <= it <= 80
