@@ -164,8 +164,8 @@ pub fn Layout.overview(self, width: Int) -> View {
   }
 }
 
-// Returns what to draw. The time that it takes follows the size of the drawing, and barely depends
-// on how many spans are in each clump.
+// Returns what to draw. The time that it takes follows the rows that are asked for and the size of
+// the drawing. It barely depends on how many spans are in each clump, or out of view.
 pub fn Layout.draw(self, view: View) -> Drawing fails BadView {
   claim fails == (view.end <= view.start or view.width < 1)
   claim if fails problem { problem.is_true_of(view) }

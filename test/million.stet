@@ -2,7 +2,7 @@
 // of the shapes would take a simpler design quadratic time, or overflow its stack.
 
 import random
-import spanstack { Drawing, Layout, Span, View }
+import spanstack { BadView, Drawing, Layout, Span, View }
 
 const million = 1_000_000
 const width = 2000
@@ -125,33 +125,55 @@ fn zoom_in(layout: Layout) -> (Duration, Int) {
   (slowest, most_marks)
 }
 
-// Returns the time for a hundred frames in which all of a row's slivers are one clump. It's the
-// best of many tries, so that a busy machine doesn't count.
-fn time_for_clump(slivers: Int) -> Duration {
-  layout = Layout.new(List.filled_by(slivers, at => Span { start: at, end: at + 1 }))
+// Returns the time for a hundred frames. It's the best of many tries, so that a busy machine
+// doesn't count.
+fn time_frames(draw_frame: fn(Int) fails BadView) -> Duration {
   times = List.filled_by(30, _ => {
     began = Clock.monotonic()
-    for frame in 0..100 {
-      drawing = layout.draw(layout.overview(100 + frame))
-      check(drawing.clumps.map(clump => clump.count) == [slivers], "the slivers are one clump")
-    }
-
+    for frame in 0..100 { draw_frame(frame) }
     Clock.monotonic() - began
   })
 
   times.min() else panic("there was a try")
 }
 
-// A frame that visited each sliver would take about a thousand times as long for a million as for a
-// thousand.
-fn check_slivers_are_skipped() {
-  (few, many) = (time_for_clump(1000), time_for_clump(million))
-  Console.print("100 frames of a clump took {few} for a thousand slivers, and {many} for a million")
-  check(many <= few * 30, "a frame doesn't visit each sliver")
+// Each of these draws as much of a million spans as of a thousand.
+type Scene = one_clump | middle_of_long_row | middle_of_tall_trace
+
+fn time_scene(scene: Scene, count: Int) -> Duration {
+  layout = Layout.new(List.filled_by(count, at => {
+    Span { start: at, end: if scene == :middle_of_tall_trace { 2 * count } else { at + 1 } }
+  }))
+
+  time_frames(frame => {
+    middle = count / 2 + frame
+    match scene {
+      :one_clump => {
+        drawing = layout.draw(layout.overview(100 + frame))
+        check(drawing.clumps.map(clump => clump.count) == [count], "the slivers are one clump")
+      }
+      :middle_of_long_row => {
+        view = View { start: middle, end: middle + 10, width }
+        check(layout.draw(view).bars.size == 10, "ten spans are in the window")
+      }
+      :middle_of_tall_trace => {
+        view = View { start: 0, end: count, width, first_row: middle, max_rows: 10 }
+        check(layout.draw(view).bars.size == 10, "ten rows are drawn")
+      }
+    }
+  })
+}
+
+// A frame that visited each sliver, or what's out of view, would take about a thousand times as
+// long for a million spans as for a thousand.
+fn check_spans_are_skipped(scene: Scene) {
+  (few, many) = (time_scene(scene, 1000), time_scene(scene, million))
+  Console.print("{scene}: 100 frames took {few} for a thousand spans, and {many} for a million")
+  check(many <= few * 30, "a frame doesn't visit each span")
 }
 
 fn main() {
-  check_slivers_are_skipped()
+  for scene in Scene.all { check_spans_are_skipped(scene) }
   for shape in Shape.all {
     spans = spans_of(shape)
     began = Clock.monotonic()
