@@ -97,4 +97,4 @@ Only tested, on examples, generated traces and plain models:
 - Which row a family gets: each goes as high as it fits, in the order that NOTES.md gives, and no row is empty.
 - The defaults' values, and the wording of refusals.
 
-test/million.stet runs a million spans in six shapes, and checks the limit on marks in every row that it draws. It also checks that a frame takes at most 30 times as long for a million spans as for a thousand, whether it shows one clump, ten spans of a long row, or ten rows of a tall trace. The times and the memory under Speed are only measured, and no test holds the package to them.
+test/million.stet runs a million spans in seven shapes. It checks the limit on marks in every row that it draws, and that packing takes no longer than 500 sorts of a million spans. It also checks that a frame takes at most 30 times as long for a million spans as for a thousand, whether it shows one clump, ten spans of a long row, or ten rows of a tall trace. The times and the memory under Speed are only measured, and no test holds the package to them.

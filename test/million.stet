@@ -8,7 +8,7 @@ const million = 1_000_000
 const width = 2000
 const rows_on_screen = 60
 
-type Shape = requests | one_row | all_at_once | deep | ragged | random_tree
+type Shape = requests | one_row | all_at_once | deep | ragged | many_tracks | random_tree
 
 fn spans_of(shape: Shape) -> List<Span> {
   var rng = random.new(1)
@@ -19,6 +19,7 @@ fn spans_of(shape: Shape) -> List<Span> {
       List.filled_by(million, at => Span { start: at, end: million + rng.below(million) })
     :deep => List.filled_by(million, deep_span)
     :ragged => List.filled_by(million, ragged_span)
+    :many_tracks => List.filled_by(million, at => Span { start: 0, end: at, place: :on_track(-at) })
     :random_tree => List.filled_by(million, at => {
       start = rng.below(million)
       Span {
@@ -172,13 +173,28 @@ fn check_spans_are_skipped(scene: Scene) {
   check(many <= few * 30, "a frame doesn't visit each span")
 }
 
+// This is the yardstick for packing, so that its limit suits any machine.
+fn time_sort() -> Duration {
+  var spans = spans_of(:all_at_once)
+  began = Clock.monotonic()
+  spans.sort_by(span => (span.end, span.start))
+  took = Clock.monotonic() - began
+  check(spans[0].end <= spans[1].end, "the spans were sorted")
+  took
+}
+
 fn main() {
   for scene in Scene.all { check_spans_are_skipped(scene) }
+
+  sort_time = time_sort()
+  Console.print("sorting a million spans took {sort_time}")
   for shape in Shape.all {
     spans = spans_of(shape)
     began = Clock.monotonic()
     layout = Layout.new(spans)
-    Console.print("{shape}: {layout.row_count()} rows in {Clock.monotonic() - began}")
+    pack_time = Clock.monotonic() - began
+    Console.print("{shape}: {layout.row_count()} rows in {pack_time}")
+    check(pack_time <= sort_time * 500, "packing is far from quadratic")
     check_rules(spans, layout)
     (slowest, most_marks) = zoom_in(layout)
     Console.print("  a frame took at most {slowest} and {most_marks} marks")
