@@ -1,3 +1,4 @@
+import spanstack { Span }
 import system { FakeLog, FakeStdout }
 
 test "the picture has names and counts, and is far smaller than its trace" {
@@ -9,4 +10,29 @@ test "the picture has names and counts, and is far smaller than its trace" {
     and picture.contains(">step ")
     and picture.contains(">×")
   expect picture.count("<rect") < build_trace.make().spans.size / 100
+}
+
+fn attribute(element: Str, name: Str) -> Str {
+  rest = element.cut_text(" {name}='").1 else panic("a box has that attribute")
+  rest.cut('\'').0
+}
+
+// Returns the color that each pixel of the top row ends up with.
+fn top_row_colors(layout: Layout, view: View, span_count: Size) -> List<Text> {
+  var colors = List<Text>.filled(view.width, "white")
+  for part in panel(layout, List<Text>.filled(span_count, "step"), view) {
+    element = part.text()
+    if not element.starts_with("<rect") or attribute(element, "y") != "{top_of(0)}" { continue }
+    left = attribute(element, "x").to_int() else panic("it's a number")
+    painted = attribute(element, "width").to_int() else panic("it's a number")
+    for x in left..min(left + painted, view.width) { colors[x] = attribute(element, "fill") }
+  }
+
+  colors
+}
+
+test "a bar that's just wide enough to see isn't hidden by the sliver before it" {
+  layout = Layout.new([Span { start: 10, end: 12 }, Span { start: 12, end: 32 }])
+  colors = top_row_colors(layout, View { start: 0, end: 100, width: 10 }, 2)
+  expect colors.has(clump_color) and colors.has(bar_colors[1])
 }
