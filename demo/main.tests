@@ -36,3 +36,30 @@ test "a bar that's just wide enough to see isn't hidden by the sliver before it"
   colors = top_row_colors(layout, View { start: 0, end: 100, width: 10 }, 2)
   expect colors.has(clump_color) and colors.has(bar_colors[1])
 }
+
+type Length = Int where 0 <= it <= 12
+
+test "every clump shows, and so does every bar with a pixel of its own" (lengths: List<Length>) {
+  var spans = List<Span>(), now = -5
+  for length in lengths {
+    spans.push(Span { start: now, end: now + length })
+    now += length
+  }
+
+  (layout, view) = (Layout.new(spans), View { start: 0, end: 60, width: 20 })
+  drawing = layout.draw(view)
+  colors = top_row_colors(layout, view, spans.size)
+  expect drawing.clumps.all(clump => colors[clump.pixels.x] == clump_color)
+
+  var marks_at = List.filled(view.width, 0)
+  for pixels in drawing.bars.map(bar => bar.pixels) + drawing.clumps.map(clump => clump.pixels) {
+    for x in pixels.x..pixels.x + pixels.width { marks_at[x] += 1 }
+  }
+
+  for bar in drawing.bars {
+    (left, right) = (bar.pixels.x, bar.pixels.x + bar.pixels.width)
+    if marks_at[left..right].has(1) {
+      expect colors[left..right].has(bar_colors[bar.span % bar_colors.size])
+    }
+  }
+}
