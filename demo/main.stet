@@ -67,7 +67,10 @@ fn panel(layout: Layout, names: [Text], view: View) -> List<Html> {
 // Draws a box, with its text if that fits the label's room.
 fn mark(row: Int, pixels: Pixels, color: Str, label: Pixels?, text: Str) -> Html {
   (y, height) = (top_of(row), row_height - 2)
-  painted = max(pixels.width - 1, 1)  // The gap tells neighbors of one color apart.
+
+  // A gap tells neighbors of one color apart. Two pixels can't spare one, since a clump may cover
+  // the first.
+  painted = if pixels.width > 2 { pixels.width - 1 } else { pixels.width }
   box: Html = "<rect x='{pixels.x}' y='{y}' width='{painted}' height='{height}' fill='{color}'/>"
   if label is some(room) and text.char_count() * char_width <= room.width {
     return "{box}<text x='{room.x}' y='{y + 13}'>{text}</text>"
