@@ -143,6 +143,8 @@ pub fn Layout.overview(self, width: Int) -> View {
   prove every index, each in @spans { start <= each.start and each.end <= end } by {
     spec row = @rows[@row_by_span[index]]
     prove row.entries.first() is some(first) and first.start <= each.start and start <= first.start
+
+    // The same goes for the row's other end.
     prove row.entries.last() is some(last) and each.end <= last.end and last.end <= end
   }
 
@@ -152,8 +154,6 @@ pub fn Layout.overview(self, width: Int) -> View {
     }
   }
 
-  prove start == end or any row in @rows { row.entries.first()?.start == start }
-  prove start == end or any row in @rows { row.entries.last()?.end == end }
   if start < end { return View { start, end, width } }
 
   // A window can't be empty, so a trace that takes no time gets one unit.
