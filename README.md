@@ -67,7 +67,7 @@ demo/ paints a build of 100,000 spans at three zooms, with tracks and labels:
 **Speed.** On one core, a million spans of requests were packed in 0.2 s, and 60 rows at 2,000 pixels were drawn in under 1 ms at each zoom. The slowest shape in test/million.stet, where all million run at once, took 2 s to pack. That whole script needs under 300 MB.
 
 ## What's proved, and what isn't
-The claims are on the functions in spanstack.stet, and `stet prove --list-claims` lists them. They're about the spans that you pass in and the drawing that you get back. Only those on `spans_in` rest on a check at run time. A program that adds the package proves some of them again, which takes about ten seconds the first time.
+The claims are on the functions in spanstack.stet, apart from one on shared pixels in src/view.stet. `stet prove --list-claims` lists them. They're about the spans that you pass in and the drawing that you get back. Only those on `spans_in` rest on a check at run time. A program that adds the package proves some of them again, which takes about ten seconds the first time.
 
 Proved of `Layout.new`, for any list of spans:
 - It accepts all good spans and no bad ones, and a refusal names a span that has that fault.
