@@ -1,26 +1,31 @@
 # Notes
 
 ## Open questions
-- **Can a child be on another track than its parent?** Not here. That would split a family, and could put a child above its parent. So a span names either a parent or a track, and a family is drawn on the track of its root.
-- **Should slivers in different rows merge?** They don't, since a span would then seem to change its row with the zoom. So a million spans that all run at once take a million rows, and the caller keeps that drawing small by asking for just the rows on screen.
-- **Is a span "wide enough to see" if the window cuts off all but a sliver of it?** Here it is. Its whole length decides, so panning never turns a bar into a clump.
-- **Should a child that runs long after its parent keep the rows between them clear?** Here it does, by rule 3. So 1,000 requests in a row, each with one child that runs after them all, take 2,000 rows and never merge. If families could interleave, they'd take 2.
-- **May a clump hide a thin bar?** Here it may, since every mark gets a pixel and clumps are painted last. That can hide a bar with one pixel in view, or one with two at the window's right edge. Painting bars last would hide clumps instead, and moving marks apart would put them at the wrong times.
-- **Should `spans_in` refuse every clump from another layout?** It panics unless the clump's position and times match this layout's spans. Refusing the rest too would take an id in each layout and clump.
+None.
 
 ## Rules that must always hold
-1. A child is always below its parent.
-2. Two spans in one row never overlap.
-3. A family stays together: no other span comes inside the box of rows and time that it takes.
+These hold however a layout is folded. A fold *tucks* away all of a track's spans, or all of a span's descendants. Only tucked spans are excused from a rule, and only where it says so.
+
+1. A child is always below its parent, unless the parent is tucked. Then they share a row.
+2. Two spans in one row never overlap, unless the same fold tucks both.
+3. A family stays together: no other span comes inside the box of rows and time that it takes. If its head is tucked, others that the same fold tucks may.
 4. Zooming or panning never moves a span to another row.
-5. Every span in the window is drawn, or counted in exactly one clump, and one that's wide enough to see is never merged.
+5. Every span in the window is drawn, or counted in exactly one clump. One that's wide enough to see is never merged, unless it's tucked. A tucked span is never a bar.
 6. A label stays within the visible part of its bar.
 7. A row's drawing grows with its width in pixels, and not with how many spans it has.
+8. A layout's answers depend only on its spans and its folds, never on what was folded before.
 
 ## Other rules that a user would notice
+- A span names either a parent or a track, and a family is drawn on the track of its root.
 - Sibling families are placed in the order that they start, each as high as it fits. On a tie the one that ends first is placed first, and then the one that's listed first. This doesn't always take the fewest rows.
+- A child that runs long after its parent keeps the rows between them clear, by rule 3. So 1,000 requests in a row, each with one child that runs after them all, take 2,000 rows.
 - Spans that only touch share a row. So do instants at one time, which stay in one clump at every zoom.
+- Slivers in different rows never merge. A million spans that all run at once take a million rows unless they're tucked, and the caller keeps that drawing small by asking for just the rows on screen.
+- A span's whole length decides whether it's wide enough to see, even if the window cuts off all but a sliver. So panning never turns a bar into a clump.
 - A span that only touches the window's edge is outside it, but an instant on either edge is inside.
 - Both ends of a bar or a clump are rounded down to a whole pixel.
+- A clump may hide a thin bar, since every mark gets a pixel and clumps are painted last. That can hide a bar with one pixel in view, or one with two at the window's right edge.
+- `spans_in` panics unless a clump's position and times match this layout's spans. A clump from another layout is accepted if they do.
 - When parents go in a circle, the refusal names the first span that has no root. That span may only hang below the circle.
+- When several folds are bad, the refusal names the lowest id that has no track, or else the lowest index that has no span. So their order doesn't matter there either.
 - The overview of a trace that's empty, or takes no time, is one unit long.
