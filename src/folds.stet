@@ -1,0 +1,55 @@
+// Works out which spans are tucked away when some tracks and spans are folded.
+
+import ./forest { is_parents_first }
+import ./span { Span }
+
+// Returns whether each span is tucked.
+pub fn tuck(spans: [Span], parents_first: [Size], track_ids: [Int], indexes: [Int]) -> List<Bool> {
+  proved require is_parents_first(parents_first, spans)
+  proved require every index in 0..spans.size { parents_first.has(index) }
+  proved require every index in indexes { 0 <= index < spans.size }
+  claim are_tucked_by(result, spans, track_ids, indexes)
+
+  var tucked = List.filled(spans.size, false)
+  if track_ids.is_empty() and indexes.is_empty() { return tucked }
+
+  folded_tracks = Set.of(track_ids)
+  var is_folded = List.filled(spans.size, false)
+  for index in indexes { is_folded[index] = true }
+
+  for index in parents_first {
+    tucked[index] = match spans[index].place {
+      :on_track(id) => folded_tracks.has(id)
+      :under(parent) => is_folded[parent] or tucked[parent]
+    }
+  }
+
+  tucked
+}
+
+// The claims about folds are written in these terms.
+
+// A root is tucked if its track is folded, and a child is if its parent is folded or tucked.
+pub spec fn are_tucked_by(tucked: [Bool], spans: [Span], track_ids: [Int], indexes: [Int]) -> Bool {
+  tucked.size == spans.size and every index, span in spans {
+    tucked[index] == match span.place {
+      :on_track(id) => track_ids.has(id)
+      :under(parent) => indexes.has(parent) or (0 <= parent < spans.size and tucked[parent])
+    }
+  }
+}
+
+// True if siblings are tucked together, and take their descendants with them, as with any folds.
+pub spec fn are_tucked_together(tucked: [Bool], spans: [Span]) -> Bool {
+  tucked.size == spans.size
+    and (every index, span in spans {
+      if span.place is :under(parent) and 0 <= parent < spans.size and tucked[parent] {
+        tucked[index]
+      }
+    })
+    and every a in 0..spans.size {
+      every b in 0..spans.size {
+        if spans[a].place == spans[b].place { tucked[a] == tucked[b] }
+      }
+    }
+}
