@@ -40,10 +40,12 @@ pub data Clump {
 // Both lists go from top to bottom, and from left to right in each row.
 pub data Drawing { bars: List<Bar>, clumps: List<Clump> }
 
-// `spans` is the list that it was made from. Only claims can read it, and it takes no memory.
+// `spans` is the list that it was made from, and `tucked` says whether each of them is tucked. Only
+// claims can read those, and they take no memory.
 pub type Layout {
   pub readonly tracks: List<Track>,
   spans: ProofOnly<List<Span>>,
+  tucked: ProofOnly<List<Bool>>,
   row_by_span: List<Size>,
   rows: List<Row>,
 }
@@ -55,7 +57,7 @@ pub fn Layout.new(spans: [Span]) -> Layout fails BadSpan {
   claim succeeds == are_good(spans)
   claim if fails problem { problem.is_true_of(spans) }
 
-  claim if succeeds { result.spans == spans }
+  claim if succeeds { result.spans == spans and not result.tucked.has(true) }
 
   // No list of spans can crash or hang it. Its one recursion goes down a tree of at most 49 levels.
   claim never panics except ["deep recursion"]
@@ -71,10 +73,15 @@ pub fn Layout.new(spans: [Span]) -> Layout fails BadSpan {
   }
 
   // Two spans in one row never overlap.
-  claim if succeeds { packing.never_overlap(spans, result.row_by_span) }
+  claim if succeeds {
+    packing.never_overlap(spans, result.row_by_span, result.tucked)
+  }
 
   // A family stays together, on its root's track.
-  claim if succeeds { packing.families_stay_together(spans, result.row_by_span) }
+  claim if succeeds {
+    packing.families_stay_together(spans, result.row_by_span, result.tucked)
+  }
+
   claim if succeeds {
     packing.are_on_their_tracks(spans, result.row_by_span, result.tracks)
   }
@@ -85,12 +92,23 @@ pub fn Layout.new(spans: [Span]) -> Layout fails BadSpan {
   claim if succeeds { result.row_count() <= spans.size }
 
   packed = packing.pack(spans)
-  rows = rows_of(spans, packed.row_by_span, packed.row_count)
-  Layout { tracks: packed.tracks, spans: proof_only(spans), row_by_span: packed.row_by_span, rows }
+  rows = rows_of(spans, packed.row_by_span, proof_only(packed.tucked), packed.row_count)
+  Layout {
+    tracks: packed.tracks,
+    spans: proof_only(spans),
+    tucked: proof_only(packed.tucked),
+    row_by_span: packed.row_by_span,
+    rows,
+  }
 }
 
-fn rows_of(spans: [Span], row_by_span: [Size], row_count: Size) -> List<Row> {
-  proved require are_good(spans) and packing.never_overlap(spans, row_by_span)
+fn rows_of(
+  spans: [Span],
+  row_by_span: [Size],
+  tucked: ProofOnly<List<Bool>>,
+  row_count: Size,
+) -> List<Row> {
+  proved require are_good(spans) and packing.never_overlap(spans, row_by_span, tucked)
   proved require row_count <= spans.size and every row in row_by_span { row < row_count }
   claim result.size == row_count and are_filed(result, spans, row_by_span)
 

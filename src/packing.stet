@@ -1,10 +1,12 @@
 // Gives each span its row.
 //
 // A family is packed as one block, with the parent in the top row and its children's blocks below.
-// Blocks never overlap, so nothing comes between a parent and its descendants.
+// Blocks never overlap, so nothing comes between a parent and its descendants. The exception is
+// tucked blocks, which are one row tall and lie on top of their siblings and their tucked parent.
 
 part proofs/packing
 
+import ./folds { are_tucked_by, are_tucked_together, tuck }
 import ./forest { Forest, are_children, are_roots, is_distinct, is_parents_first }
 import ./free_rows { Band, FreeRows }
 import ./span { BadSpan, Span, are_good, is_in_family, reaches_root }
@@ -12,11 +14,16 @@ import ./span { BadSpan, Span, are_good, is_in_family, reaches_root }
 // The band of rows that one track takes.
 pub data Track { id: Int, first_row: Size, row_count: Size }
 
-pub data Packing { row_by_span: List<Size>, row_count: Size, tracks: List<Track> }
+pub data Packing {
+  row_by_span: List<Size>,
+  tucked: List<Bool>,  // Whether each span is tucked.
+  row_count: Size,
+  tracks: List<Track>,
+}
 
 // The box that a span takes with its descendants, which may start before it or outlast it. `offset`
 // counts from the row below its parent, or for a root from the first row of its track.
-type Block { start: Int, end: Int, height: Size = 1, offset: Size = 0 }
+type Block { start: Int, end: Int, is_tucked: Bool, height: Size = 1, offset: Size = 0 }
 
 // `blocks` has one for each span. The other fields are scratch space, which `stack` leaves empty.
 type Packer { blocks: List<Block>, running: Heap<Block>, free_rows: FreeRows }
@@ -27,15 +34,23 @@ type Packer { blocks: List<Block>, running: Heap<Block>, free_rows: FreeRows }
     any block in @running.items() { block.band() == band }
   }
 
-pub fn pack(spans: [Span]) -> Packing fails BadSpan {
+// Packs the spans with these tracks, and the spans at these indexes, folded.
+pub fn pack(spans: [Span], track_ids: [Int] = [], indexes: [Int] = []) -> Packing fails BadSpan {
+  proved require every index in indexes { 0 <= index < spans.size }
   claim succeeds == are_good(spans)
   claim if fails problem { problem.is_true_of(spans) }
+  claim if succeeds { are_tucked_by(result.tucked, spans, track_ids, indexes) }
   claim if succeeds {
-    every index in 0..spans.size { is_below_parent(index, spans, result.row_by_span) }
+    every index in 0..spans.size {
+      is_below_parent(index, spans, result.row_by_span, result.tucked)
+    }
   }
 
-  claim if succeeds { never_overlap(spans, result.row_by_span) }
-  claim if succeeds { families_stay_together(spans, result.row_by_span) }
+  claim if succeeds { never_overlap(spans, result.row_by_span, result.tucked) }
+  claim if succeeds {
+    families_stay_together(spans, result.row_by_span, result.tucked)
+  }
+
   claim if succeeds {
     are_on_their_tracks(spans, result.row_by_span, result.tracks)
   }
@@ -47,10 +62,11 @@ pub fn pack(spans: [Span]) -> Packing fails BadSpan {
   }
 
   forest = Forest.new(spans)
-  var packer = Packer.new(spans)
+  tucked = tuck(spans, forest.parents_first, track_ids, indexes)
+  var packer = Packer.new(spans, tucked)
   packer.enclose_all(forest, proof_only(spans))
 
-  var packing = packer.stack_tracks(forest.roots_by_track, proof_only(spans))
+  var packing = packer.stack_tracks(forest.roots_by_track, tucked, proof_only(spans))
   place_children(
     edit packing.row_by_span,
     forest.parents_first,
@@ -59,17 +75,21 @@ pub fn pack(spans: [Span]) -> Packing fails BadSpan {
     proof_only(packing.row_count),
   )
   proof blocks_are_nested(packer.blocks, forest.children, spans, packing.row_by_span)
-  proof nested_spans_never_overlap(packer.blocks, spans, packing.row_by_span)
-  proof nested_families_stay_together(packer.blocks, spans, packing.row_by_span)
+  proof nested_spans_never_overlap(packer.blocks, spans, packing.row_by_span, packing.tucked)
+  proof nested_families_stay_together(packer.blocks, spans, packing.row_by_span, packing.tucked)
   proof nested_families_keep_to_tracks(packer.blocks, spans, packing.row_by_span, packing.tracks)
   packing
 }
 
-fn Packer.new(spans: [Span]) -> Packer {
+fn Packer.new(spans: [Span], tucked: [Bool]) -> Packer {
+  proved require are_tucked_together(tucked, spans)
   claim cover(result.blocks, spans) and result.running.is_empty()
   claim every block in result.blocks { block.height == 1 }
 
-  blocks = spans.map(span => Block { start: span.start, end: span.end })
+  blocks = List.filled_by(spans.size, index => {
+    Block { start: spans[index].start, end: spans[index].end, is_tucked: tucked[index] }
+  })
+
   Packer { blocks, running: Heap(), free_rows: FreeRows.new() }
 }
 
@@ -117,7 +137,8 @@ fn Packer.enclose(edit self, parent: Size, children: [Size]) {
   }
 
   var block = @blocks[parent]
-  block.height += @stack(children)
+  rows_below = @stack(children)
+  if not block.is_tucked { block.height += rows_below }
   for child in children {
     block.start = min(block.start, @blocks[child].start)
     block.end = max(block.end, @blocks[child].end)
@@ -130,6 +151,7 @@ fn Packer.enclose(edit self, parent: Size, children: [Size]) {
 fn Packer.stack_tracks(
   edit self,
   roots_by_track: Map<Int, List<Size>>,
+  take tucked: List<Bool>,
   spans: ProofOnly<List<Span>>,
 ) -> Packing {
   proved require @blocks.size == spans.size and are_roots(roots_by_track, spans, spans.size)
@@ -178,7 +200,7 @@ fn Packer.stack_tracks(
     tracks.push(track)
   }
 
-  Packing { row_by_span, row_count, tracks }
+  Packing { row_by_span, tucked, row_count, tracks }
 }
 
 fn place_roots(edit rows: List<Size>, roots: [Size], track: Track, blocks: [Block]) {
@@ -214,18 +236,20 @@ fn place_children(
     invariant every done in parents_first[..at] { rows[done] + blocks[done].height <= row_count }
 
     if spans[index].place is :under(parent) {
-      rows[index] = rows[parent] + 1 + blocks[index].offset
+      rows[index] = rows[parent] + Int(not blocks[parent].is_tucked) + blocks[index].offset
     }
   }
 }
 
 // Puts each sibling's block as high as it fits, earliest first, and returns the rows that they
-// take.
+// take. Tucked siblings all stay in the top row.
 fn Packer.stack(edit self, siblings: [Size]) -> Size {
   proved require are_siblings(siblings, @blocks)
   proved require @running.is_empty() and total_height(@blocks, siblings) <= @blocks.size
   claim only_moved(old @blocks, @blocks, siblings) and are_stacked(@blocks, siblings, result)
   claim @running.is_empty() and result <= total_height(old @blocks, siblings)
+
+  if siblings.first() is some(first) and @blocks[first].is_tucked { return 1 }
 
   var height = 0
   in_order = siblings.sorted_by(index => (@blocks[index].start, @blocks[index].end))
@@ -293,29 +317,42 @@ fn ends_earlier(a: Block, b: Block) -> Bool { a.end < b.end }
 
 // The claims on `pack` are written in these terms.
 
-pub spec fn is_below_parent(index: Int, spans: [Span], rows: [Size]) -> Bool {
-  rows.size == spans.size
+// A tucked child is in the row just below its parent, or in the same row if that's tucked too.
+pub spec fn is_below_parent(index: Int, spans: [Span], rows: [Size], tucked: [Bool]) -> Bool {
+  rows.size == tucked.size == spans.size
     and 0 <= index < spans.size
     and if spans[index].place is :under(parent) {
-      0 <= parent < rows.size and rows[index] > rows[parent]
+      0 <= parent < rows.size
+        and if tucked[index] {
+          rows[index] == rows[parent] + Int(not tucked[parent])
+        } else {
+          rows[index] > rows[parent]
+        }
     } else {
       true
     }
 }
 
-pub spec fn never_overlap(spans: [Span], rows: [Size]) -> Bool {
-  rows.size == spans.size and every i, a in spans {
+pub spec fn never_overlap(spans: [Span], rows: [Size], tucked: [Bool]) -> Bool {
+  rows.size == tucked.size == spans.size and every i, a in spans {
     every j, b in spans {
-      i == j or rows[i] != rows[j] or a.end <= b.start or b.end <= a.start
+      i == j
+        or rows[i] != rows[j]
+        or a.end <= b.start
+        or b.end <= a.start
+        or (tucked[i] and tucked[j])
     }
   }
 }
 
-// No other span comes inside the box of rows and time that a span takes with its descendants.
-pub spec fn families_stay_together(spans: [Span], rows: [Size]) -> Bool {
-  rows.size == spans.size and every head in 0..spans.size {
+// No other span comes inside the box of rows and time that a span takes with its descendants,
+// unless it's tucked itself. So what one folded span tucks never overlaps what another does.
+pub spec fn families_stay_together(spans: [Span], rows: [Size], tucked: [Bool]) -> Bool {
+  rows.size == tucked.size == spans.size and every head in 0..spans.size {
     every index in 0..spans.size {
-      if is_in_box(index, head, spans, rows) { is_in_family(index, head, spans, spans.size) }
+      if not tucked[head] and is_in_box(index, head, spans, rows) {
+        is_in_family(index, head, spans, spans.size)
+      }
     }
   }
 }

@@ -1,4 +1,4 @@
-import ./samples { Sketch, trace_of }
+import ./samples { Folds, Picks, Sketch, folds_of, trace_of }
 import ./span { Place }
 
 fn root(start: Int, end: Int, track: Int = 0) -> Span {
@@ -48,6 +48,36 @@ test "tracks are stacked in the order of their ids" {
   expect packing.row_by_span == [2, 0, 1] and packing.row_count == 3
   expect packing.tracks
     == [Track { id: -3, first_row: 0, row_count: 2 }, Track { id: 8, first_row: 2, row_count: 1 }]
+}
+
+test "a folded family is two rows tall, and keeps its whole time" {
+  spans = [root(0, 4), child(1, 3, 0), child(2, 9, 1), child(2, 3, 0), root(6, 7), root(9, 10)]
+  expect rows(spans) == [0, 1, 2, 3, 4, 0]
+  expect pack(spans, indexes: [0]).row_by_span == [0, 1, 1, 1, 2, 0]
+}
+
+test "a folded track takes one row, and the tracks below it move up" {
+  packing = pack([root(0, 9), child(1, 3, 0), root(2, 5), root(0, 9, track: 4)], track_ids: [0])
+  expect packing.row_by_span == [0, 0, 0, 1] and packing.row_count == 2
+  expect packing.tracks
+    == [Track { id: 0, first_row: 0, row_count: 1 }, Track { id: 4, first_row: 1, row_count: 1 }]
+}
+
+test "spans in a row overlap only if the same fold tucks both" (
+  sketches: List<Sketch>,
+  seed: u8,
+  picks: Picks,
+) {
+  spans = trace_of(sketches, seed)
+  folds = folds_of(spans, picks)
+  row = pack(spans, folds.track_ids, folds.indexes).row_by_span
+  for i, a in spans {
+    for j, b in spans[..i] {
+      if row[i] == row[j] and a.start < b.end and b.start < a.end {
+        expect folds.that_tucks(i, spans) is some(fold) and folds.that_tucks(j, spans) == fold
+      }
+    }
+  }
 }
 
 test "a child is below its parent" (sketches: List<Sketch>, seed: u8) {
@@ -119,17 +149,26 @@ data Family { start: Int, end: Int, members: List<(Int, Int)> }
 
 fn Family.height(self) -> Int { 1 + (@members.map(member => member.1).max() else 0) }
 
-fn model_family(spans: [Span], head: Int) -> Family {
+fn model_family(spans: [Span], head: Int, folds: Folds) -> Family {
   times = family_of(spans, head).flat_map(member => [spans[member].start, spans[member].end])
-  below = model_stack(spans, :under(head)).map(((member, row)) => (member, row + 1))
+  below = model_stack(spans, :under(head), folds).map(((member, row)) => (member, row + 1))
   Family { start: times.min() else 0, end: times.max() else 0, members: below + [(head, 0)] }
 }
 
 // Stacks the families whose heads have one place, and returns their members with their rows.
-fn model_stack(spans: [Span], place: Place) -> List<(Int, Int)> {
+fn model_stack(spans: [Span], place: Place, folds: Folds) -> List<(Int, Int)> {
   heads = List.filled_by(spans.size, index => index).filter(index => spans[index].place == place)
+  is_folded = match place {
+    :on_track(id) => folds.track_ids.has(id)
+    :under(parent) => folds.indexes.has(parent)
+  }
+
+  if is_folded {
+    return heads.flat_map(head => family_of(spans, head)).map(member => (member, 0))
+  }
+
   families = heads
-    .map(head => (head, model_family(spans, head)))
+    .map(head => (head, model_family(spans, head, folds)))
     .sorted_by(((head, family)) => (family.start, family.end, head))
 
   var placed = List<(Int, Family)>(), members = List<(Int, Int)>()
@@ -147,11 +186,11 @@ fn model_stack(spans: [Span], place: Place) -> List<(Int, Int)> {
   members
 }
 
-fn model_rows(spans: [Span]) -> List<Int> {
+fn model_rows(spans: [Span], folds: Folds = Folds {}) -> List<Int> {
   var row_by_span = List.filled(spans.size, -1)
   for track in 0..3 {
     first_row = 1 + (row_by_span.max() else -1)
-    for (member, row) in model_stack(spans, :on_track(track)) {
+    for (member, row) in model_stack(spans, :on_track(track), folds) {
       row_by_span[member] = first_row + row
     }
   }
@@ -169,4 +208,13 @@ test "each span gets the row that the model gives it" (sketches: List<Sketch>, s
     .map(span => Span { ..span, start: origin + span.start / unit, end: origin + span.end / unit })
 
   expect rows(spans).map(row => Int(row)) == model_rows(spans)
+}
+
+test "that holds however it's folded" (sketches: List<Sketch>, seed: u8, picks: Picks) {
+  spans = trace_of(sketches, seed)
+  folds = folds_of(spans, picks)
+  packing = pack(spans, folds.track_ids, folds.indexes)
+  expected = model_rows(spans, folds)
+  expect packing.row_by_span.map(row => Int(row)) == expected
+  expect packing.row_count == Set.of(expected).size
 }

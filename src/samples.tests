@@ -1,8 +1,8 @@
-// Turns generated values into valid traces.
+// Turns generated values into valid traces and folds.
 
 import random
 
-import ./span { Span }
+import ./span { Place, Span }
 
 // There are few times, so that spans often touch, tie and overlap.
 pub type Tick = Int where 0 <= it <= 40
@@ -29,4 +29,35 @@ pub fn trace_of(sketches: [Sketch], seed: u8) -> List<Span> {
   }
 
   spans
+}
+
+pub data Folds { track_ids: List<Int> = [], indexes: List<Int> = [] }
+
+// A pick usually folds the parent of a span, so that it has an effect. It may fold a root's track.
+pub fn folds_of(spans: [Span], picks: [u8]) -> Folds {
+  var folds = Folds {}
+  if spans.is_empty() { return folds }
+  for pick in picks {
+    index = Int(pick) / 3 % spans.size
+    match spans[index].place {
+      :on_track(id) if pick % 3 == 0 => folds.track_ids.push(id)
+      :under(parent) if pick % 3 != 0 => folds.indexes.push(parent)
+      else => folds.indexes.push(index)
+    }
+  }
+
+  folds
+}
+
+// With more picks than this, nearly every span would be tucked.
+pub type Picks = List<u8> where it.size <= 5
+
+// The model of tucking, which returns the outermost fold above a span.
+pub fn Folds.that_tucks(self, index: Int, spans: [Span]) -> Place? {
+  place = spans[index].place
+  match place {
+    :on_track(id) => if @track_ids.has(id) { place } else { none }
+    :under(parent) => @that_tucks(parent, spans)
+      else if @indexes.has(parent) { some(place) } else { none }
+  }
 }

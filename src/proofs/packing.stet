@@ -256,9 +256,9 @@ proof fn related_or_apart(
   }
 }
 
-proof fn nested_spans_never_overlap(blocks: [Block], spans: [Span], rows: [Size]) {
+proof fn nested_spans_never_overlap(blocks: [Block], spans: [Span], rows: [Size], tucked: [Bool]) {
   require are_good(spans), are_nested(blocks, spans, rows)
-  claim never_overlap(spans, rows)
+  claim never_overlap(spans, rows, tucked)
 
   prove every i, a in spans {
     every j, b in spans {
@@ -271,9 +271,14 @@ proof fn nested_spans_never_overlap(blocks: [Block], spans: [Span], rows: [Size]
   }
 }
 
-proof fn nested_families_stay_together(blocks: [Block], spans: [Span], rows: [Size]) {
+proof fn nested_families_stay_together(
+  blocks: [Block],
+  spans: [Span],
+  rows: [Size],
+  tucked: [Bool],
+) {
   require are_good(spans), are_nested(blocks, spans, rows)
-  claim families_stay_together(spans, rows)
+  claim families_stay_together(spans, rows, tucked)
 
   prove every head in 0..spans.size {
     every index in 0..spans.size {
