@@ -6,8 +6,9 @@ pub module
 
 part proofs/spanstack
 
+import ./src/entry { Entry }
 import ./src/packing
-import ./src/row { Entry, Row, Run, are_apart, is_right_kind, is_whole, runs_holding, spread_at }
+import ./src/row { Row, Run, are_apart, is_right_kind, is_whole, runs_holding, spread_at }
 import ./src/span { are_good }
 import ./src/view { Scale, label_within }
 

@@ -2,9 +2,8 @@
 
 part proofs/row
 
+import ./entry { Entry }
 import ./view { Scale, Width, time_between }
-
-pub data Entry { span: Size, start: Int, end: Int } where start <= end
 
 // The entries from..to of a row: either one that's wide enough to see, or slivers that are merged.
 pub data Run { from: Size, to: Size, is_bar: Bool } where from < to
@@ -63,7 +62,7 @@ fn Row.window(self, scale: Scale) -> (Size, Size) {
   claim result.1 <= @entries.size
   claim every at, entry in @entries { (result.0 <= at < result.1) == entry.is_in_window(scale) }
 
-  first = @entries.partition_point(entry => entry.end <= scale.start and entry.start < scale.start)
+  first = @entries.partition_point(entry => entry.is_before(scale.start))
   limit = @entries.partition_point(entry => entry.start < scale.end or entry.end <= scale.end)
   (first, limit)
 }
@@ -136,13 +135,13 @@ fn stride(at: Size) -> Int { max(at & -at, 1) }
 
 // The claims above are written in these terms.
 
-spec fn Entry.is_apart_from(self, other: Entry) -> Bool {
-  @span != other.span and (@end <= other.start or other.end <= @start)
+spec fn can_share_row(a: Entry, b: Entry) -> Bool {
+  a.span != b.span and (a.end <= b.start or b.end <= a.start)
 }
 
 pub spec fn are_apart(entries: [Entry]) -> Bool {
   every later in 0..entries.size {
-    every earlier in 0..later { entries[earlier].is_apart_from(entries[later]) }
+    every earlier in 0..later { can_share_row(entries[earlier], entries[later]) }
   }
 }
 
@@ -163,14 +162,6 @@ spec fn is_peak(entries: [Entry], at: Size, peak: Int) -> Bool {
   end = min(at + stride(at), entries.size)
   (every i in at..end { spread_at(entries, i) <= peak })
     and any i in at..end { spread_at(entries, i) == peak }
-}
-
-pub spec fn Entry.is_in_window(self, scale: Scale) -> Bool {
-  if @start == @end {
-    scale.start <= @start <= scale.end
-  } else {
-    @start < scale.end and scale.start < @end
-  }
 }
 
 pub spec fn is_wide(time: Int, scale: Scale, pixels: Int) -> Bool {
