@@ -1,18 +1,21 @@
 // The spans of one row, indexed so that a run of slivers is counted without visiting each of them.
+// Here a tucked span counts as a sliver, however long it is.
 
 part proofs/row
 
-import ./entry { Entry }
+import ./ends { Ends, Tally }
+import ./entry { Entry, reach_at }
 import ./view { Scale, Width, time_between }
 
 // The entries from..to of a row: either one that's wide enough to see, or slivers that are merged.
 pub data Run { from: Size, to: Size, is_bar: Bool } where from < to
 
-// An entry's spread is its length, or the gap before it if that's longer. A run of slivers stops at
-// the first spread that's wide enough to see. To find it quickly, `peaks` is a Fenwick tree:
-// peaks[i] is the greatest spread among the stride(i) entries that begin at i.
-pub type Row { pub readonly entries: List<Entry>, peaks: List<u64> }
-  claim is_in_order(@entries)
+// An entry's spread is its length unless it's tucked, or the gap before it if that's longer. A run
+// of slivers stops at the first spread that's wide enough to see. To find it quickly, `peaks` is a
+// Fenwick tree: peaks[i] is the greatest spread among the stride(i) entries that begin at i. Only a
+// row that has tucked spans needs `ends`.
+pub type Row { pub readonly entries: List<Entry>, peaks: List<u64>, ends: Box<Ends>? }
+  claim is_in_order(@entries) and is_indexed(@entries, @ends)
   claim @peaks.size == @entries.size and every at, peak in @peaks { is_peak(@entries, at, peak) }
 
 pub fn Row.new(take entries: List<Entry>) -> Row {
@@ -21,14 +24,36 @@ pub fn Row.new(take entries: List<Entry>) -> Row {
   claim result.entries.all_distinct(entry => entry.span)
 
   entries.sort_by(entry => (entry.start, entry.end))
-  peaks = peaks_of(entries)
-  Row { entries, peaks }
+  ends = if entries.any(entry => entry.is_tucked) { some(Box.of(Ends.new(entries))) } else { none }
+  peaks = peaks_of(entries, ends)
+  Row { entries, peaks, ends }
+}
+
+// Returns the latest end of an entry and those before it.
+pub fn Row.reach(self, at: Size) -> Int {
+  proved require at < @entries.size
+  claim result == reach_at(@entries, at)
+
+  reach_of(@entries, @ends, at)
+}
+
+// Tallies the tucked spans among the entries from..to.
+pub fn Row.tally(self, from: Size, to: Size, time: Int) -> Tally {
+  proved require from <= to <= @entries.size
+  claim result.is_of(@entries[from..to], time)
+
+  if @ends is some(ends) { ends.tally(@entries, from, to, time) } else { Tally {} }
 }
 
 // Splits the entries that are in the window into runs, from left to right.
 pub fn Row.runs(self, scale: Scale, min_bar_width: Width) -> List<Run> {
-  // Every span in the window is in exactly one run, and no other span is in any.
-  claim every at, entry in @entries { runs_holding(result, at) == Int(entry.is_in_window(scale)) }
+  // Every span in the window is in exactly one run.
+  claim every at, entry in @entries {
+    if entry.is_in_window(scale) { runs_holding(result, at) == 1 }
+  }
+
+  // The only other spans in a run are those that ended before the window, while its first went on.
+  claim every run in result { keeps_to_window(run, @entries, scale) }
 
   // A span that's wide enough to see is never merged, and a sliver is never a bar.
   claim every run in result { is_right_kind(run, @entries, scale, min_bar_width) }
@@ -47,7 +72,7 @@ pub fn Row.runs(self, scale: Scale, min_bar_width: Width) -> List<Run> {
     invariant every at in 0..@entries.size { runs_holding(runs, at) == Int(first <= at < from) }
     invariant from == (runs.last()?.to else first) and first <= from
 
-    is_bar = time_between(@entries[from].start, @entries[from].end) >= visible_time
+    is_bar = bar_length(@entries[from]) >= visible_time
     to = if is_bar { from + 1 } else { @end_of_slivers(from + 1, limit, visible_time) }
     runs.push(Run { from, to, is_bar })
     from = to
@@ -57,12 +82,18 @@ pub fn Row.runs(self, scale: Scale, min_bar_width: Width) -> List<Run> {
   runs
 }
 
-// Returns the range of entries that are in the window.
+// Returns the range from the first entry that's in the window to the last.
 fn Row.window(self, scale: Scale) -> (Size, Size) {
   claim result.1 <= @entries.size
-  claim every at, entry in @entries { (result.0 <= at < result.1) == entry.is_in_window(scale) }
+  claim every at, entry in @entries {
+    entry.is_in_window(scale) == (result.0 <= at < result.1 and not entry.is_before(scale.start))
+  }
 
-  first = @entries.partition_point(entry => entry.is_before(scale.start))
+  claim if result.0 < result.1 { @entries[result.0].is_in_window(scale) }
+
+  first = @entries.size.partition_point(
+    at => @reach(at) <= scale.start and @entries[at].start < scale.start
+  )
   limit = @entries.partition_point(entry => entry.start < scale.end or entry.end <= scale.end)
   (first, limit)
 }
@@ -77,7 +108,7 @@ fn Row.end_of_slivers(self, from: Size, limit: Size, visible_time: i128) -> Size
 
   var at = from
   spec var within = 0, passes = 0
-  while at < limit and spread(@entries, at) < visible_time {
+  while at < limit and spread(@entries, @ends, at) < visible_time {
     // Once a stride is known to hold a wide spread, the search never leaves it.
     invariant if at < limit { is_closing_in(@entries, at, within, visible_time) }
 
@@ -98,15 +129,15 @@ fn require_few_passes(passes: ProofOnly<Int>) {
   proved require passes <= 57 * 57
 }
 
-fn peaks_of(entries: [Entry]) -> List<u64> {
-  proved require is_in_order(entries)
+fn peaks_of(entries: [Entry], ends: Box<Ends>?) -> List<u64> {
+  proved require is_indexed(entries, ends)
   claim result.size == entries.size and every at, peak in result { is_peak(entries, at, peak) }
 
   var peaks = List.filled(entries.size, u64(0))
   for at in reverse 0..entries.size {
     invariant every done in at..entries.size { is_peak(entries, done, peaks[done]) }
 
-    var peak = spread(entries, at), next = at + 1
+    var peak = spread(entries, ends, at), next = at + 1
     while next < min(at + stride(at), entries.size) {
       invariant every i in at..min(next, entries.size) { spread_at(entries, i) <= peak }
       invariant any i in at..min(at + stride(at), entries.size) { spread_at(entries, i) == peak }
@@ -122,12 +153,26 @@ fn peaks_of(entries: [Entry]) -> List<u64> {
   peaks
 }
 
-fn spread(entries: [Entry], at: Size) -> u64 {
-  proved require at < entries.size and is_in_order(entries)
+fn spread(entries: [Entry], ends: Box<Ends>?, at: Size) -> u64 {
+  proved require at < entries.size and is_indexed(entries, ends)
   claim result == spread_at(entries, at)
 
-  gap = if at == 0 { 0 } else { time_between(entries[at - 1].end, entries[at].start) }
-  max(gap, time_between(entries[at].start, entries[at].end))
+  start = entries[at].start
+  covered_to = if at == 0 { start } else { reach_of(entries, ends, at - 1) }
+  gap = if covered_to < start { time_between(covered_to, start) } else { 0 }
+  max(gap, bar_length(entries[at]))
+}
+
+// The time that decides whether an entry is a bar. A tucked span never is.
+fn bar_length(entry: Entry) -> u64 {
+  if entry.is_tucked { 0 } else { time_between(entry.start, entry.end) }
+}
+
+fn reach_of(entries: [Entry], ends: Box<Ends>?, at: Size) -> Int {
+  proved require at < entries.size and is_indexed(entries, ends)
+  claim result == reach_at(entries, at)
+
+  if ends is some(index) { index.reaches[at] } else { entries[at].end }
 }
 
 // The greatest power of two that divides `at`. No search starts at 0, so 1 will do there.
@@ -136,7 +181,7 @@ fn stride(at: Size) -> Int { max(at & -at, 1) }
 // The claims above are written in these terms.
 
 spec fn can_share_row(a: Entry, b: Entry) -> Bool {
-  a.span != b.span and (a.end <= b.start or b.end <= a.start)
+  a.span != b.span and (a.end <= b.start or b.end <= a.start or (a.is_tucked and b.is_tucked))
 }
 
 pub spec fn are_apart(entries: [Entry]) -> Bool {
@@ -147,15 +192,28 @@ pub spec fn are_apart(entries: [Entry]) -> Bool {
 
 spec fn is_in_order(entries: [Entry]) -> Bool {
   every later in 0..entries.size {
-    every earlier in 0..later { entries[earlier].end <= entries[later].start }
+    every earlier in 0..later { can_follow(entries[earlier], entries[later]) }
+  }
+}
+
+spec fn can_follow(a: Entry, b: Entry) -> Bool {
+  (a.start < b.start or (a.start == b.start and a.end <= b.end))
+    and (a.end <= b.start or (a.is_tucked and b.is_tucked))
+}
+
+spec fn is_indexed(entries: [Entry], ends: Box<Ends>?) -> Bool {
+  if ends is some(index) {
+    index.are_of(entries)
+  } else {
+    is_in_order(entries) and every entry in entries { not entry.is_tucked }
   }
 }
 
 pub spec fn spread_at(entries: [Entry], at: Int) -> Int {
   require 0 <= at < entries.size
 
-  length = entries[at].end - entries[at].start
-  if at == 0 { length } else { max(length, entries[at].start - entries[at - 1].end) }
+  length = if entries[at].is_tucked { 0 } else { entries[at].end - entries[at].start }
+  if at == 0 { length } else { max(length, entries[at].start - reach_at(entries, at - 1)) }
 }
 
 spec fn is_peak(entries: [Entry], at: Size, peak: Int) -> Bool {
@@ -170,11 +228,22 @@ pub spec fn is_wide(time: Int, scale: Scale, pixels: Int) -> Bool {
 
 pub spec fn runs_holding(runs: [Run], at: Int) -> Int { runs.count(run => run.from <= at < run.to) }
 
+pub spec fn keeps_to_window(run: Run, entries: [Entry], scale: Scale) -> Bool {
+  run.to <= entries.size
+    and entries[run.from].is_in_window(scale)
+    and reach_at(entries, run.from) == entries[run.from].end
+    and every at in run.from..run.to {
+      entries[at].is_in_window(scale) or entries[at].is_before(scale.start)
+    }
+}
+
 pub spec fn is_right_kind(run: Run, entries: [Entry], scale: Scale, min_bar_width: Int) -> Bool {
   run.to <= entries.size
     and (not run.is_bar or run.to == run.from + 1)
     and every at in run.from..run.to {
-      is_wide(entries[at].end - entries[at].start, scale, min_bar_width) == run.is_bar
+      run.is_bar
+        == (not entries[at].is_tucked
+          and is_wide(entries[at].end - entries[at].start, scale, min_bar_width))
     }
 }
 

@@ -1,11 +1,12 @@
 import ./view { View }
 
-// Describes the runs in the window 0..1000, where it takes 10 to be seen.
-fn runs_of(times: [(Int, Int)]) -> Text {
+// Describes the runs in the window 0..1000, where it takes 10 to be seen. `tucked` has indexes.
+fn runs_of(times: [(Int, Int)], tucked: [Int] = []) -> Text {
   row = Row.new(List.filled_by(times.size, at => Entry {
     span: at,
     start: times[at].0,
     end: times[at].1,
+    is_tucked: tucked.has(at),
   }))
 
   runs = row.runs(Scale.new(View { start: 0, end: 1000, width: 200 }), 2)
@@ -41,4 +42,18 @@ test "one wide span or gap is found wherever it is among many slivers" {
   var stretched = copy shifted
   stretched[odd] = (odd, odd + 11)
   expect runs_of(stretched) == "0..{odd}, bar {odd}, {odd + 1}..130"
+}
+
+test "a tucked span merges with the slivers beside it, however long it is" {
+  expect runs_of([(0, 1), (2, 500), (501, 502), (502, 600), (600, 900)], tucked: [1, 4])
+    == "0..3, bar 3, 4..5"
+}
+
+test "a gap is only time that no span covers" {
+  expect runs_of([(0, 500), (1, 2), (400, 401), (509, 510), (520, 521)], tucked: [0, 1, 2])
+    == "0..4, 4..5"
+}
+
+test "the first run starts at the first tucked span that lasts into the window" {
+  expect runs_of([(-9, 0), (-8, 5), (-7, -6), (-5, 0), (14, 15)], tucked: [0, 1, 2, 3]) == "1..5"
 }
