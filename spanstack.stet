@@ -1,20 +1,24 @@
 // Stacks nested and concurrent time spans into rows, and merges those that are too thin to see.
 //
-// Make a Layout once, and draw it again for each zoom or pan.
+// Make a Layout once, and draw it again for each zoom or pan. Folding it gives another Layout.
 
 pub module
 
 part proofs/spanstack
 
-import ./src/entry { Entry }
+import ./src/entry { Entry, reach_at }
+import ./src/folds { are_tucked_by }
 import ./src/packing
-import ./src/row { Row, Run, are_apart, is_right_kind, is_whole, runs_holding, spread_at }
+import ./src/row {
+  Row, Run, are_apart, is_right_kind, is_whole, keeps_to_window, runs_holding, spread_at,
+}
 import ./src/span { are_good }
 import ./src/view { Scale, label_within }
 
 pub type Span = span.Span
 pub type Place = span.Place
 pub type BadSpan = span.BadSpan
+pub type BadFold = folds.BadFold
 pub type Track = packing.Track
 pub type View = view.View
 pub type BadView = view.BadView
@@ -25,34 +29,42 @@ pub type Width = view.Width
 // `pixels` is its visible part, and `label` is the room for text there.
 pub data Bar { span: Size, row: Size, pixels: Pixels, label: Pixels? }
 
-// One or more slivers in a row, with no bar or visible gap between them. It counts only those in
-// the window. `start` and `end` are their times, and `first` is the first one's position in its
-// row.
+// One or more slivers or tucked spans in a row, with no bar or visible gap between them. It counts
+// only those in the window, and `tucked` says how many of those are tucked. `start` and `end` are
+// their earliest and latest times.
+//
+// The last three fields tell `spans_in` where they are. `first` is the first one's position in its
+// row. If tucked spans that ended before the window lie among them there, `skipped` is how many,
+// and `cutoff` is when the window starts.
 pub data Clump {
   count: Size,
+  tucked: Size = 0,
   row: Size,
   pixels: Pixels,
   label: Pixels?,
   start: Int,
   end: Int,
   first: Size,
+  skipped: Size = 0,
+  cutoff: Int = Int.min_value(),
 }
 
 // Both lists go from top to bottom, and from left to right in each row.
 pub data Drawing { bars: List<Bar>, clumps: List<Clump> }
 
-// `spans` is the list that it was made from, and `tucked` says whether each of them is tucked. Only
-// claims can read those, and they take no memory.
+// `spans` is the list that it was made from, which the layouts that are folded from it share.
+// `tucked` says whether each of them is tucked. Only claims can read that, and it takes no memory.
 pub type Layout {
   pub readonly tracks: List<Track>,
-  spans: ProofOnly<List<Span>>,
+  spans: Frozen<List<Span>>,
   tucked: ProofOnly<List<Bool>>,
   row_by_span: List<Size>,
   rows: List<Row>,
 }
-  claim are_filed(@rows, @spans, @row_by_span)
+  claim are_filed(@rows, @spans, @row_by_span, @tucked)
+  claim are_good(@spans) and packing.are_in_order(@tracks, @rows.size)
 
-// Gives each span its row for good. The spans can be in any order.
+// Gives each span its row, with nothing folded. The spans can be in any order.
 pub fn Layout.new(spans: [Span]) -> Layout fails BadSpan {
   // Good spans are accepted, and a refusal names a span that's at fault.
   claim succeeds == are_good(spans)
@@ -92,41 +104,86 @@ pub fn Layout.new(spans: [Span]) -> Layout fails BadSpan {
   // There are never more rows than spans.
   claim if succeeds { result.row_count() <= spans.size }
 
-  packed = packing.pack(spans)
-  rows = rows_of(spans, packed.row_by_span, proof_only(packed.tucked), packed.row_count)
+  Layout.pack(Frozen.of(copy spans), [], [])
+}
+
+// Returns a layout of the same spans, with just these tracks and the spans at these indexes folded.
+pub fn Layout.folded(self, track_ids: [Int] = [], indexes: [Int] = []) -> Layout fails BadFold {
+  // Only an id or an index that names nothing is refused, and the refusal says which.
+  claim succeeds
+    == ((every id in track_ids { @has_track(id) })
+      and every index in indexes { 0 <= index < @spans.size })
+  claim if fails problem {
+    match problem {
+      :missing_track(id) => track_ids.has(id) and not @has_track(id)
+      :missing_span(index) => indexes.has(index) and not (0 <= index < @spans.size)
+    }
+  }
+
+  claim never panics except ["deep recursion"]
+  claim terminates
+
+  // These folds alone decide which spans are tucked.
+  claim if succeeds {
+    result.spans == @spans and are_tucked_by(result.tucked, @spans, track_ids, indexes)
+  }
+
+  // The rules on `Layout.new` hold too, and only tucked spans are excused from any.
+  claim if succeeds { result.is_well_packed() }
+
+  if track_ids.filter(id => not @has_track(id)).min() is some(id) { fail :missing_track(id) }
+  if indexes.filter(index => not (0 <= index < @spans.size)).min() is some(index) {
+    fail :missing_span(index)
+  }
+
+  Layout.pack(@spans, track_ids, indexes) catch _ { panic("these spans were accepted before") }
+}
+
+fn Layout.has_track(self, id: Int) -> Bool {
+  claim result == any track in @tracks { track.id == id }
+
+  @tracks.get(@tracks.partition_point(track => track.id < id))?.id == id
+}
+
+fn Layout.pack(take spans: Frozen<List<Span>>, track_ids: [Int], indexes: [Int]) -> Layout
+    fails BadSpan {
+  proved require every index in indexes { 0 <= index < spans.size }
+
+  packed = packing.pack(spans, track_ids, indexes)
+  rows = rows_of(spans, packed.row_by_span, packed.tucked, packed.row_count)
   Layout {
     tracks: packed.tracks,
-    spans: proof_only(spans),
+    spans,
     tucked: proof_only(packed.tucked),
     row_by_span: packed.row_by_span,
     rows,
   }
 }
 
-fn rows_of(
-  spans: [Span],
-  row_by_span: [Size],
-  tucked: ProofOnly<List<Bool>>,
-  row_count: Size,
-) -> List<Row> {
+fn rows_of(spans: [Span], row_by_span: [Size], tucked: [Bool], row_count: Size) -> List<Row> {
   proved require are_good(spans) and packing.never_overlap(spans, row_by_span, tucked)
   proved require row_count <= spans.size and every row in row_by_span { row < row_count }
-  claim result.size == row_count and are_filed(result, spans, row_by_span)
+  claim result.size == row_count and are_filed(result, spans, row_by_span, tucked)
 
   var unsorted = List.filled(row_count, List<Entry>())
   for index, each in spans {
     invariant every number, entries in unsorted {
-      are_apart(entries) and is_row_of(entries, number, spans[..index], row_by_span)
+      are_apart(entries) and is_row_of(entries, number, spans[..index], row_by_span, tucked)
     }
 
-    unsorted[row_by_span[index]].push(Entry { span: index, start: each.start, end: each.end })
+    unsorted[row_by_span[index]].push(Entry {
+      span: index,
+      start: each.start,
+      end: each.end,
+      is_tucked: tucked[index],
+    })
   }
 
   var rows = List<Row>()
   for entries in take unsorted {
     invariant every number, row in rows {
       row.entries.all_distinct(entry => entry.span)
-        and is_row_of(row.entries, number, spans, row_by_span)
+        and is_row_of(row.entries, number, spans, row_by_span, tucked)
     }
 
     rows.push(Row.new(entries))
@@ -158,13 +215,13 @@ pub fn Layout.overview(self, width: Int) -> View {
       and any each in @spans { each.end == result.end })
 
   start = @rows.filter_map(row => row.entries.first()?.start).min() else 0
-  end = @rows.filter_map(row => row.entries.last()?.end).max() else 0
+  end = @rows.filter_map(row => row.end()).max() else 0
   prove every index, each in @spans { start <= each.start and each.end <= end } by {
     spec row = @rows[@row_by_span[index]]
     prove row.entries.first() is some(first) and first.start <= each.start and start <= first.start
 
     // The same goes for the row's other end.
-    prove row.entries.last() is some(last) and each.end <= last.end and last.end <= end
+    prove row.end() is some(last) and each.end <= last and last <= end
   }
 
   prove every row in @rows {
@@ -191,8 +248,8 @@ pub fn Layout.draw(self, view: View) -> Drawing fails BadView {
   claim never panics
   claim terminates
 
-  // Each span in view is one bar if it's wide enough to see, and otherwise is in one clump. No
-  // other span is in either.
+  // Each span in view is one bar if it's wide enough to see and isn't tucked, and otherwise is in
+  // one clump. No other span is in either.
   claim if succeeds {
     every index, each in @spans {
       @is_shown(
@@ -226,7 +283,12 @@ pub fn Layout.draw(self, view: View) -> Drawing fails BadView {
     every clump in result.clumps { @places_clump(clump, view) }
   }
 
-  // Slivers merge unless a bar or a visible gap is between them.
+  // A clump says how many spans it has, and how many of them are tucked.
+  claim if succeeds {
+    every clump in result.clumps { @counts_right(clump) }
+  }
+
+  // Slivers and tucked spans merge unless a bar or a visible gap is between them.
   claim if succeeds {
     every clump in result.clumps { @is_whole(clump, view) }
   }
@@ -299,7 +361,7 @@ fn Layout.draw_row(self, row: Size, view: View, scale: Scale, edit drawing: Draw
     }
 
     invariant every index in 0..@spans.size {
-      @adds(index, @times_in(runs[..done], row, index), view, old drawing, drawing)
+      @adds(index, @times_in(runs[..done], row, index, view), view, old drawing, drawing)
     }
 
     @draw_run(run, row, view, scale, edit drawing)
@@ -311,6 +373,7 @@ fn Layout.draw_row(self, row: Size, view: View, scale: Scale, edit drawing: Draw
 fn Layout.draw_run(self, run: Run, row: Size, view: View, scale: Scale, edit drawing: Drawing) {
   proved require row < @rows.size and scale.is_of(view) and @are_right(drawing, view)
   proved require is_right_kind(run, @rows[row].entries, scale, view.min_bar_width)
+  proved require keeps_to_window(run, @rows[row].entries, scale)
   proved require run.is_bar or is_whole(run, @rows[row].entries, scale, view.min_bar_width)
   proved require @stops_by(drawing, row, run.from)
   claim @are_right(drawing, view) and @stops_by(drawing, row, run.to)
@@ -319,38 +382,53 @@ fn Layout.draw_run(self, run: Run, row: Size, view: View, scale: Scale, edit dra
   }
 
   claim every index in 0..@spans.size {
-    @adds(index, Int(@is_among(index, row, run.from, run.to)), view, old drawing, drawing)
+    @adds(index, Int(@is_drawn_by(run, row, index, view)), view, old drawing, drawing)
   }
 
   entries = @rows[row].entries
-  (start, end) = (entries[run.from].start, entries[run.to - 1].end)
+  (start, end) = (entries[run.from].start, @rows[row].reach(run.to - 1))
   pixels = scale.pixels(start, end)
   label = label_within(pixels, view)
   if run.is_bar {
     drawing.bars.push(Bar { span: entries[run.from].span, row, pixels, label })
   } else {
-    count = run.to - run.from
-    clump = Clump { count, row, pixels, label, start, end, first: run.from }
+    skipped = @rows[row].count_before(run.from, run.to, view.start)
+    clump = Clump {
+      count: run.to - run.from - skipped,
+      tucked: @rows[row].count_tucked(run.from, run.to) - skipped,
+      row,
+      pixels,
+      label,
+      start,
+      end,
+      first: run.from,
+      skipped,
+      cutoff: if skipped > 0 { view.start } else { Int.min_value() },
+    }
+
     proof clump_is_whole(self, clump, run, view, scale)
     drawing.clumps.push(clump)
   }
 }
 
-// Returns the indexes of the spans that a clump counts, earliest first. The clump has to be one
-// that this layout drew.
+// Returns the indexes of the spans that a clump counts, by start, then end, then index. The clump
+// has to be one that this layout drew.
 pub fn Layout.spans_in(self, clump: Clump) -> List<Size> {
   require @matches(clump)
   claim result.size == clump.count and every index in result { @row_of(index) == clump.row }
   claim never panics
   claim result.all_distinct(index => index)
-  claim every at in 1..result.size { @spans[result[at - 1]].end <= @spans[result[at]].start }
+  claim every at in 1..result.size { @can_follow(result[at - 1], result[at]) }
   claim every index in 0..@spans.size { result.has(index) == @counts(clump, index) }
 
   // Wherever the clump came from, the spans that are listed take just the time that it shows.
   claim result.first() is some(first) and @spans[first].start == clump.start
-  claim result.last() is some(last) and @spans[last].end == clump.end
+  claim every index in result { @spans[index].end <= clump.end }
+  claim any index in result { @spans[index].end == clump.end }
 
-  @rows[clump.row].entries[clump.first..clump.first + clump.count].map(entry => entry.span)
+  @rows[clump.row].entries[clump.first..clump.limit()].filter_map(
+    entry => if entry.is_before(clump.cutoff) { none } else { entry.span }
+  )
 }
 
 // True if the spans at a clump's position start and end when it does. The position alone could name
@@ -358,29 +436,53 @@ pub fn Layout.spans_in(self, clump: Clump) -> List<Size> {
 fn Layout.matches(self, clump: Clump) -> Bool {
   clump.count > 0
     and @rows.get(clump.row) is some(row)
-    and row.entries.get(clump.first)?.start == clump.start
-    and row.entries.get(clump.first + clump.count - 1)?.end == clump.end
+    and clump.limit() <= row.entries.size
+    and row.entries[clump.first].start == clump.start
+    and not row.entries[clump.first].is_before(clump.cutoff)
+    and row.count_before(clump.first, clump.limit(), clump.cutoff) == clump.skipped
+    and row.latest_end(clump.first, clump.limit()) == clump.end
 }
+
+// Returns the position in its row of the first span that comes after it.
+fn Clump.limit(self) -> Int { @first + @count + @skipped }
 
 // The claims above are written in these terms.
 
+spec fn Layout.is_well_packed(self) -> Bool {
+  (every index in 0..@spans.size {
+    packing.is_below_parent(index, @spans, @row_by_span, @tucked)
+  })
+    and packing.never_overlap(@spans, @row_by_span, @tucked)
+    and packing.families_stay_together(@spans, @row_by_span, @tucked)
+    and packing.are_on_their_tracks(@spans, @row_by_span, @tracks)
+    and packing.are_in_order(@tracks, @rows.size)
+    and @rows.size <= @spans.size
+}
+
 // Each span is filed once, in its own row and with its own times.
-spec fn are_filed(rows: [Row], spans: [Span], row_by_span: [Size]) -> Bool {
-  row_by_span.size == spans.size
+spec fn are_filed(rows: [Row], spans: [Span], row_by_span: [Size], tucked: [Bool]) -> Bool {
+  row_by_span.size == tucked.size == spans.size
     and (every row in row_by_span { row < rows.size })
     and every number, row in rows {
       row.entries.all_distinct(entry => entry.span)
-        and is_row_of(row.entries, number, spans, row_by_span)
+        and is_row_of(row.entries, number, spans, row_by_span, tucked)
     }
 }
 
-spec fn is_row_of(entries: [Entry], row: Int, spans: [Span], row_by_span: [Size]) -> Bool {
-  spans.size <= row_by_span.size
+spec fn is_row_of(
+  entries: [Entry],
+  row: Int,
+  spans: [Span],
+  row_by_span: [Size],
+  tucked: [Bool],
+) -> Bool {
+  spans.size <= row_by_span.size == tucked.size
     and (every entry in entries {
       entry.span < spans.size
         and row_by_span[entry.span] == row
         and entry.start == spans[entry.span].start
         and entry.end == spans[entry.span].end
+        and entry.is_tucked == tucked[entry.span]
     })
     and every index in 0..spans.size {
       if row_by_span[index] == row {
@@ -394,14 +496,30 @@ spec fn is_row_of(entries: [Entry], row: Int, spans: [Span], row_by_span: [Size]
 spec fn Layout.is_shown(self, index: Int, is_in_view: Bool, view: View, drawing: Drawing) -> Bool {
   require 0 <= index < @spans.size
 
-  is_wide = view.can_see(@spans[index].end - @spans[index].start)
-  drawing.bars.count(bar => bar.span == index) == Int(is_in_view and is_wide)
-    and drawing.clumps.count(clump => @counts(clump, index)) == Int(is_in_view and not is_wide)
+  is_bar = @is_bar(index, view)
+  drawing.bars.count(bar => bar.span == index) == Int(is_in_view and is_bar)
+    and drawing.clumps.count(clump => @counts(clump, index)) == Int(is_in_view and not is_bar)
+}
+
+spec fn Layout.is_bar(self, index: Int, view: View) -> Bool {
+  require 0 <= index < @spans.size
+
+  not @tucked[index] and view.can_see(@spans[index].end - @spans[index].start)
 }
 
 // True if `spans_in` lists this span for the clump.
 spec fn Layout.counts(self, clump: Clump, index: Int) -> Bool {
-  @is_among(index, clump.row, clump.first, clump.first + clump.count)
+  clump.row < @rows.size and any at, entry in @rows[clump.row].entries {
+    clump.first <= at < clump.limit() and entry.span == index and not entry.is_before(clump.cutoff)
+  }
+}
+
+// True if two spans are in order, and don't overlap unless both are tucked.
+spec fn Layout.can_follow(self, earlier: Size, later: Size) -> Bool {
+  @spans.get(earlier) is some(a)
+    and @spans.get(later) is some(b)
+    and (a.start < b.start or (a.start == b.start and a.end <= b.end))
+    and (a.end <= b.start or (@tucked[earlier] and @tucked[later]))
 }
 
 spec fn Layout.is_among(self, index: Int, row: Int, from: Int, to: Int) -> Bool {
@@ -411,8 +529,8 @@ spec fn Layout.is_among(self, index: Int, row: Int, from: Int, to: Int) -> Bool 
 
 spec fn Layout.is_in_own_row(self, clump: Clump) -> Bool {
   clump.row < @rows.size
-    and clump.first + clump.count <= @rows[clump.row].entries.size
-    and every at in clump.first..clump.first + clump.count {
+    and clump.limit() <= @rows[clump.row].entries.size
+    and every at in clump.first..clump.limit() {
       @row_of(@rows[clump.row].entries[at].span) == clump.row
     }
 }
@@ -423,32 +541,40 @@ spec fn Layout.places_bar(self, bar: Bar, view: View) -> Bool {
     and view.is_label_of(bar.label, bar.pixels)
 }
 
+// True if a clump runs from the earliest start of the spans that it counts to their latest end.
 spec fn Layout.places_clump(self, clump: Clump, view: View) -> Bool {
-  @is_in_own_row(clump)
-    and clump.count > 0
-    and clump.start == @member(clump, 0).start
-    and clump.end == @member(clump, clump.count - 1).end
+  if not @is_in_own_row(clump) or clump.count == 0 { return false }
+  entries = @rows[clump.row].entries
+  not entries[clump.first].is_before(clump.cutoff)
+    and entries[clump.first].start == clump.start
+    and (any at in clump.first..clump.limit() {
+      not entries[at].is_before(clump.cutoff) and entries[at].end == clump.end
+    })
+    and (every at in clump.first..clump.limit() {
+      clump.start <= entries[at].start and entries[at].end <= clump.end
+    })
     and view.puts_at(clump.start, clump.end, clump.pixels)
     and view.is_label_of(clump.label, clump.pixels)
 }
 
-// One of the spans that a clump counts.
-spec fn Layout.member(self, clump: Clump, at: Int) -> Span {
-  require @is_in_own_row(clump), 0 <= at < clump.count
-
-  @spans[@rows[clump.row].entries[clump.first + at].span]
+spec fn Layout.counts_right(self, clump: Clump) -> Bool {
+  if not @is_in_own_row(clump) { return false }
+  entries = @rows[clump.row].entries[clump.first..clump.limit()]
+  clump.count == entries.count(entry => not entry.is_before(clump.cutoff))
+    and clump.tucked
+      == entries.count(entry => entry.is_tucked and not entry.is_before(clump.cutoff))
 }
 
 // True if no visible gap is inside a clump, and the next span in its row couldn't join it.
 spec fn Layout.is_whole(self, clump: Clump, view: View) -> Bool {
   if not @is_in_own_row(clump) { return false }
   entries = @rows[clump.row].entries
-  (every at in 1..clump.count {
-    not view.can_see(@member(clump, at).start - @member(clump, at - 1).end)
+  (every at in clump.first + 1..clump.limit() {
+    not view.can_see(entries[at].start - reach_at(entries, at - 1))
   })
-    and if entries.get(clump.first + clump.count) is some(next) {
-      not view.has_time(next.start, next.end)
-        or view.can_see(next.end - next.start)
+    and if entries.get(clump.limit()) is some(next) {
+      (view.end <= next.start and not view.has_time(next.start, next.end))
+        or @is_bar(next.span, view)
         or view.can_see(next.start - clump.end)
     } else {
       true

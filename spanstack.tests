@@ -107,6 +107,8 @@ test "a refusal says what's wrong" {
   expect "{BadSpan.ends_before_start(3)}" == "span 3 ends before it starts"
   expect "{BadSpan.missing_parent(3)}" == "the parent of span 3 isn't in the list"
   expect "{BadSpan.circular_parents(3)}" == "the ancestors of span 3 go in a circle"
+  expect "{BadFold.missing_track(3)}" == "there's no track 3 to fold"
+  expect "{BadFold.missing_span(3)}" == "there's no span 3 to fold"
   expect "{BadView.empty_window}" == "the window has to end after it starts"
   expect "{BadView.no_width}" == "the drawing has to be at least one pixel wide"
 }

@@ -12,6 +12,7 @@ spec fn Layout.are_right(self, drawing: Drawing, view: View) -> Bool {
     and every clump in drawing.clumps {
       is_in_sight(clump.pixels, clump.label, view)
         and @places_clump(clump, view)
+        and @counts_right(clump)
         and @is_whole(clump, view)
     }
 }
@@ -22,7 +23,7 @@ spec fn Layout.stops_by(self, drawing: Drawing, row: Int, at: Int) -> Bool {
     bar.row < row or (bar.row == row and @is_among(bar.span, row, 0, at))
   })
     and every clump in drawing.clumps {
-      clump.row < row or (clump.row == row and clump.first + clump.count <= at)
+      clump.row < row or (clump.row == row and clump.limit() <= at)
     }
 }
 
@@ -37,31 +38,36 @@ spec fn Layout.adds(
 ) -> Bool {
   require 0 <= index < @spans.size
 
-  is_wide = view.can_see(@spans[index].end - @spans[index].start)
   more_bars =
     after.bars.count(bar => bar.span == index) - before.bars.count(bar => bar.span == index)
   more_clumps = after.clumps.count(clump => @counts(clump, index))
     - before.clumps.count(clump => @counts(clump, index))
-  if is_wide {
+  if @is_bar(index, view) {
     more_bars == times and more_clumps == 0
   } else {
     more_bars == 0 and more_clumps == times
   }
 }
 
-spec fn Layout.times_in(self, runs: [Run], row: Int, index: Int) -> Int {
-  runs.count(run => @is_among(index, row, run.from, run.to))
+spec fn Layout.is_drawn_by(self, run: Run, row: Int, index: Int, view: View) -> Bool {
+  @is_among(index, row, run.from, run.to)
+    and @spans.get(index) is some(each)
+    and view.has_time(each.start, each.end)
+}
+
+spec fn Layout.times_in(self, runs: [Run], row: Int, index: Int, view: View) -> Int {
+  runs.count(run => @is_drawn_by(run, row, index, view))
 }
 
 // A span is in a row's runs as often as its one entry is.
 proof fn row_is_shown(layout: Layout, row: Int, runs: [Run], view: View, scale: Scale) {
   require 0 <= row < layout.rows.size, scale.is_of(view)
   require every at, entry in layout.rows[row].entries {
-    runs_holding(runs, at) == Int(entry.is_in_window(scale))
+    if entry.is_in_window(scale) { runs_holding(runs, at) == 1 }
   }
 
   claim every index, each in layout.spans {
-    layout.times_in(runs, row, index)
+    layout.times_in(runs, row, index, view)
       == Int(layout.row_by_span[index] == row and view.has_time(each.start, each.end))
   }
 }
@@ -69,9 +75,9 @@ proof fn row_is_shown(layout: Layout, row: Int, runs: [Run], view: View, scale: 
 proof fn clump_is_whole(layout: Layout, clump: Clump, run: Run, view: View, scale: Scale) {
   spec entries = layout.rows[clump.row].entries
 
-  require clump.row < layout.rows.size, clump.first == run.from, clump.count == run.to - run.from
+  require clump.row < layout.rows.size, clump.first == run.from, clump.limit() == run.to
   require scale.is_of(view), is_whole(run, entries, scale, view.min_bar_width)
-  require clump.end == entries[run.to - 1].end
+  require clump.end == reach_at(entries, run.to - 1)
 
   claim layout.is_whole(clump, view)
 }

@@ -3,6 +3,18 @@
 import ./forest { is_parents_first }
 import ./span { Span }
 
+// Each case holds the id or the index that names nothing.
+pub type BadFold = missing_track(Int) | missing_span(Int)
+
+BadFold is Shown {
+  fn text(self) -> Text {
+    match self {
+      :missing_track(id) => "there's no track {id} to fold"
+      :missing_span(index) => "there's no span {index} to fold"
+    }
+  }
+}
+
 // Returns whether each span is tucked.
 pub fn tuck(spans: [Span], parents_first: [Size], track_ids: [Int], indexes: [Int]) -> List<Bool> {
   proved require is_parents_first(parents_first, spans)

@@ -37,12 +37,49 @@ pub fn Row.reach(self, at: Size) -> Int {
   reach_of(@entries, @ends, at)
 }
 
+// Returns when the last of its spans ends, or none if it has none.
+pub fn Row.end(self) -> Int? {
+  if @entries.is_empty() { none } else { @reach(@entries.size - 1) }
+}
+
 // Tallies the tucked spans among the entries from..to.
 pub fn Row.tally(self, from: Size, to: Size, time: Int) -> Tally {
   proved require from <= to <= @entries.size
   claim result.is_of(@entries[from..to], time)
 
   if @ends is some(ends) { ends.tally(@entries, from, to, time) } else { Tally {} }
+}
+
+// Returns the latest end among the entries from..to. This visits each, if the row has tucked spans.
+pub fn Row.latest_end(self, from: Size, to: Size) -> Int {
+  proved require from < to <= @entries.size
+  claim every at in from..to { @entries[at].end <= result }
+  claim any at in from..to { @entries[at].end == result }
+
+  var latest = @entries[to - 1].end
+  if @ends is not none {
+    for at in from..to { latest = max(latest, @entries[at].end) }
+  }
+
+  latest
+}
+
+// Counts those of the entries from..to that are too early for a window that starts at this time.
+// The first of them mustn't be. Any that are then overlap it, and so are tucked.
+pub fn Row.count_before(self, from: Size, to: Size, time: Int) -> Size {
+  proved require from < to <= @entries.size and not @entries[from].is_before(time)
+  claim result == @entries[from..to].count(entry => entry.is_before(time))
+
+  if @entries[from].start >= time { return 0 }
+  begun = @entries[from..to].partition_point(entry => entry.start < time)
+  @tally(from, from + begun, time).ended
+}
+
+pub fn Row.count_tucked(self, from: Size, to: Size) -> Size {
+  proved require from <= to <= @entries.size
+  claim result == @entries[from..to].count(entry => entry.is_tucked)
+
+  @tally(from, to, Int.max_value()).ended
 }
 
 // Splits the entries that are in the window into runs, from left to right.
@@ -254,6 +291,6 @@ pub spec fn is_whole(run: Run, entries: [Entry], scale: Scale, min_bar_width: In
       not is_wide(spread_at(entries, at), scale, min_bar_width)
     })
     and (run.to == entries.size
-      or not entries[run.to].is_in_window(scale)
+      or (scale.end <= entries[run.to].start and not entries[run.to].is_in_window(scale))
       or is_wide(spread_at(entries, run.to), scale, min_bar_width))
 }
