@@ -72,6 +72,17 @@ test "a clump that was drawn before a span was added isn't given that span" {
   expect try_spans_in(layout, stale) is none
 }
 
+test "a clump that was drawn before a fold changed isn't given spans with other times" {
+  unfolded = Layout.new([
+    Span { start: 0, end: 900 },
+    Span { start: 1, end: 2 },
+    Span { start: 900, end: 901 },
+  ])
+  (folded, view) = (unfolded.folded([0]), View { start: 500, end: 1000, width: 100 })
+  expect try_spans_in(folded, unfolded.draw(view).clumps[0]) is none
+  expect try_spans_in(unfolded, folded.draw(view).clumps[0]) is none
+}
+
 test "an overview runs from the first start to the last end" {
   layout = Layout.new([Span { start: 3, end: 5 }, Span { start: -2, end: 9, place: :under(0) }])
   expect layout.overview(80) == View { start: -2, end: 9, width: 80 }

@@ -1,0 +1,131 @@
+// Compares folded layouts with a model that looks at every span. src/packing.tests has the model of
+// their rows.
+
+import spanstack { Layout, Pixels, Span, View }
+
+import /src/samples { Folds, Picks, Sketch, Tick, folds_of, trace_of }
+
+type Small = Int where 1 <= it <= 4
+type Medium = Int where 1 <= it <= 80
+
+data Zoom {
+  start: Tick,
+  length: Medium,
+  width: Medium,
+  min_bar_width: Small,
+  rows: (Small, Small)?,
+}
+
+fn Zoom.view(self) -> View {
+  view = View { start: @start, end: @start + @length, width: @width, min_bar_width: @min_bar_width }
+  (first, most) = @rows else return view
+  View { ..view, first_row: first - 1, max_rows: most }
+}
+
+// A span that's in view.
+data Seen { index: Size, start: Int, end: Int, row: Size, is_tucked: Bool }
+
+// Returns the spans in view, by row, then start, then end, then index.
+fn seen_in(view: View, spans: [Span], folds: Folds, layout: Layout) -> List<Seen> {
+  var seen = List<Seen>()
+  for index, each in spans {
+    row = layout.row_of(index) else panic("every span has a row")
+    if row < view.first_row or (view.max_rows is some(most) and row - view.first_row >= most) {
+      continue
+    }
+
+    shared_time = min(each.end, view.end) - i128(max(each.start, view.start))
+    if shared_time > 0 or (shared_time == 0 and each.start == each.end) {
+      is_tucked = folds.that_tucks(index, spans) is not none
+      seen.push(Seen { index, start: each.start, end: each.end, row, is_tucked })
+    }
+  }
+
+  seen.sorted_by(each => (each.row, each.start, each.end, each.index))
+}
+
+fn pixels_between(start: Int, end: Int, view: View) -> i128 {
+  (i128(end) - start) * view.width / (i128(view.end) - view.start)
+}
+
+fn model_pixels(start: Int, end: Int, view: View) -> Pixels {
+  left = Int(pixels_between(view.start, max(start, view.start), view))
+  right = Int(pixels_between(view.start, min(end, view.end), view))
+  Pixels { x: min(left, view.width - 1), width: max(right - left, 1) }
+}
+
+fn Seen.is_bar(self, view: View) -> Bool {
+  not @is_tucked and pixels_between(@start, @end, view) >= view.min_bar_width
+}
+
+fn latest_end(members: [Seen]) -> Int {
+  members.map(each => each.end).max() else panic("a clump has a span")
+}
+
+fn model_clumps(seen: [Seen], view: View) -> List<List<Seen>> {
+  var clumps = List<List<Seen>>()
+  for at, each in seen {
+    if each.is_bar(view) { continue }
+    joins = at > 0
+      and seen[at - 1].row == each.row
+      and not seen[at - 1].is_bar(view)
+      and pixels_between(latest_end(clumps[clumps.size - 1]), each.start, view) < view.min_bar_width
+    if joins { clumps[clumps.size - 1].push(each) } else { clumps.push([each]) }
+  }
+
+  clumps
+}
+
+fn expect_drawing(layout: Layout, seen: [Seen], view: View) {
+  drawing = layout.draw(view)
+  expect drawing.bars.map(bar => (bar.span, bar.row, bar.pixels))
+    == seen
+      .filter(each => each.is_bar(view))
+      .map(each => (each.index, each.row, model_pixels(each.start, each.end, view)))
+
+  expected = model_clumps(seen, view)
+  expect drawing.clumps.map(clump => layout.spans_in(clump))
+    == expected.map(members => members.map(each => each.index))
+  for at, clump in drawing.clumps {
+    members = expected[at]
+    expect clump.count == members.size and clump.tucked == members.count(each => each.is_tucked)
+    expect clump.start == members[0].start and clump.end == latest_end(members)
+    expect clump.row == members[0].row
+      and clump.pixels == model_pixels(clump.start, clump.end, view)
+  }
+}
+
+test "a folded layout answers as the model does, whatever was folded before" (
+  sketches: List<Sketch>,
+  seed: u8,
+  earlier_picks: Picks,
+  picks: Picks,
+  zoom: Zoom,
+) {
+  (spans, view) = (trace_of(sketches, seed), zoom.view())
+  (earlier, folds) = (folds_of(spans, earlier_picks), folds_of(spans, picks))
+  unfolded = Layout.new(spans)
+  layout =
+    unfolded.folded(earlier.track_ids, earlier.indexes).folded(folds.track_ids, folds.indexes)
+  seen = seen_in(view, spans, folds, layout)
+  expect_drawing(layout, seen, view)
+  expect layout.overview(9) == unfolded.overview(9)
+  expect layout.folded().draw(view) == unfolded.draw(view)
+}
+
+test "that holds for any times and any view" (times: List<(Int, Int)>, any_view: View) {
+  spans = times.map(((a, b)) => Span { start: min(a, b), end: max(a, b) })
+  folds = Folds { track_ids: if spans.is_empty() { [] } else { [0] } }
+  layout = Layout.new(spans).folded(folds.track_ids)
+
+  // Few generated views ask for the one row that there is.
+  view = each(any_view, View { ..any_view, first_row: 0, max_rows: none })
+  if view.end <= view.start {
+    expect layout.draw(view) fails :empty_window
+  } else if view.width < 1 {
+    expect layout.draw(view) fails :no_width
+  } else {
+    seen = seen_in(view, spans, folds, layout)
+    expect_drawing(layout, seen, view)
+  }
+}
