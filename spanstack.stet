@@ -8,6 +8,7 @@ part proofs/spanstack
 
 import ./src/entry { Entry, reach_at }
 import ./src/folds { are_tucked_by }
+import ./src/load { stretches_of }
 import ./src/packing
 import ./src/row {
   Row, Run, are_apart, is_right_kind, is_whole, keeps_to_window, runs_holding, spread_at,
@@ -23,6 +24,7 @@ pub type Track = packing.Track
 pub type View = view.View
 pub type BadView = view.BadView
 pub type Pixels = view.Pixels
+pub type Stretch = load.Stretch
 pub type Width = view.Width
 
 // A span that's wide enough to see. `span` is its index in the list that the layout was made from,
@@ -310,8 +312,7 @@ pub fn Layout.draw(self, view: View) -> Drawing fails BadView {
 
   scale = Scale.new(view)
   var drawing = Drawing { bars: [], clumps: [] }
-  end_row = min(view.first_row + (view.max_rows else @rows.size), @rows.size)
-  for row in view.first_row..end_row {
+  for row in view.first_row..@end_row(view) {
     // The rows above this one are drawn, and nothing else is.
     invariant @are_right(drawing, view) and @stops_by(drawing, row, 0)
     invariant every other in 0..@rows.size {
@@ -332,6 +333,11 @@ pub fn Layout.draw(self, view: View) -> Drawing fails BadView {
   }
 
   drawing
+}
+
+// Returns the row that comes after the last one that a view shows.
+fn Layout.end_row(self, view: View) -> Size {
+  min(view.first_row + (view.max_rows else @rows.size), @rows.size)
 }
 
 fn Layout.draw_row(self, row: Size, view: View, scale: Scale, edit drawing: Drawing) {
@@ -409,6 +415,23 @@ fn Layout.draw_run(self, run: Run, row: Size, view: View, scale: Scale, edit dra
     proof clump_is_whole(self, clump, run, view, scale)
     drawing.clumps.push(clump)
   }
+}
+
+// Returns how many tucked spans cover each pixel of a view, from top to bottom and left to right.
+// The time that it takes follows the rows and pixels that are asked for.
+pub fn Layout.load(self, view: View) -> List<Stretch> fails BadView {
+  claim fails == (view.end <= view.start or view.width < 1)
+  claim if fails problem { problem.is_true_of(view) }
+  claim never panics
+  claim terminates
+
+  scale = Scale.new(view)
+  var stretches = List<Stretch>()
+  for row in view.first_row..@end_row(view) {
+    stretches.append(stretches_of(@rows[row], row, scale))
+  }
+
+  stretches
 }
 
 // Returns the indexes of the spans that a clump counts, by start, then end, then index. The clump

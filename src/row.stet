@@ -29,6 +29,8 @@ pub fn Row.new(take entries: List<Entry>) -> Row {
   Row { entries, peaks, ends }
 }
 
+pub fn Row.has_tucked(self) -> Bool { @ends is not none }
+
 // Returns the latest end of an entry and those before it.
 pub fn Row.reach(self, at: Size) -> Int {
   proved require at < @entries.size

@@ -33,6 +33,9 @@ BadView is Shown {
 // A run of pixels, counted from the drawing's left edge.
 pub data Pixels { x: Int, width: Width } where 0 <= x <= Int.max_value() - width
 
+// Returns the pixel that comes after the last of these.
+internal fn Pixels.end(self) -> Int { @x + @width }
+
 pub spec fn Pixels.is_within(self, outer: Pixels) -> Bool {
   outer.x <= @x and @x + @width <= outer.x + outer.width
 }
@@ -72,6 +75,13 @@ pub fn Scale.time_for(self, pixels: Width) -> i128 {
   claim (result - 1) * @width < pixels * (@end - @start) <= result * @width
 
   (i128(pixels) * time_between(@start, @end) - 1) / @width + 1
+}
+
+// Returns the first time in the window that falls in this pixel or a later one.
+pub fn Scale.time_at(self, x: Int) -> Int {
+  require 0 <= x <= @width
+
+  if x == 0 { @start } else { Int(@start + @time_for(x)) }
 }
 
 // Returns the pixel that a time falls in. A time outside the window is cut off at its edge.

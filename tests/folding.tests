@@ -35,6 +35,10 @@ fn members(layout: Layout, view: View) -> List<List<Size>> {
   layout.draw(view).clumps.map(clump => layout.spans_in(clump))
 }
 
+fn loads(layout: Layout, view: View) -> List<Text> {
+  layout.load(view).map(stretch => "row {stretch.row}: {stretch.load} at {shown(stretch.pixels)}")
+}
+
 test "a folded span's descendants are clumps in the row below it" {
   layout = unfolded().folded(indexes: [0])
   expect rows(layout) == [0, 1, 1, 1, 1, 2, 3]
@@ -45,6 +49,10 @@ test "a folded span's descendants are clumps in the row below it" {
     == ["row 1: 3 of 3 tucked, 10..60 at 10+50", "row 1: 1 of 1 tucked, 80..120 at 80+40"]
   expect members(layout, whole) == [[1, 2, 3], [4]]
   expect layout.draw(whole).clumps.filter_map(clump => clump.label).map(shown) == ["14+42", "84+32"]
+  expect loads(layout, whole) == [
+    "row 1: 1 at 10+10", "row 1: 2 at 20+5", "row 1: 3 at 25+5", "row 1: 2 at 30+10",
+    "row 1: 1 at 40+20", "row 1: 1 at 80+40",
+  ]
 }
 
 test "a clump leaves out the tucked spans that ended before the window" {
@@ -53,15 +61,19 @@ test "a clump leaves out the tucked spans that ended before the window" {
   expect clumps(layout, view)
     == ["row 1: 1 of 1 tucked, 10..60 at 0+20", "row 1: 1 of 1 tucked, 80..120 at 40+10"]
   expect members(layout, view) == [[1], [4]]
+  expect loads(layout, view) == ["row 1: 1 at 0+20", "row 1: 1 at 40+10"]
 }
 
 test "from afar, tucked spans merge across a gap" {
   (layout, view) = (unfolded().folded(indexes: [0]), View { ..whole, width: 10 })
   expect clumps(layout, view) == ["row 1: 4 of 4 tucked, 10..120 at 0+6"]
   expect members(layout, view) == [[1, 2, 3, 4]]
+  expect loads(layout, view)
+    == ["row 1: 1 at 0+1", "row 1: 3 at 1+1", "row 1: 1 at 2+1", "row 1: 1 at 4+2"]
 
   lower = View { ..view, first_row: 2 }
   expect bars(layout, lower) == [5, 6] and clumps(layout, lower).is_empty()
+  expect loads(layout, lower).is_empty()
 }
 
 test "a folded track is one row, whatever is folded inside it" {
@@ -78,6 +90,7 @@ fn expect_same_answers(a: Layout, b: Layout) {
   expect a.overview(200) == b.overview(200)
   for view in [whole, View { start: 40, end: 90, width: 50 }, View { ..whole, width: 10 }] {
     expect a.draw(view) == b.draw(view) and members(a, view) == members(b, view)
+    expect a.load(view) == b.load(view)
   }
 }
 
@@ -87,7 +100,7 @@ test "folds replace the earlier ones, whose layout stays as it was" {
   expect_same_answers(second, unfolded().folded(indexes: [0]))
   expect_same_answers(second.folded(), unfolded())
   expect_same_answers(second.folded(indexes: [6, 6]), unfolded())
-  expect rows(second.folded()) == [0, 1, 2, 3, 1, 4, 5]
+  expect rows(second.folded()) == [0, 1, 2, 3, 1, 4, 5] and second.folded().load(whole).is_empty()
   expect_same_answers(first, unfolded().folded([0], [2]))
 }
 
@@ -96,6 +109,12 @@ test "a fold that names nothing is refused" {
   expect unfolded().folded(indexes: [7]) fails :missing_span(7)
   expect unfolded().folded(indexes: [-1]) fails :missing_span(-1)
   expect Layout.new([]).folded([0]) fails :missing_track(0)
+}
+
+test "a load is refused as its drawing is" {
+  layout = unfolded().folded(indexes: [0])
+  expect layout.load(View { start: 5, end: 5, width: each(0, 200) }) fails :empty_window
+  expect layout.load(View { ..whole, width: 0 }) fails :no_width
 }
 
 test "of several bad folds, the same one is named in any order" {
@@ -117,4 +136,6 @@ test "tucked spans merge with the slivers of other families" {
     "row 0: 0 of 1000 tucked, 0..10000 at 0+100",
     "row 1: 500 of 1000 tucked, 0..10000 at 0+100",
   ]
+
+  expect loads(layout, view) == ["row 1: 5 at 0+100"]
 }

@@ -1,7 +1,8 @@
 // Compares folded layouts with a model that looks at every span. src/packing.tests has the model of
 // their rows.
 
-import spanstack { Layout, Pixels, Span, View }
+import random
+import spanstack { Layout, Pixels, Span, Stretch, View }
 
 import /src/samples { Folds, Picks, Sketch, Tick, folds_of, trace_of }
 
@@ -95,6 +96,28 @@ fn expect_drawing(layout: Layout, seen: [Seen], view: View) {
   }
 }
 
+// Draws each tucked span alone, and counts them between each two pixels where one starts or stops.
+fn model_load(seen: [Seen], view: View) -> List<Stretch> {
+  var stretches = List<Stretch>()
+  for row, tucked in seen.filter(each => each.is_tucked).group_by(each => each.row) {
+    drawn = tucked.map(each => model_pixels(each.start, each.end, view))
+    edges = Set.of(drawn.flat_map(pixels => [pixels.x, pixels.x + pixels.width])).keys().sorted()
+    changes = edges.filter(x => covering(x, drawn) != covering(x - 1, drawn))
+    for at, x in changes {
+      load = covering(x, drawn)
+      if load > 0 {
+        stretches.push(Stretch { row, pixels: Pixels { x, width: changes[at + 1] - x }, load })
+      }
+    }
+  }
+
+  stretches
+}
+
+fn covering(x: Int, drawn: [Pixels]) -> Int {
+  drawn.count(pixels => pixels.x <= x < pixels.x + pixels.width)
+}
+
 test "a folded layout answers as the model does, whatever was folded before" (
   sketches: List<Sketch>,
   seed: u8,
@@ -109,6 +132,7 @@ test "a folded layout answers as the model does, whatever was folded before" (
     unfolded.folded(earlier.track_ids, earlier.indexes).folded(folds.track_ids, folds.indexes)
   seen = seen_in(view, spans, folds, layout)
   expect_drawing(layout, seen, view)
+  expect layout.load(view) == model_load(seen, view)
   expect layout.overview(9) == unfolded.overview(9)
   expect layout.folded().draw(view) == unfolded.draw(view)
 }
@@ -122,10 +146,41 @@ test "that holds for any times and any view" (times: List<(Int, Int)>, any_view:
   view = each(any_view, View { ..any_view, first_row: 0, max_rows: none })
   if view.end <= view.start {
     expect layout.draw(view) fails :empty_window
+    expect layout.load(view) fails :empty_window
   } else if view.width < 1 {
     expect layout.draw(view) fails :no_width
+    expect layout.load(view) fails :no_width
   } else {
     seen = seen_in(view, spans, folds, layout)
     expect_drawing(layout, seen, view)
+    expect layout.load(view) == model_load(seen, view)
+  }
+}
+
+// Generated lists are too short to fill more than a batch of the index in src/ends.stet.
+test "that holds for long rows, in which folded families and open ones take turns" (seed: u8) {
+  var rng = random.new(seed), spans = List<Span>(), folds = Folds {}
+  for family in 0..30 {
+    (head, start, is_folded) = (spans.size, 100 * family, rng.chance(0.7))
+    spans.push(Span { start, end: start + 100 })
+    if is_folded { folds.indexes.push(head) }
+    for _ in 0..rng.below(if is_folded { 140 } else { 10 }) {
+      called = start + rng.below(70)
+      spans.push(Span {
+        start: called,
+        end: called + rng.below(1 << rng.below(6)),
+        place: :under(head),
+      })
+    }
+  }
+
+  if rng.chance(0.3) { folds.track_ids.push(0) }
+  layout = Layout.new(spans).folded(folds.track_ids, folds.indexes)
+  for length in [3, 40, 500, 3000] {
+    start = rng.below(3010 - length)
+    view = View { start, end: start + length, width: rng.between(1, 200) }
+    seen = seen_in(view, spans, folds, layout)
+    expect_drawing(layout, seen, view)
+    expect layout.load(view) == model_load(seen, view)
   }
 }
