@@ -1,8 +1,8 @@
-// Lays out and draws a million spans in each of several shapes, and prints how long that took. Most
-// of the shapes would take a simpler design quadratic time, or overflow its stack.
+// Lays out, folds and draws a million spans in each of several shapes, and prints how long that
+// took. Most of the shapes would take a simpler design quadratic time, or overflow its stack.
 
 import random
-import spanstack { BadView, Drawing, Layout, Span, View }
+import spanstack { BadView, Drawing, Layout, Pixels, Span, Stretch, View }
 
 const million = 1_000_000
 const width = 2000
@@ -80,7 +80,7 @@ fn check_small(drawing: Drawing, view: View) {
   check(marks_by_row.all((_, marks) => marks <= most), "each row's drawing stays small")
 }
 
-fn check_rules(spans: [Span], layout: Layout) {
+fn check_rules(spans: [Span], layout: Layout, is_tucked: fn(Span) -> Bool) {
   overview = layout.overview(width)
   drawing = layout.draw(overview)
   check_small(drawing, overview)
@@ -99,9 +99,17 @@ fn check_rules(spans: [Span], layout: Layout) {
   }
 
   check(times_shown.all(times => times == 1), "every span is shown once")
+  check(
+    drawing.clumps.sum(clump => clump.tucked) == spans.count(is_tucked),
+    "every tucked span is counted",
+  )
   for index, span in spans {
     if span.place is :under(parent) {
-      check(rows[index] > rows[parent], "a child is below its parent")
+      if is_tucked(spans[parent]) {
+        check(rows[index] == rows[parent], "a child shares its tucked parent's row")
+      } else {
+        check(rows[index] > rows[parent], "a child is below its parent")
+      }
     }
   }
 }
@@ -114,8 +122,13 @@ fn zoom_in(layout: Layout) -> (Duration, Int) {
   while view.start < view.end {
     began = Clock.monotonic()
     drawing = layout.draw(view)
+    stretches = layout.load(view)
     slowest = max(slowest, Clock.monotonic() - began)
     check_small(drawing, view)
+    check(
+      stretches.is_empty() == drawing.clumps.all(clump => clump.tucked == 0),
+      "just the tucked spans have a load",
+    )
     most_marks = max(most_marks, drawing.bars.size + drawing.clumps.size)
     length = view.end - view.start
     view.start += length / 4
@@ -139,12 +152,31 @@ fn time_frames(draw_frame: fn(Int) fails BadView) -> Duration {
 }
 
 // Each of these draws as much of a million spans as of a thousand.
-type Scene = one_clump | middle_of_long_row | middle_of_tall_trace
+type Scene =
+  | one_clump
+  | middle_of_long_row
+  | middle_of_tall_trace
+  | overlapping_tucked
+  | nested_tucked
+  | under_one_long_tucked
+
+// Returns the end of the span that starts at a time.
+fn Scene.end_of(self, start: Int, count: Int) -> Int {
+  match self {
+    :one_clump | :middle_of_long_row => start + 1
+    :middle_of_tall_trace => 2 * count
+    :overlapping_tucked => start + count
+    :nested_tucked => 2 * count - start
+    :under_one_long_tucked => if start == 0 { 2 * count } else { start + 1 }
+  }
+}
 
 fn time_scene(scene: Scene, count: Int) -> Duration {
-  layout = Layout.new(List.filled_by(count, at => {
-    Span { start: at, end: if scene == :middle_of_tall_trace { 2 * count } else { at + 1 } }
-  }))
+  var layout =
+    Layout.new(List.filled_by(count, at => Span { start: at, end: scene.end_of(at, count) }))
+  if scene is :overlapping_tucked | :nested_tucked | :under_one_long_tucked {
+    layout = layout.folded([0])
+  }
 
   time_frames(frame => {
     middle = count / 2 + frame
@@ -160,6 +192,11 @@ fn time_scene(scene: Scene, count: Int) -> Duration {
       :middle_of_tall_trace => {
         view = View { start: 0, end: count, width, first_row: middle, max_rows: 10 }
         check(layout.draw(view).bars.size == 10, "ten rows are drawn")
+      }
+      :overlapping_tucked | :nested_tucked | :under_one_long_tucked => {
+        view = View { start: middle, end: middle + count, width: 10 }
+        check(layout.draw(view).clumps.size == 1, "the tucked spans are one clump")
+        check(layout.load(view).sum(stretch => stretch.pixels.width) == 10, "each pixel has a load")
       }
     }
   })
@@ -183,7 +220,74 @@ fn time_sort() -> Duration {
   took
 }
 
+// Which of a shape's tracks and spans to fold.
+type Folding = nothing | every_track | every_root
+
+fn Folding.tucks(self, span: Span) -> Bool {
+  match self {
+    :nothing => false
+    :every_track => true
+    :every_root => span.place is :under(_)
+  }
+}
+
+fn check_folding(folding: Folding, spans: [Span], layout: Layout, pack_time: Duration) {
+  track_ids = if folding == :every_track {
+    layout.tracks.map(track => track.id)
+  } else {
+    List<Int>()
+  }
+
+  var indexes = List<Int>()
+  for index, span in spans {
+    if folding == :every_root and span.place is :on_track(_) { indexes.push(index) }
+  }
+
+  // It gets a few tries, so that a busy machine doesn't count.
+  for _ in 0..5 {
+    began = Clock.monotonic()
+    folded = layout.folded(track_ids, indexes)
+    fold_time = Clock.monotonic() - began
+    if fold_time > pack_time * 4 { continue }
+
+    check_rules(spans, folded, span => folding.tucks(span))
+    (slowest, _) = zoom_in(folded)
+    Console.print("  folding {folding} took {fold_time}, and then a frame at most {slowest}")
+    return
+  }
+
+  check(false, "folding takes about as long as packing")
+}
+
+fn check_million_overlap() {
+  spans = List.filled_by(million, at => Span { start: at, end: at + million })
+  layout = Layout.new(spans).folded([0])
+  check(layout.row_count() == 1, "a folded track is one row")
+
+  view = View { start: 1_500_000, end: 1_500_010, width: 10 }
+  drawing = layout.draw(view)
+  check(drawing.bars.is_empty() and drawing.clumps.size == 1, "its spans are one clump")
+
+  clump = drawing.clumps[0]
+  check(clump.count == 499_999 and clump.tucked == 499_999, "only those in the window count")
+  check((clump.start, clump.end) == (500_001, 1_999_999), "the clump has their times")
+  check(clump.pixels == Pixels { x: 0, width: 10 }, "the clump fills the window")
+  check(
+    layout.spans_in(clump) == List.filled_by(499_999, at => Size(500_001 + at)),
+    "just those are listed",
+  )
+  check(
+    layout.load(view) == List.filled_by(10, x => Stretch {
+      row: 0,
+      pixels: Pixels { x, width: 1 },
+      load: 499_999 - x,
+    }),
+    "the load falls by one at each pixel",
+  )
+}
+
 fn main() {
+  check_million_overlap()
   for scene in Scene.all { check_spans_are_skipped(scene) }
 
   sort_time = time_sort()
@@ -195,8 +299,9 @@ fn main() {
     pack_time = Clock.monotonic() - began
     Console.print("{shape}: {layout.row_count()} rows in {pack_time}")
     check(pack_time <= sort_time * 500, "packing is far from quadratic")
-    check_rules(spans, layout)
+    check_rules(spans, layout, _ => false)
     (slowest, most_marks) = zoom_in(layout)
     Console.print("  a frame took at most {slowest} and {most_marks} marks")
+    for folding in Folding.all { check_folding(folding, spans, layout, pack_time) }
   }
 }
