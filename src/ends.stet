@@ -4,9 +4,12 @@
 
 import ./entry { Entry, reach_at }
 
-// How many tucked spans have ended by some time, and how many end later. `next_end` is the earliest
-// of those later ends, or the last time of all if there are none.
-pub data Tally { ended: Size = 0, running: Size = 0, next_end: Int = Int.max_value() }
+// How many tucked spans end after some time. `next_end` is the earliest of their ends, or the last
+// time of all if there are none.
+pub data Running { count: Size = 0, next_end: Int = Int.max_value() }
+
+// The latest end of an entry and those before it, and how many of them are tucked.
+type Totals { reach: Int, tucked: Size }
 
 const fan_out = 32
 
@@ -15,38 +18,49 @@ const fan_out = 32
 // range is made of a few batches of each length, and a few single entries.
 type Batch { from: Size, ends: List<Int> }
 
-pub type Ends { pub readonly reaches: List<Int>, batches: List<Batch> }
+pub type Ends { totals: List<Totals>, batches: List<Batch> }
 
 pub fn Ends.new(entries: [Entry]) -> Ends {
   claim result.are_of(entries)
 
-  var reaches = entries.map(entry => entry.end)
-  for at in 1..entries.size { reaches[at] = max(reaches[at - 1], entries[at].end) }
+  var totals = List<Totals>(), reach = Int.min_value(), tucked = 0
+  totals.reserve(entries.size)
+  for entry in entries {
+    reach = max(reach, entry.end)
+    tucked += Int(entry.is_tucked)
+    totals.push(Totals { reach, tucked })
+  }
 
   batches = List.filled_by(entries.size / fan_out, at => Batch.new(entries, (at + 1) * fan_out))
-  Ends { reaches, batches }
+  Ends { totals, batches }
 }
 
-// Tallies the tucked spans among the entries from..to.
-pub fn Ends.tally(self, entries: [Entry], from: Size, to: Size, time: Int) -> Tally {
+pub fn Ends.reach(self, at: Size) -> Int { @totals[at].reach }
+
+pub fn Ends.tucked_before(self, at: Size) -> Size {
+  if at == 0 { 0 } else { @totals[at - 1].tucked }
+}
+
+// Finds the tucked spans among the entries from..to that end after a time.
+pub fn Ends.running_at(self, time: Int, entries: [Entry], from: Size, to: Size) -> Running {
   proved require @are_of(entries) and from <= to <= entries.size
   claim result.is_of(entries[from..to], time)
 
-  var tally = Tally {}, at = to
-  while at > from {
-    invariant from <= at <= to and tally.is_of(entries[at..to], time)
+  var running = Running {}, at = to
+  while at > from and @reach(at - 1) > time {
+    invariant from <= at <= to and running.is_of(entries[at..to], time)
 
     if at % fan_out == 0 and @batches[at / fan_out - 1].from >= from {
       batch = @batches[at / fan_out - 1]
-      tally.add(batch.ends, time)
+      running.add_after(time, batch.ends)
       at = batch.from
     } else {
       at -= 1
-      if entries[at].is_tucked { tally.add([entries[at].end], time) }
+      if entries[at].is_tucked { running.add_after(time, [entries[at].end]) }
     }
   }
 
-  tally
+  running
 }
 
 fn Batch.new(entries: [Entry], to: Size) -> Batch {
@@ -62,26 +76,21 @@ fn Batch.new(entries: [Entry], to: Size) -> Batch {
   Batch { from: to - length, ends }
 }
 
-fn Tally.add(edit self, ends: [Int], time: Int) {
+fn Running.add_after(edit self, time: Int, ends: [Int]) {
   proved require ends.is_sorted()
 
   // Most batches are long over, and need no search.
-  ended = if ends.last() is some(last) and last <= time {
-    ends.size
-  } else {
-    ends.partition_point(end => end <= time)
+  if ends.last() is some(last) and last > time {
+    ended = ends.partition_point(end => end <= time)
+    @count += ends.size - ended
+    @next_end = min(@next_end, ends[ended])
   }
-
-  @ended += ended
-  @running += ends.size - ended
-  if ends.get(ended) is some(end) { @next_end = min(@next_end, end) }
 }
 
 // The claims above are written in these terms.
 
-pub spec fn Tally.is_of(self, entries: [Entry], time: Int) -> Bool {
-  @ended == entries.count(entry => entry.is_tucked and entry.end <= time)
-    and @running == entries.count(entry => entry.is_tucked and entry.end > time)
+pub spec fn Running.is_of(self, entries: [Entry], time: Int) -> Bool {
+  @count == entries.count(entry => entry.is_tucked and entry.end > time)
     and (@next_end > time or @next_end == Int.max_value())
     and every entry in entries {
       if entry.is_tucked and entry.end > time { @next_end <= entry.end }
@@ -89,10 +98,16 @@ pub spec fn Tally.is_of(self, entries: [Entry], time: Int) -> Bool {
 }
 
 pub spec fn Ends.are_of(self, entries: [Entry]) -> Bool {
-  @reaches.size == entries.size
+  @totals.size == entries.size
     and @batches.size == entries.size / fan_out
-    and (every at, reach in @reaches { reach == reach_at(entries, at) })
+    and (every at, totals in @totals { totals.are_of(entries, at) })
     and every at, batch in @batches { batch.is_of(entries, (at + 1) * fan_out) }
+}
+
+spec fn Totals.are_of(self, entries: [Entry], at: Int) -> Bool {
+  0 <= at < entries.size
+    and @reach == reach_at(entries, at)
+    and @tucked == entries[..at + 1].count(entry => entry.is_tucked)
 }
 
 spec fn Batch.is_of(self, entries: [Entry], to: Int) -> Bool {

@@ -1,6 +1,6 @@
 import random
 
-test "a tally of any range is what looking at each entry gives" (seed: u8) {
+test "the counts for any range are what looking at each entry gives" (seed: u8) {
   // These have no batch, batches of one length, and batches of two.
   count = each(0, fan_out - 1, 3 * fan_out, 2 * fan_out * fan_out + 40)
   var rng = random.new(seed)
@@ -15,15 +15,14 @@ test "a tally of any range is what looking at each entry gives" (seed: u8) {
     time = rng.below(2 * count + 1)
     tucked = entries[from..to].filter(entry => entry.is_tucked).map(entry => entry.end)
     later = tucked.filter(end => end > time)
-    expect ends.tally(entries, from, to, time) == Tally {
-      ended: tucked.size - later.size,
-      running: later.size,
-      next_end: later.min() else Int.max_value(),
-    }
+    expect ends.tucked_before(to) - ends.tucked_before(from) == tucked.size
+    expect ends.running_at(time, entries, from, to)
+      == Running { count: later.size, next_end: later.min() else Int.max_value() }
   }
 }
 
 test "an entry's reach is the latest end so far" {
   entries = [5, 3, 8, 8, 6].map(end => Entry { span: 0, start: 0, end, is_tucked: true })
-  expect Ends.new(entries).reaches == [5, 5, 8, 8, 8]
+  ends = Ends.new(entries)
+  expect List.filled_by(5, at => ends.reach(at)) == [5, 5, 8, 8, 8]
 }

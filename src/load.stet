@@ -40,8 +40,8 @@ fn load_from(x: Int, row: Row, scale: Scale) -> (Size, Int) {
 
   // Ends are rounded down, so an earlier span has to last through the whole pixel. But the first
   // pixel has every span that lasts into the window.
-  earlier = row.tally(0, from, if x == 0 { left } else { right - 1 })
-  load = earlier.running + row.count_tucked(from, to)
+  earlier = row.running_at(if x == 0 { left } else { right - 1 }, 0, from)
+  load = earlier.count + row.count_tucked(from, to)
   if x == 0 or from < to { return (load, x + 1) }
 
   next_change = min(earlier.next_end, row.entries.get(to)?.start else scale.end)

@@ -3,7 +3,7 @@
 
 part proofs/row
 
-import ./ends { Ends, Tally }
+import ./ends { Ends, Running }
 import ./entry { Entry, reach_at }
 import ./view { Scale, Width, time_between }
 
@@ -44,12 +44,12 @@ pub fn Row.end(self) -> Int? {
   if @entries.is_empty() { none } else { @reach(@entries.size - 1) }
 }
 
-// Tallies the tucked spans among the entries from..to.
-pub fn Row.tally(self, from: Size, to: Size, time: Int) -> Tally {
+// Finds the tucked spans among the entries from..to that end after a time.
+pub fn Row.running_at(self, time: Int, from: Size, to: Size) -> Running {
   proved require from <= to <= @entries.size
   claim result.is_of(@entries[from..to], time)
 
-  if @ends is some(ends) { ends.tally(@entries, from, to, time) } else { Tally {} }
+  if @ends is some(ends) { ends.running_at(time, @entries, from, to) } else { Running {} }
 }
 
 // Returns the latest end among the entries from..to. This visits each, if the row has tucked spans.
@@ -74,14 +74,14 @@ pub fn Row.count_before(self, from: Size, to: Size, time: Int) -> Size {
 
   if @entries[from].start >= time { return 0 }
   begun = @entries[from..to].partition_point(entry => entry.start < time)
-  @tally(from, from + begun, time).ended
+  @count_tucked(from, from + begun) - @running_at(time, from, from + begun).count
 }
 
 pub fn Row.count_tucked(self, from: Size, to: Size) -> Size {
   proved require from <= to <= @entries.size
   claim result == @entries[from..to].count(entry => entry.is_tucked)
 
-  @tally(from, to, Int.max_value()).ended
+  if @ends is some(ends) { ends.tucked_before(to) - ends.tucked_before(from) } else { 0 }
 }
 
 // Splits the entries that are in the window into runs, from left to right.
@@ -211,7 +211,7 @@ fn reach_of(entries: [Entry], ends: Box<Ends>?, at: Size) -> Int {
   proved require at < entries.size and is_indexed(entries, ends)
   claim result == reach_at(entries, at)
 
-  if ends is some(index) { index.reaches[at] } else { entries[at].end }
+  if ends is some(index) { index.reach(at) } else { entries[at].end }
 }
 
 // The greatest power of two that divides `at`. No search starts at 0, so 1 will do there.
