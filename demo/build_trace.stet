@@ -6,12 +6,20 @@ import spanstack { Place, Span }
 // The layout knows a span by its index, so names are kept in a list beside the spans.
 pub data Trace { spans: List<Span>, names: List<Text> }
 
+const compile_track = 0
+pub const test_track = 1
+
 pub fn make() -> Trace {
   var build = Trace { spans: [], names: [] }, rng = random.new(7)
   for at, library in ["core", "network", "storage", "search", "app"] {
-    compiled =
-      build.add_job("compile {library}", 0, at * 1_300_000, ["parse", "check", "emit"], edit rng)
-    _ = build.add_job("test {library}", 1, compiled, ["set up", "run"], edit rng)
+    compiled = build.add_job(
+      "compile {library}",
+      compile_track,
+      at * 1_300_000,
+      ["parse", "check", "emit"],
+      edit rng,
+    )
+    _ = build.add_job("test {library}", test_track, compiled, ["set up", "run"], edit rng)
   }
 
   build

@@ -1,7 +1,8 @@
-// Prints an SVG picture of one trace at three zooms.
+// Prints an SVG picture of one trace at three zooms, and then at two of them with a track and a
+// family folded.
 
 import markup
-import spanstack { Layout, Pixels, View }
+import spanstack { Layout, Pixels, Stretch, View }
 
 import ./build_trace
 
@@ -11,6 +12,7 @@ const heading_height = 36
 const char_width = 7
 const bar_colors: List<Text> = ["#8ecae6", "#ffd166", "#95d5b2", "#f4a9a8", "#cdb4db"]
 const clump_color = "#b4bcc6"
+const load_color = "#e8590c"
 
 fn main() {
   build = build_trace.make()
@@ -22,29 +24,39 @@ fn main() {
     View { ..whole, start: 3_500_000, end: 3_501_200 },
   ]
 
-  panel_height = heading_height + layout.row_count() * row_height
-  var panels = List<Html>()
-  for at, view in views {
-    panels.push(
-      "<g transform='translate(0 {at * panel_height})'>{panel(layout, build.names, view)}</g>"
-    )
-  }
+  folded_job = build.names.find("compile storage") else panic("the build has that job")
+  folded = layout.folded([build_trace.test_track], [folded_job])
+
+  var page = Page {}
+  for view in views { page.add(layout, build.names, view) }
+  for view in views[..2] { page.add(folded, build.names, view) }
 
   picture: Html = """
-    <svg xmlns="http://www.w3.org/2000/svg" width="{width}" height="{views.size * panel_height}"
-      font-family="monospace" font-size="11" style="background: white">{panels}</svg>
+    <svg xmlns="http://www.w3.org/2000/svg" width="{width}" height="{page.height}"
+      font-family="monospace" font-size="11" style="background: white">{page.panels}</svg>
     """
 
   Console.print(picture.text())
 }
 
+type Page { panels: List<Html> = [], height: Int = 0 }
+
+// Adds a panel at the bottom.
+fn Page.add(edit self, layout: Layout, names: [Text], view: View) {
+  @panels.push("<g transform='translate(0 {@height})'>{panel(layout, names, view)}</g>")
+  @height += top_of(layout.row_count())
+}
+
 fn panel(layout: Layout, names: [Text], view: View) -> List<Html> {
   drawing = layout.draw(view)
   merged = drawing.clumps.sum(clump => clump.count)
+  tucked = drawing.clumps.sum(clump => clump.tucked)
   length = (view.end - view.start).with_commas()
   counts =
     "{drawing.bars.size} bars, and {merged.with_commas()} spans in {drawing.clumps.size} clumps"
-  var parts: List<Html> = ["<text x='4' y='{heading_height - 8}'>{length} µs: {counts}</text>"]
+  heading = "{length} µs: {counts}"
+    + if tucked > 0 { " ({tucked.with_commas()} tucked)" } else { "" }
+  var parts: List<Html> = ["<text x='4' y='{heading_height - 8}'>{heading}</text>"]
 
   for track in layout.tracks {
     (y, height) = (top_of(track.first_row), track.row_count * row_height - 2)
@@ -53,30 +65,49 @@ fn panel(layout: Layout, names: [Text], view: View) -> List<Html> {
 
   for bar in drawing.bars {
     color = bar_colors[bar.span % bar_colors.size]
-    parts.push(mark(bar.row, bar.pixels, color, bar.label, names[bar.span]))
+    parts.push(box(bar.row, bar.pixels, color))
   }
 
-  // Clumps go last, since a thin one may share its pixel with a bar.
-  for clump in drawing.clumps {
-    parts.push(mark(clump.row, clump.pixels, clump_color, clump.label, "×{clump.count}"))
+  // Clumps go after bars, since a thin one may share its pixel with a bar.
+  parts.append(drawing.clumps.map(clump => box(clump.row, clump.pixels, clump_color)))
+
+  stretches = layout.load(view)
+  if stretches.map(stretch => stretch.load).max() is some(busiest) {
+    parts.append(stretches.map(stretch => shade(stretch, busiest)))
   }
 
+  parts.append(drawing.bars.filter_map(bar => caption(bar.row, bar.label, names[bar.span])))
+  parts.append(
+    drawing.clumps.filter_map(clump => caption(clump.row, clump.label, "×{clump.count}"))
+  )
   parts
 }
 
-// Draws a box, with its text if that fits the label's room.
-fn mark(row: Int, pixels: Pixels, color: Str, label: Pixels?, text: Str) -> Html {
+fn box(row: Int, pixels: Pixels, color: Str) -> Html {
   (y, height) = (top_of(row), row_height - 2)
 
   // A gap tells neighbors of one color apart. Two pixels can't spare one, since a clump may cover
   // the first.
   painted = if pixels.width > 2 { pixels.width - 1 } else { pixels.width }
-  box: Html = "<rect x='{pixels.x}' y='{y}' width='{painted}' height='{height}' fill='{color}'/>"
-  if label is some(room) and text.char_count() * char_width <= room.width {
-    return "{box}<text x='{room.x}' y='{y + 13}'>{text}</text>"
-  }
+  "<rect x='{pixels.x}' y='{y}' width='{painted}' height='{height}' fill='{color}'/>"
+}
 
-  box
+// Tints a stretch by its share of the panel's greatest load. Even the least load gets enough to
+// show.
+fn shade(stretch: Stretch, busiest: Int) -> Html {
+  (pixels, y, height) = (stretch.pixels, top_of(stretch.row), row_height - 2)
+  opacity = (0.15 + 0.85 * F64(stretch.load) / F64(busiest)).to_fixed(2)
+  """
+    <rect x='{pixels.x}' y='{y}' width='{pixels.width}' height='{height}'
+      fill='{load_color}' opacity='{opacity}'/>
+    """
+}
+
+// Returns none unless the text fits the label's room.
+fn caption(row: Int, label: Pixels?, text: Str) -> Html? {
+  room = try label
+  if text.char_count() * char_width > room.width { return none }
+  "<text x='{room.x}' y='{top_of(row) + 13}'>{text}</text>"
 }
 
 fn top_of(row: Int) -> Int { heading_height + row * row_height }

@@ -9,7 +9,11 @@ test "the picture has names and counts, and is far smaller than its trace" {
   expect picture.contains(">compile core<")
     and picture.contains(">step ")
     and picture.contains(">×")
-  expect picture.count("<rect") < build_trace.make().spans.size / 100
+
+  // Two panels each have two rows of tucked spans, which take at most one shade for each pixel.
+  shades = picture.count(load_color)
+  expect picture.count(" tucked)") == 2 and 0 < shades <= 2 * 2 * width
+  expect picture.count("<rect") - shades < build_trace.make().spans.size / 100
 }
 
 fn attribute(element: Str, name: Str) -> Str {
@@ -62,4 +66,15 @@ test "every clump shows, and so does every bar with a pixel of its own" (lengths
       expect colors[left..right].has(bar_colors[bar.span % bar_colors.size])
     }
   }
+}
+
+test "a folded track is shaded by its load, under its label" {
+  layout = Layout.new([Span { start: 0, end: 60 }, Span { start: 20, end: 30 }]).folded([0])
+  parts =
+    panel(layout, ["a", "b"], View { start: 0, end: 100, width: 100 }).map(part => part.text())
+  shades = parts
+    .filter(part => part.contains(load_color))
+    .map(part => ["x", "width", "opacity"].map(name => attribute(part, name)).join(" "))
+  expect shades == ["0 20 0.57", "20 10 1.00", "30 30 0.57"]
+  expect parts.last() is some(last) and last.contains(">×2<")
 }
