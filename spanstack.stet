@@ -285,9 +285,9 @@ pub fn Layout.draw(self, view: View) -> Drawing fails BadView {
     every clump in result.clumps { @places_clump(clump, view) }
   }
 
-  // A clump says how many spans it has, and how many of them are tucked.
+  // A clump says how many of its spans are tucked.
   claim if succeeds {
-    every clump in result.clumps { @counts_right(clump) }
+    every clump in result.clumps { @counts_tucked(clump) }
   }
 
   // Slivers and tucked spans merge unless a bar or a visible gap is between them.
@@ -382,6 +382,10 @@ fn Layout.draw_run(self, run: Run, row: Size, view: View, scale: Scale, edit dra
   proved require keeps_to_window(run, @rows[row].entries, scale)
   proved require run.is_bar or is_whole(run, @rows[row].entries, scale, view.min_bar_width)
   proved require @stops_by(drawing, row, run.from)
+  proved require every clump in drawing.clumps {
+    clump.row < row or clump.end <= @rows[row].entries[run.from].start
+  }
+
   claim @are_right(drawing, view) and @stops_by(drawing, row, run.to)
   claim every other in 0..@rows.size {
     drawing.marks_in(other) == (old drawing).marks_in(other) + Int(other == row)
@@ -391,30 +395,50 @@ fn Layout.draw_run(self, run: Run, row: Size, view: View, scale: Scale, edit dra
     @adds(index, Int(@is_drawn_by(run, row, index, view)), view, old drawing, drawing)
   }
 
-  entries = @rows[row].entries
-  (start, end) = (entries[run.from].start, @rows[row].reach(run.to - 1))
-  pixels = scale.pixels(start, end)
-  label = label_within(pixels, view)
   if run.is_bar {
-    drawing.bars.push(Bar { span: entries[run.from].span, row, pixels, label })
+    entry = @rows[row].entries[run.from]
+    pixels = scale.pixels(entry.start, entry.end)
+    drawing.bars.push(Bar { span: entry.span, row, pixels, label: label_within(pixels, view) })
   } else {
-    skipped = @rows[row].count_before(run.from, run.to, view.start)
-    clump = Clump {
-      count: run.to - run.from - skipped,
-      tucked: @rows[row].count_tucked(run.from, run.to) - skipped,
-      row,
-      pixels,
-      label,
-      start,
-      end,
-      first: run.from,
-      skipped,
-      cutoff: if skipped > 0 { view.start } else { Int.min_value() },
-    }
-
-    proof clump_is_whole(self, clump, run, view, scale)
-    drawing.clumps.push(clump)
+    drawing.clumps.push(@clump_of(run, row, view, scale))
   }
+}
+
+fn Layout.clump_of(self, run: Run, row: Size, view: View, scale: Scale) -> Clump {
+  proved require row < @rows.size and scale.is_of(view)
+  proved require keeps_to_window(run, @rows[row].entries, scale)
+  proved require is_whole(run, @rows[row].entries, scale, view.min_bar_width)
+  claim result.row == row and result.first == run.from and result.limit() == run.to
+  claim is_in_sight(result.pixels, result.label, view) and @places_clump(result, view)
+  claim @counts_tucked(result)
+  claim @is_whole(result, view)
+  claim every index in 0..@spans.size {
+    @counts(result, index) == @is_drawn_by(run, row, index, view)
+  }
+
+  (start, end) = (@rows[row].entries[run.from].start, @rows[row].reach(run.to - 1))
+  pixels = scale.pixels(start, end)
+  skipped = @rows[row].count_before(run.from, run.to, view.start)
+  proof skipped_are_tucked(@rows[row].entries[run.from..run.to], view.start)
+  clump = Clump {
+    count: run.to - run.from - skipped,
+    tucked: @rows[row].count_tucked(run.from, run.to) - skipped,
+    row,
+    pixels,
+    label: label_within(pixels, view),
+    start,
+    end,
+    first: run.from,
+    skipped,
+    cutoff: if skipped > 0 { view.start } else { Int.min_value() },
+  }
+
+  prove every at in run.from..run.to {
+    @rows[row].entries[at].is_before(clump.cutoff) == not @rows[row].entries[at].is_in_window(scale)
+  }
+
+  proof clump_is_whole(self, clump, run, view, scale)
+  clump
 }
 
 // Returns how many tucked spans cover each pixel of a view, from top to bottom and left to right.
@@ -457,6 +481,10 @@ pub fn Layout.spans_in(self, clump: Clump) -> List<Size> {
 // True if the spans at a clump's position start and end when it does. The position alone could name
 // other spans, if the clump is from an older layout.
 fn Layout.matches(self, clump: Clump) -> Bool {
+  claim result == @has_spans_of(clump)
+  claim never panics
+  claim terminates
+
   clump.count > 0
     and @rows.get(clump.row) is some(row)
     and clump.limit() <= row.entries.size
@@ -564,28 +592,32 @@ spec fn Layout.places_bar(self, bar: Bar, view: View) -> Bool {
     and view.is_label_of(bar.label, bar.pixels)
 }
 
-// True if a clump runs from the earliest start of the spans that it counts to their latest end.
 spec fn Layout.places_clump(self, clump: Clump, view: View) -> Bool {
-  if not @is_in_own_row(clump) or clump.count == 0 { return false }
-  entries = @rows[clump.row].entries
-  not entries[clump.first].is_before(clump.cutoff)
-    and entries[clump.first].start == clump.start
-    and (any at in clump.first..clump.limit() {
-      not entries[at].is_before(clump.cutoff) and entries[at].end == clump.end
-    })
-    and (every at in clump.first..clump.limit() {
-      clump.start <= entries[at].start and entries[at].end <= clump.end
-    })
+  @has_spans_of(clump)
     and view.puts_at(clump.start, clump.end, clump.pixels)
     and view.is_label_of(clump.label, clump.pixels)
 }
 
-spec fn Layout.counts_right(self, clump: Clump) -> Bool {
+// True if a clump's count is right, and it runs from the earliest start of those spans to their
+// latest end.
+spec fn Layout.has_spans_of(self, clump: Clump) -> Bool {
+  if not @is_in_own_row(clump) or clump.count == 0 { return false }
+  entries = @rows[clump.row].entries
+  clump.skipped == entries[clump.first..clump.limit()].count(entry => entry.is_before(clump.cutoff))
+    and not entries[clump.first].is_before(clump.cutoff)
+    and entries[clump.first].start == clump.start
+    and (any at in clump.first..clump.limit() {
+      not entries[at].is_before(clump.cutoff) and entries[at].end == clump.end
+    })
+    and every at in clump.first..clump.limit() {
+      clump.start <= entries[at].start and entries[at].end <= clump.end
+    }
+}
+
+spec fn Layout.counts_tucked(self, clump: Clump) -> Bool {
   if not @is_in_own_row(clump) { return false }
   entries = @rows[clump.row].entries[clump.first..clump.limit()]
-  clump.count == entries.count(entry => not entry.is_before(clump.cutoff))
-    and clump.tucked
-      == entries.count(entry => entry.is_tucked and not entry.is_before(clump.cutoff))
+  clump.tucked == entries.count(entry => entry.is_tucked and not entry.is_before(clump.cutoff))
 }
 
 // True if no visible gap is inside a clump, and the next span in its row couldn't join it.

@@ -12,7 +12,7 @@ spec fn Layout.are_right(self, drawing: Drawing, view: View) -> Bool {
     and every clump in drawing.clumps {
       is_in_sight(clump.pixels, clump.label, view)
         and @places_clump(clump, view)
-        and @counts_right(clump)
+        and @counts_tucked(clump)
         and @is_whole(clump, view)
     }
 }
@@ -80,4 +80,10 @@ proof fn clump_is_whole(layout: Layout, clump: Clump, run: Run, view: View, scal
   require clump.end == reach_at(entries, run.to - 1)
 
   claim layout.is_whole(clump, view)
+}
+
+proof fn skipped_are_tucked(entries: [Entry], time: Int) {
+  require every entry in entries { entry.is_tucked or not entry.is_before(time) }
+  claim entries.count(entry => entry.is_tucked and not entry.is_before(time))
+    == entries.count(entry => entry.is_tucked) - entries.count(entry => entry.is_before(time))
 }

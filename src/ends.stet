@@ -52,6 +52,7 @@ pub fn Ends.running_at(self, time: Int, entries: [Entry], from: Size, to: Size) 
 
     if at % fan_out == 0 and @batches[at / fan_out - 1].from >= from {
       batch = @batches[at / fan_out - 1]
+      proof batch_stands_in(batch, entries, at, to, time)
       running.add_after(time, batch.ends)
       at = batch.from
     } else {
@@ -77,7 +78,10 @@ fn Batch.new(entries: [Entry], to: Size) -> Batch {
 }
 
 fn Running.add_after(edit self, time: Int, ends: [Int]) {
-  proved require ends.is_sorted()
+  proved require ends.is_sorted() and @count + ends.size <= 1 << 56
+  claim @count == old @count + ends.count(end => end > time)
+  claim @next_end == old @next_end or time < @next_end < old @next_end
+  claim every end in ends { end <= time or @next_end <= end }
 
   // Most batches are long over, and need no search.
   if ends.last() is some(last) and last > time {
@@ -89,8 +93,12 @@ fn Running.add_after(edit self, time: Int, ends: [Int]) {
 
 // The claims above are written in these terms.
 
+pub spec fn count_running(entries: [Entry], time: Int) -> Int {
+  entries.count(entry => entry.is_tucked and entry.end > time)
+}
+
 pub spec fn Running.is_of(self, entries: [Entry], time: Int) -> Bool {
-  @count == entries.count(entry => entry.is_tucked and entry.end > time)
+  @count == count_running(entries, time)
     and (@next_end > time or @next_end == Int.max_value())
     and every entry in entries {
       if entry.is_tucked and entry.end > time { @next_end <= entry.end }
@@ -117,4 +125,21 @@ spec fn Batch.is_of(self, entries: [Entry], to: Int) -> Bool {
       @ends,
       entries[@from..to].filter(entry => entry.is_tucked).map(entry => entry.end),
     )
+}
+
+// A batch's ends give the same answers as its entries would.
+proof fn batch_stands_in(batch: Batch, entries: [Entry], at: Int, to: Int, time: Int) {
+  spec covered = entries[batch.from..at]
+
+  require batch.is_of(entries, at), at <= to <= entries.size
+
+  claim count_running(entries[batch.from..to], time)
+    == batch.ends.count(end => end > time) + count_running(entries[at..to], time)
+  claim batch.ends.size <= at - batch.from
+  claim every i in batch.from..at {
+    if entries[i].is_tucked { batch.ends.has(entries[i].end) }
+  }
+
+  prove entries[batch.from..to] == covered + entries[at..to]
+  prove count_running(covered, time) == batch.ends.count(end => end > time)
 }

@@ -21,15 +21,24 @@ pub fn tuck(spans: [Span], parents_first: [Size], track_ids: [Int], indexes: [In
   proved require every index in 0..spans.size { parents_first.has(index) }
   proved require every index in indexes { 0 <= index < spans.size }
   claim are_tucked_by(result, spans, track_ids, indexes)
+  claim if track_ids.is_empty() and indexes.is_empty() { not result.has(true) }
 
   var tucked = List.filled(spans.size, false)
   if track_ids.is_empty() and indexes.is_empty() { return tucked }
 
   folded_tracks = Set.of(track_ids)
   var is_folded = List.filled(spans.size, false)
-  for index in indexes { is_folded[index] = true }
+  for at, index in indexes {
+    invariant every other in 0..spans.size { is_folded[other] == indexes[..at].has(other) }
 
-  for index in parents_first {
+    is_folded[index] = true
+  }
+
+  for at, index in parents_first {
+    invariant every done in parents_first[..at] {
+      tucked[done] == is_under_fold(spans[done], tucked, track_ids, indexes)
+    }
+
     tucked[index] = match spans[index].place {
       :on_track(id) => folded_tracks.has(id)
       :under(parent) => is_folded[parent] or tucked[parent]
@@ -41,13 +50,17 @@ pub fn tuck(spans: [Span], parents_first: [Size], track_ids: [Int], indexes: [In
 
 // The claims about folds are written in these terms.
 
-// A root is tucked if its track is folded, and a child is if its parent is folded or tucked.
 pub spec fn are_tucked_by(tucked: [Bool], spans: [Span], track_ids: [Int], indexes: [Int]) -> Bool {
   tucked.size == spans.size and every index, span in spans {
-    tucked[index] == match span.place {
-      :on_track(id) => track_ids.has(id)
-      :under(parent) => indexes.has(parent) or (0 <= parent < spans.size and tucked[parent])
-    }
+    tucked[index] == is_under_fold(span, tucked, track_ids, indexes)
+  }
+}
+
+// A root is tucked if its track is folded, and a child is if its parent is folded or tucked.
+spec fn is_under_fold(span: Span, tucked: [Bool], track_ids: [Int], indexes: [Int]) -> Bool {
+  match span.place {
+    :on_track(id) => track_ids.has(id)
+    :under(parent) => indexes.has(parent) or (0 <= parent < tucked.size and tucked[parent])
   }
 }
 

@@ -24,6 +24,7 @@ pub data Packing {
 // The box that a span takes with its descendants, which may start before it or outlast it. `offset`
 // counts from the row below its parent, or for a root from the first row of its track.
 type Block { start: Int, end: Int, is_tucked: Bool, height: Size = 1, offset: Size = 0 }
+  claim if @is_tucked { @height == 1 and @offset == 0 }
 
 // `blocks` has one for each span. The other fields are scratch space, which `stack` leaves empty.
 type Packer { blocks: List<Block>, running: Heap<Block>, free_rows: FreeRows }
@@ -40,6 +41,7 @@ pub fn pack(spans: [Span], track_ids: [Int] = [], indexes: [Int] = []) -> Packin
   claim succeeds == are_good(spans)
   claim if fails problem { problem.is_true_of(spans) }
   claim if succeeds { are_tucked_by(result.tucked, spans, track_ids, indexes) }
+  claim if succeeds and track_ids.is_empty() and indexes.is_empty() { not result.tucked.has(true) }
   claim if succeeds {
     every index in 0..spans.size {
       is_below_parent(index, spans, result.row_by_span, result.tucked)
@@ -64,7 +66,7 @@ pub fn pack(spans: [Span], track_ids: [Int] = [], indexes: [Int] = []) -> Packin
   forest = Forest.new(spans)
   tucked = tuck(spans, forest.parents_first, track_ids, indexes)
   var packer = Packer.new(spans, tucked)
-  packer.enclose_all(forest, proof_only(spans))
+  packer.enclose_all(forest, proof_only(spans), proof_only(tucked))
 
   var packing = packer.stack_tracks(forest.roots_by_track, tucked, proof_only(spans))
   place_children(
@@ -82,7 +84,8 @@ pub fn pack(spans: [Span], track_ids: [Int] = [], indexes: [Int] = []) -> Packin
 }
 
 fn Packer.new(spans: [Span], tucked: [Bool]) -> Packer {
-  proved require are_tucked_together(tucked, spans)
+  proved require tucked.size == spans.size
+  claim are_tucked_as(result.blocks, tucked)
   claim cover(result.blocks, spans) and result.running.is_empty()
   claim every block in result.blocks { block.height == 1 }
 
@@ -94,16 +97,23 @@ fn Packer.new(spans: [Span], tucked: [Bool]) -> Packer {
 }
 
 // Completes every block, from the leaves up.
-fn Packer.enclose_all(edit self, forest: Forest, spans: ProofOnly<List<Span>>) {
+fn Packer.enclose_all(
+  edit self,
+  forest: Forest,
+  spans: ProofOnly<List<Span>>,
+  tucked: ProofOnly<List<Bool>>,
+) {
+  proved require are_tucked_as(@blocks, tucked) and are_tucked_together(tucked, spans)
   proved require cover(@blocks, spans) and are_children(forest.children, spans, spans.size)
   proved require is_parents_first(forest.parents_first, spans)
   proved require every index in 0..spans.size { forest.parents_first.has(index) }
   proved require @running.is_empty() and every block in @blocks { block.height == 1 }
   claim are_enclosed(@blocks, forest.children, spans) and @running.is_empty()
+  claim are_tucked_as(@blocks, tucked)
   claim loose_rows(@blocks, spans, forest.parents_first) <= spans.size
 
   for at, parent in reverse forest.parents_first {
-    invariant cover(@blocks, spans) and @running.is_empty()
+    invariant cover(@blocks, spans) and are_tucked_as(@blocks, tucked) and @running.is_empty()
     invariant loose_rows(@blocks, spans, forest.parents_first[at..]) <= spans.size
     invariant every done in forest.parents_first[at..] {
       encloses(@blocks, done, forest.children[done])
@@ -120,6 +130,10 @@ fn Packer.enclose_all(edit self, forest: Forest, spans: ProofOnly<List<Span>>) {
 // Grows a parent's block to hold its children's, which have to be complete.
 fn Packer.enclose(edit self, parent: Size, children: [Size]) {
   proved require are_siblings(children, @blocks) and parent < @blocks.size
+  proved require every child in children {
+    @blocks[child].is_tucked or not @blocks[parent].is_tucked
+  }
+
   proved require not children.has(parent) and @blocks[parent].height >= 1
   proved require @running.is_empty()
     and @blocks[parent].height + total_height(@blocks, children) <= @blocks.size
@@ -157,7 +171,8 @@ fn Packer.stack_tracks(
   proved require @blocks.size == spans.size and are_roots(roots_by_track, spans, spans.size)
   proved require cover(@blocks, spans) and @running.is_empty()
   proved require rows_on(@blocks, spans, roots_by_track.keys()) <= spans.size
-  claim result.row_count <= spans.size
+  proved require are_tucked_as(@blocks, tucked) and are_tucked_together(tucked, spans)
+  claim result.row_count <= spans.size and result.tucked == old tucked
   claim roots_fit(@blocks, spans, result.row_by_span, result.row_count)
   claim only_roots_moved(old @blocks, @blocks, spans)
   claim roots_are_apart(@blocks, spans, result.row_by_span, roots_by_track.keys())
@@ -248,6 +263,7 @@ fn Packer.stack(edit self, siblings: [Size]) -> Size {
   proved require @running.is_empty() and total_height(@blocks, siblings) <= @blocks.size
   claim only_moved(old @blocks, @blocks, siblings) and are_stacked(@blocks, siblings, result)
   claim @running.is_empty() and result <= total_height(old @blocks, siblings)
+  claim if every sibling in siblings { @blocks[sibling].is_tucked } { result <= 1 }
 
   if siblings.first() is some(first) and @blocks[first].is_tucked { return 1 }
 
@@ -279,7 +295,7 @@ fn Packer.stack(edit self, siblings: [Size]) -> Size {
 
 // Moves a block to the topmost rows that no running block has, and adds it to those.
 fn Packer.place(edit self, unplaced: Block) -> Block {
-  proved require unplaced.height > 0
+  proved require unplaced.height > 0 and not unplaced.is_tucked
   claim @blocks == old @blocks and result.is_same_box(unplaced) and @running.items().has(result)
   claim every other in old @running.items() {
     @running.items().has(other) and other.is_apart_from(result)

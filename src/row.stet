@@ -3,7 +3,7 @@
 
 part proofs/row
 
-import ./ends { Ends, Running }
+import ./ends { Ends, Running, count_running }
 import ./entry { Entry, reach_at }
 import ./view { Scale, Width, time_between }
 
@@ -47,7 +47,7 @@ pub fn Row.end(self) -> Int? {
 // Finds the tucked spans among the entries from..to that end after a time.
 pub fn Row.running_at(self, time: Int, from: Size, to: Size) -> Running {
   proved require from <= to <= @entries.size
-  claim result.is_of(@entries[from..to], time)
+  claim result.is_of(@entries[from..to], time) and result.count <= to - from
 
   if @ends is some(ends) { ends.running_at(time, @entries, from, to) } else { Running {} }
 }
@@ -74,6 +74,7 @@ pub fn Row.count_before(self, from: Size, to: Size, time: Int) -> Size {
 
   if @entries[from].start >= time { return 0 }
   begun = @entries[from..to].partition_point(entry => entry.start < time)
+  proof only_tucked_are_before(@entries, from, from + begun, to, time)
   @count_tucked(from, from + begun) - @running_at(time, from, from + begun).count
 }
 
@@ -99,6 +100,7 @@ pub fn Row.runs(self, scale: Scale, min_bar_width: Width) -> List<Run> {
 
   // The runs follow each other, and slivers merge unless a bar or a visible gap is between them.
   claim every at in 1..result.size { result[at - 1].to == result[at].from }
+  claim every at in 1..result.size { is_clear(@entries, result[at].from) }
   claim every run in result { run.is_bar or is_whole(run, @entries, scale, min_bar_width) }
 
   // However many spans there are, there are few runs.
@@ -110,6 +112,12 @@ pub fn Row.runs(self, scale: Scale, min_bar_width: Width) -> List<Run> {
   while from < limit {
     invariant every at in 0..@entries.size { runs_holding(runs, at) == Int(first <= at < from) }
     invariant from == (runs.last()?.to else first) and first <= from
+    invariant if first < from < limit { is_clear(@entries, from) }
+    invariant every at in 1..runs.size { is_clear(@entries, runs[at].from) }
+    invariant if from < limit { starts_run(@entries, from, scale) }
+    invariant every run in runs { keeps_to_window(run, @entries, scale) }
+    invariant every run in runs { is_right_kind(run, @entries, scale, min_bar_width) }
+    invariant every run in runs { run.is_bar or is_whole(run, @entries, scale, min_bar_width) }
 
     is_bar = bar_length(@entries[from]) >= visible_time
     to = if is_bar { from + 1 } else { @end_of_slivers(from + 1, limit, visible_time) }
@@ -128,7 +136,7 @@ fn Row.window(self, scale: Scale) -> (Size, Size) {
     entry.is_in_window(scale) == (result.0 <= at < result.1 and not entry.is_before(scale.start))
   }
 
-  claim if result.0 < result.1 { @entries[result.0].is_in_window(scale) }
+  claim if result.0 < result.1 { starts_run(@entries, result.0, scale) }
 
   first = @entries.size.partition_point(
     at => @reach(at) <= scale.start and @entries[at].start < scale.start
@@ -267,13 +275,22 @@ pub spec fn is_wide(time: Int, scale: Scale, pixels: Int) -> Bool {
 
 pub spec fn runs_holding(runs: [Run], at: Int) -> Int { runs.count(run => run.from <= at < run.to) }
 
+// True if an entry overlaps no earlier one.
+spec fn is_clear(entries: [Entry], at: Int) -> Bool {
+  0 < at < entries.size and reach_at(entries, at - 1) <= entries[at].start
+}
+
+// True if an entry is in the window, and overlaps no earlier one there.
+spec fn starts_run(entries: [Entry], at: Int, scale: Scale) -> Bool {
+  0 <= at < entries.size
+    and entries[at].is_in_window(scale)
+    and (at == 0 or reach_at(entries, at - 1) <= max(entries[at].start, scale.start))
+}
+
 pub spec fn keeps_to_window(run: Run, entries: [Entry], scale: Scale) -> Bool {
-  run.to <= entries.size
-    and entries[run.from].is_in_window(scale)
-    and reach_at(entries, run.from) == entries[run.from].end
-    and every at in run.from..run.to {
-      entries[at].is_in_window(scale) or entries[at].is_before(scale.start)
-    }
+  run.to <= entries.size and starts_run(entries, run.from, scale) and every at in run.from..run.to {
+    entries[at].is_in_window(scale) or entries[at].is_before(scale.start)
+  }
 }
 
 pub spec fn is_right_kind(run: Run, entries: [Entry], scale: Scale, min_bar_width: Int) -> Bool {

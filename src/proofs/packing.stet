@@ -1,17 +1,28 @@
 // Why the packing keeps its rules. Each block holds its children's and is apart from its siblings',
-// so any two blocks are either nested or apart.
+// so any two blocks are either nested or apart. Tucked blocks needn't be apart from each other.
 
 part of packing
 
 spec fn Block.band(self) -> Band { Band { from: @offset, to: @offset + @height } }
 
+// How far below its top a block's children begin.
+spec fn Block.own_rows(self) -> Int { Int(not @is_tucked) }
+
 spec fn Block.is_same_box(self, other: Block) -> Bool {
-  @start == other.start and @end == other.end and @height == other.height
+  @start == other.start
+    and @end == other.end
+    and @height == other.height
+    and @is_tucked == other.is_tucked
 }
 
-// True if two blocks share no time or no rows, when their tops are in these rows.
+// True if two blocks share no time or no rows, when their tops are in these rows, or if both are
+// tucked.
 spec fn are_apart(a: Block, a_row: Int, b: Block, b_row: Int) -> Bool {
-  a.end <= b.start or b.end <= a.start or a_row + a.height <= b_row or b_row + b.height <= a_row
+  a.end <= b.start
+    or b.end <= a.start
+    or a_row + a.height <= b_row
+    or b_row + b.height <= a_row
+    or (a.is_tucked and b.is_tucked)
 }
 
 spec fn Block.is_apart_from(self, sibling: Block) -> Bool {
@@ -20,7 +31,8 @@ spec fn Block.is_apart_from(self, sibling: Block) -> Bool {
 
 spec fn are_siblings(indexes: [Size], blocks: [Block]) -> Bool {
   is_distinct(indexes)
-    and every index in indexes { index < blocks.size and blocks[index].height >= 1 }
+    and (every index in indexes { index < blocks.size and blocks[index].height >= 1 })
+    and every index in indexes { blocks[index].is_tucked == blocks[indexes[0]].is_tucked }
 }
 
 spec fn are_stacked(blocks: [Block], siblings: [Size], height: Int) -> Bool {
@@ -51,9 +63,13 @@ spec fn cover(blocks: [Block], spans: [Span]) -> Bool {
   }
 }
 
+spec fn are_tucked_as(blocks: [Block], tucked: [Bool]) -> Bool {
+  blocks.size == tucked.size and every index, block in blocks { block.is_tucked == tucked[index] }
+}
+
 spec fn encloses(blocks: [Block], parent: Int, children: [Size]) -> Bool {
   0 <= parent < blocks.size
-    and are_stacked(blocks, children, blocks[parent].height - 1)
+    and are_stacked(blocks, children, blocks[parent].height - blocks[parent].own_rows())
     and every child in children {
       blocks[parent].start <= blocks[child].start and blocks[child].end <= blocks[parent].end
     }
@@ -116,7 +132,8 @@ spec fn children_fit(blocks: [Block], spans: [Span]) -> Bool {
   cover(blocks, spans) and every index, span in spans {
     if span.place is :under(parent) {
       0 <= parent < blocks.size
-        and blocks[index].offset + blocks[index].height < blocks[parent].height
+        and blocks[parent].own_rows() + blocks[index].offset + blocks[index].height
+          <= blocks[parent].height
     }
   }
 }
@@ -125,19 +142,21 @@ spec fn is_at_offset(index: Int, spans: [Span], rows: [Size], blocks: [Block]) -
   blocks.size == rows.size == spans.size
     and 0 <= index < spans.size
     and if spans[index].place is :under(parent) {
-      0 <= parent < rows.size and rows[index] == rows[parent] + 1 + blocks[index].offset
+      0 <= parent < rows.size
+        and rows[index] == rows[parent] + blocks[parent].own_rows() + blocks[index].offset
     } else {
       true
     }
 }
 
-// True if one block is wholly inside another, and below its top row.
+// True if one block is wholly inside another, and below its top row unless both are tucked.
 spec fn is_inside(inner: Int, outer: Int, blocks: [Block], rows: [Size]) -> Bool {
   0 <= inner < blocks.size
     and 0 <= outer < blocks.size == rows.size
     and blocks[outer].start <= blocks[inner].start
     and blocks[inner].end <= blocks[outer].end
-    and rows[outer] < rows[inner]
+    and rows[outer] + blocks[outer].own_rows() <= rows[inner]
+    and (blocks[inner].is_tucked or not blocks[outer].is_tucked)
     and rows[inner] + blocks[inner].height <= rows[outer] + blocks[outer].height
 }
 
@@ -193,6 +212,10 @@ proof fn track_is_apart(
 proof fn blocks_are_nested(blocks: [Block], children: [List<Size>], spans: [Span], rows: [Size]) {
   require are_children(children, spans, spans.size), are_enclosed(blocks, children, spans)
   require rows.size == spans.size
+  require every index, span in spans {
+    if span.place is :under(parent) and blocks[parent].is_tucked { blocks[index].is_tucked }
+  }
+
   require every index in 0..spans.size { is_at_offset(index, spans, rows, blocks) }
   require every a in 0..spans.size {
     every b in 0..spans.size {
@@ -257,12 +280,16 @@ proof fn related_or_apart(
 }
 
 proof fn nested_spans_never_overlap(blocks: [Block], spans: [Span], rows: [Size], tucked: [Bool]) {
-  require are_good(spans), are_nested(blocks, spans, rows)
+  require are_good(spans), are_nested(blocks, spans, rows), are_tucked_as(blocks, tucked)
   claim never_overlap(spans, rows, tucked)
 
   prove every i, a in spans {
     every j, b in spans {
-      i == j or rows[i] != rows[j] or a.end <= b.start or b.end <= a.start
+      i == j
+        or rows[i] != rows[j]
+        or a.end <= b.start
+        or b.end <= a.start
+        or (tucked[i] and tucked[j])
     }
   } by {
     related_or_apart(blocks, spans, rows, i, j, spans.size, spans.size)
@@ -277,12 +304,14 @@ proof fn nested_families_stay_together(
   rows: [Size],
   tucked: [Bool],
 ) {
-  require are_good(spans), are_nested(blocks, spans, rows)
+  require are_good(spans), are_nested(blocks, spans, rows), are_tucked_as(blocks, tucked)
   claim families_stay_together(spans, rows, tucked)
 
   prove every head in 0..spans.size {
     every index in 0..spans.size {
-      if is_in_box(index, head, spans, rows) { is_in_family(index, head, spans, spans.size) }
+      if not tucked[head] and is_in_box(index, head, spans, rows) {
+        is_in_family(index, head, spans, spans.size)
+      }
     }
   } by {
     related_or_apart(blocks, spans, rows, index, head, spans.size, spans.size)

@@ -5,7 +5,8 @@ part of row
 spec fn ends_visibly(run: Run, entries: [Entry], limit: Int, visible_time: Int) -> Bool {
   run.to <= limit <= entries.size
     and if run.is_bar {
-      entries[run.from].end - entries[run.from].start >= visible_time
+      not entries[run.from].is_tucked
+        and entries[run.from].end - entries[run.from].start >= visible_time
     } else {
       run.to == limit or spread_at(entries, run.to) >= visible_time
     }
@@ -13,6 +14,7 @@ spec fn ends_visibly(run: Run, entries: [Entry], limit: Int, visible_time: Int) 
 
 spec fn are_spaced(runs: [Run], entries: [Entry], limit: Int, visible_time: Int) -> Bool {
   is_in_order(entries)
+    and visible_time >= 1
     and (every at in 1..runs.size { runs[at - 1].to == runs[at].from })
     and every run in runs { ends_visibly(run, entries, limit, visible_time) }
 }
@@ -131,4 +133,24 @@ proof fn strides_close_in(entries: [Entry], at: Size, within: Int, peak: Int, vi
   }
 
   if next < entries.size { log2_grows(stride(at), stride(next)) }
+}
+
+// The entries from..begun start before a time, and the first of them lasts past it. So any that
+// have ended by then overlap it.
+proof fn only_tucked_are_before(entries: [Entry], from: Int, begun: Int, to: Int, time: Int) {
+  require is_in_order(entries), 0 <= from < begun <= to <= entries.size, entries[from].end > time
+  require every at in from..to { (at < begun) == (entries[at].start < time) }
+  claim entries[from..to].count(entry => entry.is_before(time))
+    == entries[from..begun].count(entry => entry.is_tucked)
+      - count_running(entries[from..begun], time)
+
+  prove entries[from..to] == entries[from..begun] + entries[begun..to]
+  prove entries[begun..to].count(entry => entry.is_before(time)) == 0
+  prove every entry in entries[from..begun] {
+    entry.is_before(time) == (entry.is_tucked and entry.end <= time)
+  }
+
+  prove entries[from..begun].count(entry => entry.is_before(time))
+    == entries[from..begun].count(entry => entry.is_tucked)
+      - count_running(entries[from..begun], time)
 }
