@@ -8,7 +8,7 @@ part proofs/spanstack
 
 import ./src/entry { Entry, reach_at }
 import ./src/folds { are_tucked_by }
-import ./src/load { stretches_of }
+import ./src/load { are_in_reading_order, has_right_load, leave_none_out, stretches_of }
 import ./src/packing
 import ./src/row {
   Row, Run, are_apart, is_right_kind, is_whole, keeps_to_window, runs_holding, spread_at,
@@ -449,9 +449,19 @@ pub fn Layout.load(self, view: View) -> List<Stretch> fails BadView {
   claim never panics
   claim terminates
 
+  // Each stretch has the load of each of its pixels, and each pixel in view that has a load is in
+  // one.
+  claim if succeeds { @is_load(result, @rows.size, view, Scale.new(view)) }
+
+  // They're in order, and pixels that touch are one stretch if their loads are equal.
+  claim if succeeds { are_in_reading_order(result) }
+
   scale = Scale.new(view)
   var stretches = List<Stretch>()
   for row in view.first_row..@end_row(view) {
+    invariant @is_load(stretches, min(row, @rows.size), view, scale)
+    invariant are_in_reading_order(stretches)
+
     stretches.append(stretches_of(@rows[row], row, scale))
   }
 
@@ -633,6 +643,22 @@ spec fn Layout.is_whole(self, clump: Clump, view: View) -> Bool {
         or view.can_see(next.start - clump.end)
     } else {
       true
+    }
+}
+
+// True if these are the stretches of those rows above `end_row` that a view asks for.
+spec fn Layout.is_load(self, stretches: [Stretch], end_row: Int, view: View, scale: Scale) -> Bool {
+  require end_row <= @rows.size
+
+  (every stretch in stretches {
+    stretch.row < end_row
+      and view.has_row(stretch.row)
+      and has_right_load(stretch, @rows[stretch.row].entries, scale)
+  })
+    and every row in 0..end_row {
+      if view.has_row(row) {
+        leave_none_out(stretches, row, @rows[row].entries, scale, view.width)
+      }
     }
 }
 

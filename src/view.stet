@@ -36,6 +36,8 @@ pub data Pixels { x: Int, width: Width } where 0 <= x <= Int.max_value() - width
 // Returns the pixel that comes after the last of these.
 internal fn Pixels.end(self) -> Int { @x + @width }
 
+pub spec fn Pixels.has(self, x: Int) -> Bool { @x <= x < @x + @width }
+
 pub spec fn Pixels.is_within(self, outer: Pixels) -> Bool {
   outer.x <= @x and @x + @width <= outer.x + outer.width
 }
@@ -80,6 +82,7 @@ pub fn Scale.time_for(self, pixels: Width) -> i128 {
 // Returns the first time in the window that falls in this pixel or a later one.
 pub fn Scale.time_at(self, x: Int) -> Int {
   require 0 <= x <= @width
+  claim @begins_at(x, result)
 
   if x == 0 { @start } else { Int(@start + @time_for(x)) }
 }
@@ -97,6 +100,7 @@ fn Scale.x_of(self, time: Int) -> Int {
 // nothing, it gets one pixel, which it may share with a neighbor.
 pub fn Scale.pixels(self, start: Int, end: Int) -> Pixels {
   claim result.x + result.width <= @width
+  claim every pixel: Int { result.has(pixel) == @draws_in(pixel, start, end) }
   claim every view: View {
     if @is_of(view) { view.puts_at(start, end, result) }
   }
@@ -152,6 +156,34 @@ spec fn pixel_at(time: Int, start: Int, end: Int, width: Int) -> Int {
   } else {
     (time - start) * width / (end - start)
   }
+}
+
+pub spec fn Scale.pixel_of(self, time: Int) -> Int {
+  opaque
+
+  claim 0 <= result <= @width
+
+  pixel_at(time, @start, @end, @width)
+}
+
+// True if this is the first time in the window that falls in pixel x or a later one.
+pub spec fn Scale.begins_at(self, x: Int, first: Int) -> Bool {
+  if x == 0 { return first == @start }
+  @start < first <= @end
+    and (x < @width or first == @end)
+    and every time: Int { (@pixel_of(time) >= x) == (time >= first) }
+}
+
+pub proof fn later_is_further_right(scale: Scale, time: Int) {
+  claim every later: Int {
+    if later >= time { scale.pixel_of(later) >= scale.pixel_of(time) }
+  }
+}
+
+// True if pixel x is one of those that a stretch of time is drawn in.
+pub spec fn Scale.draws_in(self, x: Int, start: Int, end: Int) -> Bool {
+  left = min(@pixel_of(start), @width - 1)
+  x == left or left < x < @pixel_of(end)
 }
 
 // True if these are the pixels for a stretch of time: both of its ends are rounded down, and if
