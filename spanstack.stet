@@ -130,6 +130,16 @@ pub fn Layout.folded(self, track_ids: [Int] = [], indexes: [Int] = []) -> Layout
     result.spans == @spans and are_tucked_by(result.tucked, @spans, track_ids, indexes)
   }
 
+  // Nothing in the answer comes from the folds that this layout has.
+  claim if succeeds { identical(result, Layout.pack(@spans, track_ids, indexes)) }
+
+  // A folded track takes one row.
+  claim if succeeds {
+    every track in result.tracks {
+      if track_ids.has(track.id) { track.row_count <= 1 }
+    }
+  }
+
   // The rules on `Layout.new` hold too, and only tucked spans are excused from any.
   claim if succeeds { result.is_well_packed() }
 
@@ -579,7 +589,7 @@ spec fn Layout.counts(self, clump: Clump, index: Int) -> Bool {
 spec fn Layout.can_follow(self, earlier: Size, later: Size) -> Bool {
   @spans.get(earlier) is some(a)
     and @spans.get(later) is some(b)
-    and (a.start < b.start or (a.start == b.start and a.end <= b.end))
+    and (a.start, a.end, earlier) < (b.start, b.end, later)
     and (a.end <= b.start or (@tucked[earlier] and @tucked[later]))
 }
 

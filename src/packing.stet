@@ -58,6 +58,12 @@ pub fn pack(spans: [Span], track_ids: [Int] = [], indexes: [Int] = []) -> Packin
   }
 
   claim if succeeds { are_in_order(result.tracks, result.row_count) }
+  claim if succeeds {
+    every track in result.tracks {
+      if track_ids.has(track.id) { track.row_count <= 1 }
+    }
+  }
+
   claim if succeeds { result.row_count <= spans.size }
   claim if succeeds {
     every row in result.row_by_span { row < result.row_count }
@@ -178,6 +184,7 @@ fn Packer.stack_tracks(
   claim roots_are_apart(@blocks, spans, result.row_by_span, roots_by_track.keys())
   claim roots_are_on_tracks(@blocks, spans, result.row_by_span, result.tracks)
   claim are_in_order(result.tracks, result.row_count)
+  claim every track in result.tracks { is_open_or_flat(track, spans, result.tucked) }
   claim every span in spans {
     if span.place is :on_track(id) { roots_by_track.keys().has(id) }
   }
@@ -190,6 +197,7 @@ fn Packer.stack_tracks(
     invariant 0 <= row_count <= rows_on(old @blocks, spans, ids[..at])
     invariant tracks.size == at and every i, track in tracks { track.id == ids[i] }
     invariant are_in_order(tracks, row_count)
+    invariant every track in tracks { is_open_or_flat(track, spans, tucked) }
     invariant every track in tracks { holds_its_roots(track, @blocks, spans, row_by_span) }
     invariant roots_end_by(@blocks, spans, row_by_span, ids[..at], row_count)
 

@@ -228,7 +228,7 @@ fn stride(at: Size) -> Int { max(at & -at, 1) }
 // The claims above are written in these terms.
 
 spec fn can_share_row(a: Entry, b: Entry) -> Bool {
-  a.span != b.span and (a.end <= b.start or b.end <= a.start or (a.is_tucked and b.is_tucked))
+  a.span < b.span and (a.end <= b.start or b.end <= a.start or (a.is_tucked and b.is_tucked))
 }
 
 pub spec fn are_apart(entries: [Entry]) -> Bool {
@@ -244,7 +244,7 @@ spec fn is_in_order(entries: [Entry]) -> Bool {
 }
 
 spec fn can_follow(a: Entry, b: Entry) -> Bool {
-  (a.start < b.start or (a.start == b.start and a.end <= b.end))
+  (a.start, a.end, a.span) < (b.start, b.end, b.span)
     and (a.end <= b.start or (a.is_tucked and b.is_tucked))
 }
 

@@ -114,6 +114,13 @@ spec fn holds_its_roots(track: Track, blocks: [Block], spans: [Span], rows: [Siz
   }
 }
 
+// Only a track whose roots aren't tucked takes more than one row.
+spec fn is_open_or_flat(track: Track, spans: [Span], tucked: [Bool]) -> Bool {
+  track.row_count <= 1 or any root, span in spans {
+    span.place == :on_track(track.id) and tucked.get(root) == false
+  }
+}
+
 spec fn roots_are_on_tracks(blocks: [Block], spans: [Span], rows: [Size], tracks: [Track]) -> Bool {
   (every track in tracks { holds_its_roots(track, blocks, spans, rows) }) and every span in spans {
     if span.place is :on_track(id) {
