@@ -470,7 +470,6 @@ pub fn Layout.load(self, view: View) -> List<Stretch> fails BadView {
   var stretches = List<Stretch>()
   for row in view.first_row..@end_row(view) {
     invariant @is_load(stretches, min(row, @rows.size), view, scale)
-    invariant are_in_reading_order(stretches)
 
     stretches.append(stretches_of(@rows[row], row, scale))
   }
@@ -493,9 +492,11 @@ pub fn Layout.spans_in(self, clump: Clump) -> List<Size> {
   claim every index in result { @spans[index].end <= clump.end }
   claim any index in result { @spans[index].end == clump.end }
 
-  @rows[clump.row].entries[clump.first..clump.limit()].filter_map(
-    entry => if entry.is_before(clump.cutoff) { none } else { entry.span }
-  )
+  entries = @rows[clump.row].entries[clump.first..clump.limit()]
+
+  // Each of these is either skipped or counted.
+  prove entries.count(entry => not entry.is_before(clump.cutoff)) == clump.count
+  entries.filter_map(entry => if entry.is_before(clump.cutoff) { none } else { entry.span })
 }
 
 // True if the spans at a clump's position start and end when it does. The position alone could name

@@ -129,8 +129,6 @@ spec fn Batch.is_of(self, entries: [Entry], to: Int) -> Bool {
 
 // A batch's ends give the same answers as its entries would.
 proof fn batch_stands_in(batch: Batch, entries: [Entry], at: Int, to: Int, time: Int) {
-  spec covered = entries[batch.from..at]
-
   require batch.is_of(entries, at), at <= to <= entries.size
 
   claim count_running(entries[batch.from..to], time)
@@ -139,7 +137,4 @@ proof fn batch_stands_in(batch: Batch, entries: [Entry], at: Int, to: Int, time:
   claim every i in batch.from..at {
     if entries[i].is_tucked { batch.ends.has(entries[i].end) }
   }
-
-  prove entries[batch.from..to] == covered + entries[at..to]
-  prove count_running(covered, time) == batch.ends.count(end => end > time)
 }

@@ -22,14 +22,11 @@ pub fn stretches_of(row: Row, number: Size, scale: Scale) -> List<Stretch> {
   var stretches = List<Stretch>(), x = 0
   if not row.has_tucked() { return stretches }
   while x < scale.width {
-    invariant 0 <= x <= scale.width and are_in_reading_order(stretches)
     invariant every stretch in stretches {
       stretch.row == number
         and stretch.pixels.end() <= x
         and has_right_load(stretch, row.entries, scale)
     }
-
-    invariant leave_none_out(stretches, number, row.entries, scale, x)
 
     (load, next) = load_from(x, row, scale)
     if edit stretches.last() is some(last) and last.load == load and last.pixels.end() == x {

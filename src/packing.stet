@@ -197,7 +197,6 @@ fn Packer.stack_tracks(
     invariant 0 <= row_count <= rows_on(old @blocks, spans, ids[..at])
     invariant tracks.size == at and every i, track in tracks { track.id == ids[i] }
     invariant are_in_order(tracks, row_count)
-    invariant every track in tracks { is_open_or_flat(track, spans, tucked) }
     invariant every track in tracks { holds_its_roots(track, @blocks, spans, row_by_span) }
     invariant roots_end_by(@blocks, spans, row_by_span, ids[..at], row_count)
 

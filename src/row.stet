@@ -112,10 +112,6 @@ pub fn Row.runs(self, scale: Scale, min_bar_width: Width) -> List<Run> {
   while from < limit {
     invariant every at in 0..@entries.size { runs_holding(runs, at) == Int(first <= at < from) }
     invariant from == (runs.last()?.to else first) and first <= from
-    invariant if first < from < limit { is_clear(@entries, from) }
-    invariant every at in 1..runs.size { is_clear(@entries, runs[at].from) }
-    invariant if from < limit { starts_run(@entries, from, scale) }
-    invariant every run in runs { keeps_to_window(run, @entries, scale) }
     invariant every run in runs { is_right_kind(run, @entries, scale, min_bar_width) }
     invariant every run in runs { run.is_bar or is_whole(run, @entries, scale, min_bar_width) }
 

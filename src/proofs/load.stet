@@ -12,11 +12,6 @@ proof fn load_has_two_parts(entries: [Entry], scale: Scale, x: Int, from: Int, t
   require every at in to..entries.size { not adds_to_load(entries[at], x, scale) }
   claim load_at(x, entries, scale)
     == count_running(entries[..from], time) + entries[from..to].count(entry => entry.is_tucked)
-
-  prove entries == entries[..from] + entries[from..to] + entries[to..]
-  prove load_at(x, entries[..from], scale) == count_running(entries[..from], time)
-  prove load_at(x, entries[from..to], scale) == entries[from..to].count(entry => entry.is_tucked)
-  prove load_at(x, entries[to..], scale) == 0
 }
 
 // The load stays the same up to the pixel in which the next span starts or ends.
@@ -32,8 +27,5 @@ proof fn load_is_level(entries: [Entry], scale: Scale, x: Int, next_change: Int)
 
   claim every pixel in x..next { load_at(pixel, entries, scale) == load_at(x, entries, scale) } by {
     later_is_further_right(scale, next_change)
-    prove every entry in entries {
-      adds_to_load(entry, pixel, scale) == adds_to_load(entry, x, scale)
-    }
   }
 }

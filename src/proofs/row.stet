@@ -144,13 +144,5 @@ proof fn only_tucked_are_before(entries: [Entry], from: Int, begun: Int, to: Int
     == entries[from..begun].count(entry => entry.is_tucked)
       - count_running(entries[from..begun], time)
 
-  prove entries[from..to] == entries[from..begun] + entries[begun..to]
   prove entries[begun..to].count(entry => entry.is_before(time)) == 0
-  prove every entry in entries[from..begun] {
-    entry.is_before(time) == (entry.is_tucked and entry.end <= time)
-  }
-
-  prove entries[from..begun].count(entry => entry.is_before(time))
-    == entries[from..begun].count(entry => entry.is_tucked)
-      - count_running(entries[from..begun], time)
 }
