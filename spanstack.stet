@@ -480,9 +480,12 @@ pub fn Layout.load(self, view: View) -> List<Stretch> fails BadView {
 // Returns the indexes of the spans that a clump counts, by start, then end, then index. The clump
 // has to be one that this layout drew.
 pub fn Layout.spans_in(self, clump: Clump) -> List<Size> {
-  require @matches(clump)
+  // It panics just when the clump doesn't match.
+  claim @matches(clump)
+  claim never panics except [refuse_clump]
+  claim before refuse_clump() { not @matches(clump) }
+
   claim result.size == clump.count and every index in result { @row_of(index) == clump.row }
-  claim never panics
   claim result.all_distinct(index => index)
   claim every at in 1..result.size { @can_follow(result[at - 1], result[at]) }
   claim every index in 0..@spans.size { result.has(index) == @counts(clump, index) }
@@ -492,12 +495,24 @@ pub fn Layout.spans_in(self, clump: Clump) -> List<Size> {
   claim every index in result { @spans[index].end <= clump.end }
   claim any index in result { @spans[index].end == clump.end }
 
+  // This isn't a `require`, since every caller would be warned that checking it runs a loop.
+  if not @matches(clump) { refuse_clump() }
   entries = @rows[clump.row].entries[clump.first..clump.limit()]
+
+  // Any two are in order, whichever are skipped between them.
+  prove every later in 0..entries.size {
+    every earlier in 0..later { @can_follow(entries[earlier].span, entries[later].span) }
+  }
+
+  // No span is among them twice.
+  prove entries.all_distinct(entry => entry.span)
 
   // Each of these is either skipped or counted.
   prove entries.count(entry => not entry.is_before(clump.cutoff)) == clump.count
   entries.filter_map(entry => if entry.is_before(clump.cutoff) { none } else { entry.span })
 }
+
+fn refuse_clump() -> never { panic("this clump was drawn by another layout") }
 
 // True if the spans at a clump's position start and end when it does. The position alone could name
 // other spans, if the clump is from an older layout.
