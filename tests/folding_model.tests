@@ -137,7 +137,20 @@ test "a folded layout answers as the model does, whatever was folded before" (
   expect layout.folded().draw(view) == unfolded.draw(view)
 }
 
-test "that holds for any times and any view" (times: List<(Int, Int)>, any_view: View) {
+test "the order and repeats of folds don't matter" (
+  sketches: List<Sketch>,
+  seed: u8,
+  picks: Picks,
+  zoom: Zoom,
+) {
+  (spans, view) = (trace_of(sketches, seed), zoom.view())
+  (folds, repeated) = (folds_of(spans, picks), folds_of(spans, picks.reversed() + picks))
+  a = Layout.new(spans).folded(folds.track_ids, folds.indexes)
+  b = a.folded(repeated.track_ids, repeated.indexes)
+  expect a.tracks == b.tracks and a.draw(view) == b.draw(view) and a.load(view) == b.load(view)
+}
+
+test "the model agrees for any times and any view" (times: List<(Int, Int)>, any_view: View) {
   spans = times.map(((a, b)) => Span { start: min(a, b), end: max(a, b) })
   folds = Folds { track_ids: if spans.is_empty() { [] } else { [0] } }
   layout = Layout.new(spans).folded(folds.track_ids)
@@ -158,7 +171,7 @@ test "that holds for any times and any view" (times: List<(Int, Int)>, any_view:
 }
 
 // Generated lists are too short to fill more than a batch of the index in src/ends.stet.
-test "that holds for long rows, in which folded families and open ones take turns" (seed: u8) {
+test "the model agrees on long rows, in which folded families and open ones take turns" (seed: u8) {
   var rng = random.new(seed), spans = List<Span>(), folds = Folds {}
   for family in 0..30 {
     (head, start, is_folded) = (spans.size, 100 * family, rng.chance(0.7))
