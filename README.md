@@ -1,5 +1,5 @@
 # spanstack
-A Stet package that stacks nested and concurrent time spans into rows, as in a trace viewer. It packs the rows once. Then, for any window of time and any width, it returns a bar for each span that's wide enough to see, and a counted clump for each run of slivers. You do the painting.
+A Stet package that stacks nested and concurrent time spans into rows, as in a trace viewer. It packs the rows once. Then, for any window of time and any width, it returns a bar for each span that's wide enough to see, and a counted clump for each run of slivers. Tracks and families can be folded away, and still show when they were busy. You do the painting.
 
 ## Using it
 Add it to your project with `stet add PATH/TO/THIS/FOLDER local/spanstack`.
@@ -38,20 +38,22 @@ from 100 to 110
   row 1: span 22 at 400, 320 wide
 ```
 
-demo/ paints a build of 100,000 spans at three zooms, with tracks and labels:
+demo/ paints a build of 100,000 spans at three zooms, with tracks and labels, and then with a track and a family folded and shaded by load:
 
     stet build demo/main.stet -o tmp/demo && tmp/demo > tmp/build.svg
 
 | Call | What it does |
 |-|-|
 | `Layout.new(spans)` | Packs the spans, which can be in any order. It fails with a `BadSpan` if one ends before it starts, its parent is missing, or its ancestors go in a circle. |
+| `layout.folded(track_ids, indexes)` | Returns a new layout with just those tracks and spans folded. Either list can be left out. It fails with a `BadFold` if an id has no track or an index has no span. |
 | `layout.draw(view)` | Returns the `bars` and `clumps`. It fails with a `BadView` if the window is empty or the width is under 1. |
+| `layout.load(view)` | Returns how many tucked spans cover each pixel, as a list of `Stretch`. It covers the same rows and refuses the same views as `draw`. |
 | `layout.overview(width)` | Returns a view of the whole trace. |
-| `layout.spans_in(clump)` | Lists a clump's spans, as for a tooltip. |
+| `layout.spans_in(clump)` | Lists a clump's spans, as for a tooltip, by start, then end, then index. |
 | `layout.row_of(index)`, `layout.row_count()` | Give a span's row, from 0 at the top, and how many rows there are. |
 | `layout.tracks` | Each track's `id`, `first_row` and `row_count`, in the order of their ids. |
 
-**Spans.** Times are Ints in any unit, and nanoseconds since 1970 stay exact. A span is known by its index in your list, so keep names and colors in a list beside it. Its place is `:on_track(id)` or `:under(parent_index)`, and by default track 0. A child may start before its parent, or outlast it. To add spans, make a new layout, and draw it before you call `spans_in`, which can panic on an old layout's clump.
+**Spans.** Times are Ints in any unit, and nanoseconds since 1970 stay exact. A span is known by its index in your list, so keep names and colors in a list beside it. Its place is `:on_track(id)` or `:under(parent_index)`, and by default track 0. A child may start before its parent, or outlast it. To add spans, make a new layout. After that or a fold, draw again before you call `spans_in`, which can panic on another layout's clump.
 
 **Views.** Besides `start`, `end` and `width`, a `View` has these options. Widths are in pixels.
 
@@ -64,10 +66,28 @@ demo/ paints a build of 100,000 spans at three zooms, with tracks and labels:
 
 **Drawings.** Each bar and clump has a `row`, its visible `pixels`, and a `label`, which is the room for its text. Those two have an `x` and a `width`. Everything is at least one pixel wide, and something that had to be widened to that may share its pixel with a neighbor, so paint clumps last. A row has at most `2 * (width / min_bar_width) + 3` bars and clumps.
 
-**Speed.** On one core, a million spans of requests were packed in 0.2 s, and 60 rows at 2,000 pixels were drawn in under 1 ms at each zoom. The slowest shape in test/million.stet, where all million run at once, took 2 s to pack. That whole script needs under 300 MB.
+**Folding.** A fold *tucks* spans away. A folded track takes one row, which holds all its spans. A folded span is drawn as usual, with all its descendants in the row below it. Other families may move as a result. The folds replace any earlier ones, so keep your own lists of what's folded, and `layout.folded()` unfolds everything. A tucked span is never a bar. It merges like a sliver, and a clump's `tucked` says how many of its spans are tucked.
+
+**Load.** A pixel's load is how many of its row's tucked spans would cover it, if each were drawn alone. A stretch is a run of pixels with one load, and those with none are left out. With the layout above:
+
+```stet
+folded = layout.folded(track_ids: [0])
+for stretch in folded.load(folded.overview(100)) {
+  pixels = stretch.pixels
+  Console.print("row {stretch.row}: load {stretch.load} at {pixels.x}, {pixels.width} wide")
+}
+```
+```text
+row 0: load 21 at 0, 50 wide
+row 0: load 1 at 50, 50 wide
+```
+
+**Speed.** On one core, a million spans of requests were packed in 0.2 s and folded in about the same time, and 60 rows at 2,000 pixels were drawn in about 1 ms or less at each zoom. With every request folded, their load took up to 10 ms. Where a million tucked spans overlap at random, it took 13 ms for one row and 90 ms for 60. `spans_in` can take a few ms for a small clump, since it passes over the tucked spans among them that ended before the window.
+
+The slowest shape in test/million.stet, where all million run at once, took 2 s to pack. A layout keeps a copy of its spans, which those folded from it share. That whole script, which holds two layouts at a time, needs about 700 MB.
 
 ## What's proved, and what isn't
-The claims are on the functions in spanstack.stet, apart from one on shared pixels in src/view.stet. `stet prove --list-claims` lists them. They're about the spans that you pass in and the drawing that you get back. Only those on `spans_in` rest on a check at run time. A program that adds the package proves some of them again, which takes about ten seconds the first time.
+The claims are on the functions in spanstack.stet, apart from one on shared pixels in src/view.stet. `stet prove --list-claims` lists them. They're about the spans that you pass in and the drawing that you get back. Only those on `spans_in` rest on a check at run time. A program that adds the package proves some of them again, which takes up to twenty seconds the first time.
 
 Proved of `Layout.new`, for any list of spans:
 - It accepts all good spans and no bad ones, and a refusal names a span that has that fault.
@@ -76,25 +96,39 @@ Proved of `Layout.new`, for any list of spans:
 - There are never more rows than spans.
 - It ends, and doesn't panic.
 
-Proved of `draw`, for any layout and any view:
+Proved of `folded`, for any layout and any folds:
+- It refuses just those that name no track or no span, and a refusal names one of them. It ends, and doesn't panic.
+- Its answer is what packing the spans afresh with those folds gives, whatever was folded before. `Layout.new` is that same packing with no folds.
+- The tucked spans are exactly those on a folded track or below a folded span.
+- A folded track takes one row. A tucked child is in the row just below its parent, or in its parent's row if that's tucked too.
+- The rules above on rows still hold, except that two tucked spans may overlap, and a tucked span's own family needn't stay together. A folded family and a track still do, so spans that overlap are tucked by the same fold.
+
+Proved of `draw`, for any layout, folded or not, and any view:
 - It refuses only an empty window or a width under 1, and a refusal names a fault that the view has. It ends, and doesn't panic.
-- Each span that's in the window, and in a row that you asked for, is exactly one bar if it's wide enough to see, and otherwise is counted in exactly one clump. No other span is drawn or counted.
+- Each span that's in the window, and in a row that you asked for, is exactly one bar if it's wide enough to see and isn't tucked, and otherwise is counted in exactly one clump. No other span is drawn or counted.
 - At any zoom, a bar or a clump is in the row that the layout gave its spans.
-- Its pixels are those that its spans' times fall in, within the drawing's width. Its label is those pixels less the padding, or none if that's too few.
+- A clump's times run from its spans' earliest start to their latest end, and its `tucked` is right.
+- A mark's pixels are those that its spans' times fall in, within the drawing's width. Its label is those pixels less the padding, or none if that's too few.
 - Marks whose times don't overlap share at most one pixel, and only if one of them is a single pixel wide.
-- Slivers merge unless a bar or a visible gap is between them.
+- Slivers and tucked spans merge unless a bar or a visible gap is between them.
 - A row has at most `2 * (width / min_bar_width) + 3` bars and clumps.
 - Bars and clumps are each listed from top to bottom, and in a row from earliest to latest.
 - The search for a clump's end makes at most 3,249 passes of its loop, however many slivers there are. That nothing else in a frame visits each sliver is only tested.
 
-It's also proved that `spans_in` lists just the spans that a clump counts, once each and earliest first. An overview is proved to hold every span and to have the default options. It runs from the first start to the last end, or for one unit if the trace takes no time.
+Proved of `load`, for any layout and any view:
+- It refuses the views that `draw` does, and a refusal names a fault that the view has. It ends, and doesn't panic.
+- Each stretch is in a row that you asked for, and has the load of every one of its pixels. Each pixel of those rows is in a stretch just if it has a load.
+- Stretches go from top to bottom and left to right, never overlap, and have different loads if they touch.
+
+It's also proved that `spans_in` lists just the spans that a clump counts, once each and in the order above. An overview is proved to hold every span and to have the default options. It runs from the first start to the last end, or for one unit if the trace takes no time.
 
 Where the proofs stop:
 - They take Stet's own library, such as its sort, on trust. They don't cover running out of memory, or out of stack in the packing's one recursion, which is at most 49 calls deep.
 - `spans_in` checks on every call that the layout's spans at the clump's position start and end when the clump does, and panics if they don't. It's proved that every clump that this layout drew passes. One from another layout passes if its position and times happen to match, and then gets this layout's spans there.
 
 Only tested, on examples, generated traces and plain models:
-- Which row a family gets: each goes as high as it fits, in the order that NOTES.md gives, and no row is empty.
+- Which row a family gets: each goes as high as it fits, in the order that NOTES.md gives, and no row is empty. That goes for folded layouts too.
+- That the order and repeats of folds change no row, and which of several bad folds is named.
 - The defaults' values, and the wording of refusals.
 
-test/million.stet runs a million spans in seven shapes. It checks the limit on marks in every row that it draws, and that packing takes no longer than 500 sorts of a million spans. It also checks that a frame takes at most 30 times as long for a million spans as for a thousand, whether it shows one clump, ten spans of a long row, or ten rows of a tall trace. The times and the memory under Speed are only measured, and no test holds the package to them.
+test/million.stet runs a million spans in seven shapes, each unfolded and with three sets of folds. It checks the limit on marks in every row that it draws, that packing takes no longer than 500 sorts of a million spans, and that folding takes at most four times as long as packing. It also checks that a frame takes at most 30 times as long for a million spans as for a thousand, whether it shows one clump, ten spans of a long row, ten rows of a tall trace, or a folded track and its load. The times and the memory under Speed are only measured, and no test holds the package to them.
