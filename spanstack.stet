@@ -74,6 +74,9 @@ pub fn Layout.new(spans: [Span]) -> Layout fails BadSpan {
 
   claim if succeeds { result.spans == spans and not result.tucked.has(true) }
 
+  // It's the layout that folding nothing gives.
+  claim if succeeds { identical(result, Layout.pack(result.spans, [], [])) }
+
   // No list of spans can crash or hang it. Its one recursion goes down a tree of at most 49 levels.
   claim never panics except ["deep recursion"]
   claim terminates
