@@ -1,7 +1,7 @@
 # Notes
 
 ## Open questions
-None.
+- Should hits that start in the same pixel of a row share a pin, and which should it name? The ticket on search hits doesn't say. A pin for each would break rule 7, so they share one, which names the lowest index.
 
 ## Rules that must always hold
 These hold however a layout is folded. A fold *tucks* away all of a track's spans, or all of a span's descendants. Only tucked spans are excused from a rule, and only where it says so.
@@ -12,8 +12,10 @@ These hold however a layout is folded. A fold *tucks* away all of a track's span
 4. Zooming or panning never moves a span to another row.
 5. Every span in the window is drawn, or counted in exactly one clump. One that's wide enough to see is never merged, unless it's tucked. A tucked span is never a bar.
 6. A label stays within the visible part of its bar.
-7. A row's drawing grows with its width in pixels, and not with how many spans it has.
+7. A row's drawing grows with its width in pixels, and not with how many spans or hits it has.
 8. A layout's answers depend only on its spans and its folds, never on what was folded before.
+9. Every hit that a clump counts has a pin at its first pixel, and every pin names such a hit.
+10. Hits change no bar, clump, label, load or row, and their order and repeats don't matter.
 
 ## Other rules that a user would notice
 - A span names either a parent or a track, and a family is drawn on the track of its root.
@@ -25,7 +27,9 @@ These hold however a layout is folded. A fold *tucks* away all of a track's span
 - A span that only touches the window's edge is outside it, but an instant on either edge is inside.
 - Both ends of a bar or a clump are rounded down to a whole pixel.
 - A clump may hide a thin bar, since every mark gets a pixel and clumps are painted last. That can hide a bar with one pixel in view, or one with two at the window's right edge.
+- A pin may be one pixel past the right end of its clump, since that end is rounded down.
 - `spans_in` panics unless a clump's position and times match this layout's spans. A clump from another layout is accepted if they do.
 - When parents go in a circle, the refusal names the first span that has no root. That span may only hang below the circle.
 - When several folds are bad, the refusal names the lowest id that has no track, or else the lowest index that has no span. So their order doesn't matter there either.
+- When several hits have no span, the refusal names the lowest. A bad view is refused before any hit.
 - The overview of a trace that's empty, or takes no time, is one unit long.
