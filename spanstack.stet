@@ -10,8 +10,10 @@ import ./src/entry { Entry, reach_at }
 import ./src/folds { are_tucked_by }
 import ./src/load { are_in_reading_order, has_right_load, leave_none_out, stretches_of }
 import ./src/packing
+import ./src/pins
 import ./src/row {
-  Row, Run, are_apart, is_right_kind, is_whole, keeps_to_window, runs_holding, spread_at,
+  Row, Run, are_apart, bar_length, is_right_kind, is_whole, keeps_to_window, runs_holding,
+  spread_at,
 }
 import ./src/span { are_good }
 import ./src/view { Scale, label_within }
@@ -25,6 +27,8 @@ pub type View = view.View
 pub type BadView = view.BadView
 pub type Pixels = view.Pixels
 pub type Stretch = load.Stretch
+pub type Pin = pins.Pin
+pub type BadHit = pins.BadHit
 pub type Width = view.Width
 
 // A span that's wide enough to see. `span` is its index in the list that the layout was made from,
@@ -51,15 +55,15 @@ pub data Clump {
   cutoff: Int = Int.min_value(),
 }
 
-// Both lists go from top to bottom, and from left to right in each row.
-pub data Drawing { bars: List<Bar>, clumps: List<Clump> }
+// Each list goes from top to bottom, and from left to right in each row.
+pub data Drawing { bars: List<Bar>, clumps: List<Clump>, pins: List<Pin> = [] }
 
 // `spans` is the list that it was made from, which the layouts that are folded from it share.
-// `tucked` says whether each of them is tucked. Only claims can read that, and it takes no memory.
+// `tucked` says whether each of them is tucked.
 pub type Layout {
   pub readonly tracks: List<Track>,
   spans: Frozen<List<Span>>,
-  tucked: ProofOnly<List<Bool>>,
+  tucked: List<Bool>,
   row_by_span: List<Size>,
   rows: List<Row>,
 }
@@ -147,9 +151,7 @@ pub fn Layout.folded(self, track_ids: [Int] = [], indexes: [Int] = []) -> Layout
   claim if succeeds { result.is_well_packed() }
 
   if track_ids.filter(id => not @has_track(id)).min() is some(id) { fail :missing_track(id) }
-  if indexes.filter(index => not (0 <= index < @spans.size)).min() is some(index) {
-    fail :missing_span(index)
-  }
+  if @lowest_missing(indexes) is some(index) { fail :missing_span(index) }
 
   Layout.pack(@spans, track_ids, indexes) catch _ { panic("these spans were accepted before") }
 }
@@ -158,6 +160,11 @@ fn Layout.has_track(self, id: Int) -> Bool {
   claim result == any track in @tracks { track.id == id }
 
   @tracks.get(@tracks.partition_point(track => track.id < id))?.id == id
+}
+
+// Returns the lowest of these indexes that has no span.
+fn Layout.lowest_missing(self, indexes: [Int]) -> Int? {
+  indexes.filter(index => not (0 <= index < @spans.size)).min()
 }
 
 fn Layout.pack(take spans: Frozen<List<Span>>, track_ids: [Int], indexes: [Int]) -> Layout
@@ -169,7 +176,7 @@ fn Layout.pack(take spans: Frozen<List<Span>>, track_ids: [Int], indexes: [Int])
   Layout {
     tracks: packed.tracks,
     spans,
-    tucked: proof_only(packed.tucked),
+    tucked: packed.tucked,
     row_by_span: packed.row_by_span,
     rows,
   }
@@ -452,6 +459,38 @@ fn Layout.clump_of(self, run: Run, row: Size, view: View, scale: Scale) -> Clump
 
   proof clump_is_whole(self, clump, run, view, scale)
   clump
+}
+
+// Returns what `draw` does, with pins for the hits that are in its clumps. A hit is the index of a
+// span to point out. Finding the pins takes time for each hit, and visits no other span.
+//
+// It's a call of its own so that callers of `draw` needn't handle a `BadHit`.
+pub fn Layout.draw_with_hits(self, view: View, hits: [Int]) -> Drawing fails BadView | BadHit {
+  scale = Scale.new(view)
+  if @lowest_missing(hits) is some(index) { fail BadHit.missing_hit(index) }
+
+  Drawing { ..@draw(view), pins: @pins_of(hits, view, scale) }
+}
+
+// Hits that start in one pixel share a pin, so that the drawing stays small however many there are.
+fn Layout.pins_of(self, hits: [Int], view: View, scale: Scale) -> List<Pin> {
+  proved require scale.is_of(view) and every hit in hits { 0 <= hit < @spans.size }
+
+  visible_time = scale.time_for(view.min_bar_width)
+  var lowest_hits = Map<(Size, Int), Size>()
+  for hit in hits {
+    row = @row_by_span[hit]
+    if not (view.first_row <= row < @end_row(view)) { continue }
+    Span { start, end, .. } = @spans[hit]
+    entry = Entry { span: hit, start, end, is_tucked: @tucked[hit] }
+    if entry.is_before(view.start) or entry.is_after(view.end) { continue }
+    if bar_length(entry) >= visible_time { continue }
+
+    edit lowest = lowest_hits.get_or_insert((row, scale.pixels(start, end).x), hit)
+    lowest = min(lowest, hit)
+  }
+
+  lowest_hits.map(((row, x), hit) => Pin { span: hit, row, x }).sorted_by(pin => (pin.row, pin.x))
 }
 
 // Returns how many tucked spans cover each pixel of a view, from top to bottom and left to right.

@@ -120,6 +120,7 @@ test "a refusal says what's wrong" {
   expect "{BadSpan.circular_parents(3)}" == "the ancestors of span 3 go in a circle"
   expect "{BadFold.missing_track(3)}" == "there's no track 3 to fold"
   expect "{BadFold.missing_span(3)}" == "there's no span 3 to fold"
+  expect "{BadHit.missing_hit(3)}" == "there's no span 3 to point out"
   expect "{BadView.empty_window}" == "the window has to end after it starts"
   expect "{BadView.no_width}" == "the drawing has to be at least one pixel wide"
 }

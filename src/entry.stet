@@ -7,6 +7,9 @@ pub data Entry { span: Size, start: Int, end: Int, is_tucked: Bool = false } whe
 // True if it's too early for a window that starts at this time.
 pub fn Entry.is_before(self, time: Int) -> Bool { @end <= time and @start < time }
 
+// True if it's too late for a window that ends at this time.
+pub fn Entry.is_after(self, time: Int) -> Bool { @start >= time and @end > time }
+
 // The claims about entries are written in these terms.
 
 pub spec fn Entry.is_in_window(self, scale: Scale) -> Bool {

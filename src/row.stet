@@ -137,7 +137,7 @@ fn Row.window(self, scale: Scale) -> (Size, Size) {
   first = @entries.size.partition_point(
     at => @reach(at) <= scale.start and @entries[at].start < scale.start
   )
-  limit = @entries.partition_point(entry => entry.start < scale.end or entry.end <= scale.end)
+  limit = @entries.partition_point(entry => not entry.is_after(scale.end))
   (first, limit)
 }
 
@@ -207,7 +207,7 @@ fn spread(entries: [Entry], ends: Box<Ends>?, at: Size) -> u64 {
 }
 
 // The time that decides whether an entry is a bar. A tucked span never is.
-fn bar_length(entry: Entry) -> u64 {
+pub fn bar_length(entry: Entry) -> u64 {
   if entry.is_tucked { 0 } else { time_between(entry.start, entry.end) }
 }
 

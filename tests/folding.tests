@@ -2,7 +2,7 @@
 
 import spanstack { Layout, Pixels, Span, Track, View }
 
-fn unfolded() -> Layout {
+pub fn unfolded() -> Layout {
   Layout.new([
     Span { start: 0, end: 100 },
     Span { start: 10, end: 60, place: :under(0) },
@@ -14,7 +14,7 @@ fn unfolded() -> Layout {
   ])
 }
 
-const whole = View { start: 0, end: 200, width: 200 }
+pub const whole = View { start: 0, end: 200, width: 200 }
 
 fn rows(layout: Layout) -> List<Size> {
   List.filled_by(7, index => layout.row_of(index) else panic("every span has a row"))

@@ -1,0 +1,70 @@
+// Worked examples of hits and their pins, as a caller sees them.
+
+import spanstack { Drawing, Layout, Pin, Pixels, Span, View }
+
+import ./folding { unfolded, whole }
+
+test "a hit is pinned while it's a sliver, and not once it's a bar" {
+  expect unfolded().draw_with_hits(View { ..whole, width: 20 }, [3, 5]).pins
+    == [Pin { span: 3, row: 3, x: 2 }]
+  expect unfolded().draw_with_hits(whole, [3, 5]).pins.is_empty()
+}
+
+test "tucked hits are pinned from left to right, and change nothing else" {
+  layout = unfolded().folded(indexes: [0])
+  drawing = layout.draw_with_hits(whole, [4, 3, 0, 1, 3])
+  expect drawing.pins == [
+    Pin { span: 1, row: 1, x: 10 },
+    Pin { span: 3, row: 1, x: 25 },
+    Pin { span: 4, row: 1, x: 80 },
+  ]
+  expect layout.draw(whole) == Drawing { ..drawing, pins: [] }
+}
+
+test "a hit that began before the window is pinned at its edge, unless it only touches it" {
+  drawing = unfolded()
+    .folded(indexes: [0])
+    .draw_with_hits(View { start: 40, end: 90, width: 50 }, [1, 2, 4])
+  expect drawing.pins == [Pin { span: 1, row: 1, x: 0 }, Pin { span: 4, row: 1, x: 40 }]
+}
+
+test "pins go from top to bottom, in just the rows that are asked for" {
+  layout = unfolded().folded([0, 7])
+  (upper, lower) = (Pin { span: 5, row: 0, x: 110 }, Pin { span: 6, row: 1, x: 0 })
+  expect layout.draw_with_hits(whole, [6, 5]).pins == [upper, lower]
+  expect layout.draw_with_hits(View { ..whole, first_row: 1 }, [6, 5]).pins == [lower]
+  expect layout.draw_with_hits(View { ..whole, max_rows: 1 }, [6, 5]).pins == [upper]
+}
+
+test "the lowest hit that has no span is refused, unless the view is bad too" {
+  expect unfolded().draw_with_hits(whole, [3, 7]) fails :missing_hit(7)
+  expect unfolded().draw_with_hits(whole, [7, -1]) fails :missing_hit(-1)
+  expect unfolded().draw_with_hits(View { ..whole, max_rows: 0 }, [7]) fails :missing_hit(7)
+  expect Layout.new([]).draw_with_hits(whole, [0]) fails :missing_hit(0)
+  expect unfolded().draw_with_hits(View { ..whole, start: 5, end: 5 }, [7]) fails :empty_window
+  expect unfolded().draw_with_hits(View { ..whole, width: 0 }, [7]) fails :no_width
+}
+
+test "hits that start in one pixel share a pin, which names the lowest" {
+  layout = Layout.new([14, 12, 10, 16].map(start => Span { start, end: start + 1 }))
+  hits = each([1, 2, 3], [3, 2, 1], [2, 1, 3])
+  expect layout.draw_with_hits(View { ..whole, width: 20 }, hits).pins
+    == [Pin { span: 1, row: 0, x: 1 }]
+}
+
+test "an instant on either edge is pinned, but not a sliver that starts at the window's end" {
+  layout = Layout.new([
+    Span { start: 0, end: 0 },
+    Span { start: 200, end: 201 },
+    Span { start: 200, end: 200 },
+  ])
+  expect layout.draw_with_hits(whole, [0, 1, 2]).pins
+    == [Pin { span: 0, row: 0, x: 0 }, Pin { span: 2, row: 0, x: 199 }]
+}
+
+test "a pin may be just past its clump, whose end is rounded down" {
+  layout = Layout.new([Span { start: 0, end: 11 }, Span { start: 11, end: 12 }])
+  drawing = layout.draw_with_hits(View { ..whole, width: 20 }, [1])
+  expect drawing.clumps.map(clump => clump.pixels) == [Pixels { x: 0, width: 1 }]
+  expect drawing.pins == [Pin { span: 1, row: 0, x: 1 }]
+}
