@@ -2,7 +2,7 @@
 // their rows.
 
 import random
-import spanstack { Layout, Pixels, Span, Stretch, View }
+import spanstack { Drawing, Layout, Pin, Pixels, Span, Stretch, View }
 
 import /src/samples { Folds, Picks, Sketch, Tick, folds_of, trace_of }
 
@@ -118,6 +118,31 @@ fn covering(x: Int, drawn: [Pixels]) -> Int {
   drawn.count(pixels => pixels.x <= x < pixels.x + pixels.width)
 }
 
+// Looks through every clump for its hits, draws each alone, and keeps the lowest at each pixel.
+fn model_pins(seen: [Seen], hits: [Int], view: View) -> List<Pin> {
+  alone = model_clumps(seen, view)
+    .flat_map(members => members.filter(each => hits.has(each.index)))
+    .map(each => Pin {
+      span: each.index,
+      row: each.row,
+      x: model_pixels(each.start, each.end, view).x,
+    })
+
+  var pins = alone.sorted_by(pin => (pin.row, pin.x, pin.span))
+  pins.dedup_by(pin => (pin.row, pin.x))
+  pins
+}
+
+// Tries no hits, some and nearly all, in any order and with repeats.
+fn expect_pins(layout: Layout, span_count: Size, seen: [Seen], view: View, seed: u8) {
+  var rng = random.new(seed)
+  for hit_count in [0, span_count / 3, 2 * span_count] {
+    hits: List<Int> = List.filled_by(hit_count, _ => rng.below(span_count))
+    expect layout.draw_with_hits(view, hits)
+      == Drawing { ..layout.draw(view), pins: model_pins(seen, hits, view) }
+  }
+}
+
 test "a folded layout answers as the model does, whatever was folded before" (
   sketches: List<Sketch>,
   seed: u8,
@@ -133,6 +158,7 @@ test "a folded layout answers as the model does, whatever was folded before" (
   seen = seen_in(view, spans, folds, layout)
   expect_drawing(layout, seen, view)
   expect layout.load(view) == model_load(seen, view)
+  expect_pins(layout, spans.size, seen, view, seed)
   expect layout.overview(9) == unfolded.overview(9)
   expect layout.folded().draw(view) == unfolded.draw(view)
 }
@@ -150,7 +176,11 @@ test "the order and repeats of folds don't matter" (
   expect a.tracks == b.tracks and a.draw(view) == b.draw(view) and a.load(view) == b.load(view)
 }
 
-test "the model agrees for any times and any view" (times: List<(Int, Int)>, any_view: View) {
+test "the model agrees for any times and any view" (
+  times: List<(Int, Int)>,
+  any_view: View,
+  seed: u8,
+) {
   spans = times.map(((a, b)) => Span { start: min(a, b), end: max(a, b) })
   folds = Folds { track_ids: if spans.is_empty() { [] } else { [0] } }
   layout = Layout.new(spans).folded(folds.track_ids)
@@ -167,6 +197,10 @@ test "the model agrees for any times and any view" (times: List<(Int, Int)>, any
     seen = seen_in(view, spans, folds, layout)
     expect_drawing(layout, seen, view)
     expect layout.load(view) == model_load(seen, view)
+    expect_pins(layout, spans.size, seen, view, seed)
+
+    unfolded = layout.folded()
+    expect_pins(unfolded, spans.size, seen_in(view, spans, Folds {}, unfolded), view, seed)
   }
 }
 
@@ -195,5 +229,6 @@ test "the model agrees on long rows, in which folded families and open ones take
     seen = seen_in(view, spans, folds, layout)
     expect_drawing(layout, seen, view)
     expect layout.load(view) == model_load(seen, view)
+    expect_pins(layout, spans.size, seen, view, seed)
   }
 }
