@@ -2,7 +2,7 @@
 // took. Most of the shapes would take a simpler design quadratic time, or overflow its stack.
 
 import random
-import spanstack { BadView, Drawing, Layout, Pixels, Span, Stretch, View }
+import spanstack { BadHit, BadView, Drawing, Layout, Pin, Pixels, Span, Stretch, View }
 
 const million = 1_000_000
 const width = 2000
@@ -139,9 +139,28 @@ fn zoom_in(layout: Layout) -> (Duration, Int) {
   (slowest, most_marks)
 }
 
+// Makes every span a hit, and returns the time for a frame of all the rows.
+fn pin_everything(span_count: Size, layout: Layout) -> Duration {
+  var hits: List<Int> = List.filled_by(span_count, index => index), rng = random.new(1)
+  rng.shuffle(edit hits)
+  view = layout.overview(width)
+  began = Clock.monotonic()
+  drawing = layout.draw_with_hits(view, hits)
+  took = Clock.monotonic() - began
+
+  places = drawing.pins.map(pin => (pin.row, pin.x))
+  pinned = Set.of(places)
+  check(places.is_sorted() and pinned.size == places.size, "pins are in order, one to a pixel")
+  check(
+    drawing.clumps.all(clump => pinned.has((clump.row, clump.pixels.x))),
+    "each clump starts with a pin",
+  )
+  took
+}
+
 // Returns the time for a hundred frames. It's the best of many tries, so that a busy machine
 // doesn't count.
-fn time_frames(draw_frame: fn(Int) fails BadView) -> Duration {
+fn time_frames(draw_frame: fn(Int) fails BadView | BadHit) -> Duration {
   times = List.filled_by(30, _ => {
     began = Clock.monotonic()
     for frame in 0..100 { draw_frame(frame) }
@@ -159,13 +178,15 @@ type Scene =
   | overlapping_tucked
   | nested_tucked
   | under_one_long_tucked
+  | hits_among_slivers
+  | hits_among_tucked
 
 // Returns the end of the span that starts at a time.
 fn Scene.end_of(self, start: Int, count: Int) -> Int {
   match self {
-    :one_clump | :middle_of_long_row => start + 1
+    :one_clump | :middle_of_long_row | :hits_among_slivers => start + 1
     :middle_of_tall_trace => 2 * count
-    :overlapping_tucked => start + count
+    :overlapping_tucked | :hits_among_tucked => start + count
     :nested_tucked => 2 * count - start
     :under_one_long_tucked => if start == 0 { 2 * count } else { start + 1 }
   }
@@ -174,7 +195,7 @@ fn Scene.end_of(self, start: Int, count: Int) -> Int {
 fn time_scene(scene: Scene, count: Int) -> Duration {
   var layout =
     Layout.new(List.filled_by(count, at => Span { start: at, end: scene.end_of(at, count) }))
-  if scene is :overlapping_tucked | :nested_tucked | :under_one_long_tucked {
+  if scene is :overlapping_tucked | :nested_tucked | :under_one_long_tucked | :hits_among_tucked {
     layout = layout.folded([0])
   }
 
@@ -197,6 +218,11 @@ fn time_scene(scene: Scene, count: Int) -> Duration {
         view = View { start: middle, end: middle + count, width: 10 }
         check(layout.draw(view).clumps.size == 1, "the tucked spans are one clump")
         check(layout.load(view).sum(stretch => stretch.pixels.width) == 10, "each pixel has a load")
+      }
+      :hits_among_slivers | :hits_among_tucked => {
+        view = View { start: 0, end: count, width: 100 }
+        drawing = layout.draw_with_hits(view, [0, middle, count - 1])
+        check(drawing.clumps.size == 1 and drawing.pins.size == 3, "one clump has three pins")
       }
     }
   })
@@ -253,6 +279,7 @@ fn check_folding(folding: Folding, spans: [Span], layout: Layout, pack_time: Dur
     check_rules(spans, folded, span => folding.tucks(span))
     (slowest, _) = zoom_in(folded)
     Console.print("  folding {folding} took {fold_time}, and then a frame at most {slowest}")
+    Console.print("    pinning every span took {pin_everything(spans.size, folded)}")
     return
   }
 
@@ -286,8 +313,27 @@ fn check_million_overlap() {
   )
 }
 
+fn check_million_pins() {
+  var spans = List.filled_by(million, at => Span { start: 10 * at, end: 10 * at + 10 })
+  spans.push(Span { start: 10 * million, end: 10 * million })
+  (layout, view) = (Layout.new(spans), View { start: 0, end: 10 * million, width: 1000 })
+
+  drawing = layout.draw_with_hits(view, [million, 123_956])
+  check(drawing.clumps.map(clump => clump.count) == [million + 1], "hits don't split a clump")
+  check(
+    drawing.pins == [Pin { span: 123_956, row: 0, x: 123 }, Pin { span: million, row: 0, x: 999 }],
+    "both hits are pinned",
+  )
+  check(
+    layout.draw_with_hits(view, List.filled_by(spans.size, at => million - at)).pins
+      == List.filled_by(1000, x => Pin { span: 1000 * x, row: 0, x }),
+    "a million hits take one pin for each pixel",
+  )
+}
+
 fn main() {
   check_million_overlap()
+  check_million_pins()
   for scene in Scene.all { check_spans_are_skipped(scene) }
 
   sort_time = time_sort()
