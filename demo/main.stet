@@ -1,8 +1,8 @@
 // Prints an SVG picture of one trace at three zooms, and then at two of them with a track and a
-// family folded.
+// family folded. Each points out the hits of a search by name.
 
 import markup
-import spanstack { Layout, Pixels, Stretch, View }
+import spanstack { Layout, Pin, Pixels, Stretch, View }
 
 import ./build_trace
 
@@ -13,6 +13,8 @@ const char_width = 7
 const bar_colors: List<Text> = ["#8ecae6", "#ffd166", "#95d5b2", "#f4a9a8", "#cdb4db"]
 const clump_color = "#b4bcc6"
 const load_color = "#e8590c"
+const hit_color = "#d946ef"
+const searched_name = "step 2952"
 
 fn main() {
   build = build_trace.make()
@@ -27,9 +29,14 @@ fn main() {
   folded_job = build.names.find("compile storage") else panic("the build has that job")
   folded = layout.folded([build_trace.test_track], [folded_job])
 
+  var hits = List<Int>()
+  for index, name in build.names {
+    if name == searched_name { hits.push(index) }
+  }
+
   var page = Page {}
-  for view in views { page.add(layout, build.names, view) }
-  for view in views[..2] { page.add(folded, build.names, view) }
+  for view in views { page.add(layout, build.names, view, hits) }
+  for view in views[..2] { page.add(folded, build.names, view, hits) }
 
   picture: Html = """
     <svg xmlns="http://www.w3.org/2000/svg" width="{width}" height="{page.height}"
@@ -42,13 +49,13 @@ fn main() {
 type Page { panels: List<Html> = [], height: Int = 0 }
 
 // Adds a panel at the bottom.
-fn Page.add(edit self, layout: Layout, names: [Text], view: View) {
-  @panels.push("<g transform='translate(0 {@height})'>{panel(layout, names, view)}</g>")
+fn Page.add(edit self, layout: Layout, names: [Text], view: View, hits: [Int]) {
+  @panels.push("<g transform='translate(0 {@height})'>{panel(layout, names, view, hits)}</g>")
   @height += top_of(layout.row_count())
 }
 
-fn panel(layout: Layout, names: [Text], view: View) -> List<Html> {
-  drawing = layout.draw(view)
+fn panel(layout: Layout, names: [Text], view: View, hits: [Int] = []) -> List<Html> {
+  drawing = layout.draw_with_hits(view, hits)
   merged = drawing.clumps.sum(clump => clump.count)
   tucked = drawing.clumps.sum(clump => clump.tucked)
   length = (view.end - view.start).with_commas()
@@ -64,7 +71,7 @@ fn panel(layout: Layout, names: [Text], view: View) -> List<Html> {
   }
 
   for bar in drawing.bars {
-    color = bar_colors[bar.span % bar_colors.size]
+    color = if hits.has(bar.span) { hit_color } else { bar_colors[bar.span % bar_colors.size] }
     parts.push(box(bar.row, bar.pixels, color))
   }
 
@@ -80,6 +87,7 @@ fn panel(layout: Layout, names: [Text], view: View) -> List<Html> {
   parts.append(
     drawing.clumps.filter_map(clump => caption(clump.row, clump.label, "×{clump.count}"))
   )
+  parts.append(drawing.pins.map(pin => marker(pin, names[pin.span])))
   parts
 }
 
@@ -101,6 +109,12 @@ fn shade(stretch: Stretch, busiest: Int) -> Html {
     <rect x='{pixels.x}' y='{y}' width='{pixels.width}' height='{height}'
       fill='{load_color}' opacity='{opacity}'/>
     """
+}
+
+// Points down at a pin's pixel from the top of its row, and shows the hit's name on hover.
+fn marker(pin: Pin, name: Str) -> Html {
+  outline = "M{pin.x}.5 {top_of(pin.row) + 6} l-4 -8 h8 z"
+  "<path d='{outline}' fill='{hit_color}'><title>{name}</title></path>"
 }
 
 // Returns none unless the text fits the label's room.

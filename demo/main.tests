@@ -14,6 +14,11 @@ test "the picture has names and counts, and is far smaller than its trace" {
   shades = picture.count(load_color)
   expect picture.count(" tucked)") == 2 and 0 < shades <= 2 * 2 * width
   expect picture.count("<rect") - shades < build_trace.make().spans.size / 100
+
+  // Its pins all name what was searched for, and up close one hit is a bar.
+  pins = picture.count("<path")
+  expect pins > 0 and picture.count("<title>{searched_name}<") == pins
+  expect picture.count(hit_color) == pins + 1
 }
 
 fn attribute(element: Str, name: Str) -> Str {
@@ -77,4 +82,14 @@ test "a folded track is shaded by its load, under its label" {
     .map(part => ["x", "width", "opacity"].map(name => attribute(part, name)).join(" "))
   expect shades == ["0 20 0.57", "20 10 1.00", "30 30 0.57"]
   expect parts.last() is some(last) and last.contains(">×2<")
+}
+
+test "a hit is colored if it's a bar, and otherwise is pinned on top" {
+  layout = Layout.new([Span { start: 0, end: 60 }, Span { start: 70, end: 71 }])
+  parts = panel(layout, ["a", "b"], View { start: 0, end: 100, width: 100 }, [0, 1])
+    .map(part => part.text())
+  [bar, pin] = parts.filter(part => part.contains(hit_color)) else panic("each hit shows once")
+  expect bar.starts_with("<rect") and attribute(bar, "x") == "0"
+  expect attribute(pin, "d").starts_with("M70.5 {top_of(0) + 6} ") and pin.contains(">b<")
+  expect parts.last() == pin
 }
