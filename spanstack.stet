@@ -330,6 +330,8 @@ pub fn Layout.draw(self, view: View) -> Drawing fails BadView {
   // Both lists go from top to bottom, and from left to right in each row.
   claim if succeeds { @is_in_order(result) }
 
+  claim if succeeds { result.pins.is_empty() }
+
   scale = Scale.new(view)
   var drawing = Drawing { bars: [], clumps: [] }
   for row in view.first_row..@end_row(view) {
@@ -466,6 +468,47 @@ fn Layout.clump_of(self, run: Run, row: Size, view: View, scale: Scale) -> Clump
 //
 // It's a call of its own so that callers of `draw` needn't handle a `BadHit`.
 pub fn Layout.draw_with_hits(self, view: View, hits: [Int]) -> Drawing fails BadView | BadHit {
+  spec is_bad_view = view.end <= view.start or view.width < 1
+
+  // A bad view is refused first, and then the lowest hit that has no span.
+  claim fails == (is_bad_view or any hit in hits { not (0 <= hit < @spans.size) })
+  claim if fails BadView(problem) { problem.is_true_of(view) }
+  claim if fails :missing_hit(index) {
+    not is_bad_view
+      and hits.has(index)
+      and not (0 <= index < @spans.size)
+      and every hit in hits { hit >= index or 0 <= hit < @spans.size }
+  }
+
+  claim never panics
+  claim terminates
+
+  // Hits change no bar, clump or label.
+  claim if succeeds {
+    result.bars == @draw(view).bars and result.clumps == @draw(view).clumps
+  }
+
+  // Every hit that a clump counts has a pin at its first pixel, which names it or a lower hit.
+  claim if succeeds {
+    every hit in hits {
+      if @is_counted(hit, result) {
+        any pin in result.pins { pin.span <= hit and @starts_at(hit, pin.row, pin.x, view) }
+      }
+    }
+  }
+
+  // Every pin names such a hit, and is at that hit's first pixel.
+  claim if succeeds {
+    every pin in result.pins {
+      hits.has(pin.span)
+        and @is_counted(pin.span, result)
+        and @starts_at(pin.span, pin.row, pin.x, view)
+    }
+  }
+
+  // They're in order, and however many hits there are, a row has at most one for each pixel.
+  claim if succeeds { pins.are_in_order(result.pins, view.width) }
+
   scale = Scale.new(view)
   if @lowest_missing(hits) is some(index) { fail BadHit.missing_hit(index) }
 
@@ -475,10 +518,33 @@ pub fn Layout.draw_with_hits(self, view: View, hits: [Int]) -> Drawing fails Bad
 // Hits that start in one pixel share a pin, so that the drawing stays small however many there are.
 fn Layout.pins_of(self, hits: [Int], view: View, scale: Scale) -> List<Pin> {
   proved require scale.is_of(view) and every hit in hits { 0 <= hit < @spans.size }
+  claim every hit in hits {
+    if @is_merged(hit, view) {
+      any pin in result { pin.span <= hit and @starts_at(hit, pin.row, pin.x, view) }
+    }
+  }
+
+  claim every pin in result {
+    hits.has(pin.span) and @is_merged(pin.span, view) and @starts_at(pin.span, pin.row, pin.x, view)
+  }
+
+  claim pins.are_in_order(result, view.width)
 
   visible_time = scale.time_for(view.min_bar_width)
   var lowest_hits = Map<(Size, Int), Size>()
-  for hit in hits {
+  for done, hit in hits {
+    invariant every earlier in hits[..done] {
+      if @is_merged(earlier, view) {
+        any (row, x), lowest in lowest_hits {
+          lowest <= earlier and @starts_at(earlier, row, x, view)
+        }
+      }
+    }
+
+    invariant every (row, x), lowest in lowest_hits {
+      hits.has(lowest) and @is_merged(lowest, view) and @starts_at(lowest, row, x, view)
+    }
+
     row = @row_by_span[hit]
     if not (view.first_row <= row < @end_row(view)) { continue }
     Span { start, end, .. } = @spans[hit]
@@ -641,6 +707,17 @@ spec fn Layout.counts(self, clump: Clump, index: Int) -> Bool {
   clump.row < @rows.size and any at, entry in @rows[clump.row].entries {
     clump.first <= at < clump.limit() and entry.span == index and not entry.is_before(clump.cutoff)
   }
+}
+
+spec fn Layout.is_counted(self, index: Int, drawing: Drawing) -> Bool {
+  any clump in drawing.clumps { @counts(clump, index) }
+}
+
+// True if a span is in this row, and would start at pixel x if it were drawn alone.
+spec fn Layout.starts_at(self, index: Int, row: Int, x: Int, view: View) -> Bool {
+  @spans.get(index) is some(each)
+    and @row_by_span[index] == row
+    and view.first_pixel(each.start) == x
 }
 
 // True if two spans are in order, and don't overlap unless both are tucked.

@@ -4,6 +4,7 @@ part of spanstack
 
 spec fn Layout.are_right(self, drawing: Drawing, view: View) -> Bool {
   @is_in_order(drawing)
+    and drawing.pins.is_empty()
     and (every bar in drawing.bars {
       @row_of(bar.span) == bar.row
         and is_in_sight(bar.pixels, bar.label, view)
@@ -57,6 +58,14 @@ spec fn Layout.is_drawn_by(self, run: Run, row: Int, index: Int, view: View) -> 
 
 spec fn Layout.times_in(self, runs: [Run], row: Int, index: Int, view: View) -> Int {
   runs.count(run => @is_drawn_by(run, row, index, view))
+}
+
+// True if a span is in view and isn't a bar, which is just when a clump counts it.
+spec fn Layout.is_merged(self, index: Int, view: View) -> Bool {
+  @spans.get(index) is some(each)
+    and view.has_row(@row_by_span[index])
+    and view.has_time(each.start, each.end)
+    and not @is_bar(index, view)
 }
 
 // A span is in a row's runs as often as its one entry is.

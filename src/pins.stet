@@ -13,3 +13,10 @@ BadHit is Shown {
     }
   }
 }
+
+// True if they go from top to bottom and left to right, each at a pixel of its own in the drawing.
+pub spec fn are_in_order(pins: [Pin], width: Int) -> Bool {
+  (every pin in pins { 0 <= pin.x < width }) and every at in 1..pins.size {
+    (pins[at - 1].row, pins[at - 1].x) < (pins[at].row, pins[at].x)
+  }
+}

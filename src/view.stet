@@ -186,10 +186,15 @@ pub spec fn Scale.draws_in(self, x: Int, start: Int, end: Int) -> Bool {
   x == left or left < x < @pixel_of(end)
 }
 
+// The first pixel of something that starts at this time.
+pub spec fn View.first_pixel(self, start: Int) -> Int {
+  min(pixel_at(start, @start, @end, @width), @width - 1)
+}
+
 // True if these are the pixels for a stretch of time: both of its ends are rounded down, and if
 // that leaves nothing, it gets one pixel.
 pub spec fn View.puts_at(self, start: Int, end: Int, pixels: Pixels) -> Bool {
-  pixels.x == min(pixel_at(start, @start, @end, @width), @width - 1)
+  pixels.x == @first_pixel(start)
     and pixels.x + pixels.width == max(pixel_at(end, @start, @end, @width), pixels.x + 1)
 }
 
