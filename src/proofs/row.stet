@@ -144,5 +144,6 @@ proof fn only_tucked_are_before(entries: [Entry], from: Int, begun: Int, to: Int
     == entries[from..begun].count(entry => entry.is_tucked)
       - count_running(entries[from..begun], time)
 
+  // The rest start too late to be before it.
   prove entries[begun..to].count(entry => entry.is_before(time)) == 0
 }
