@@ -1,5 +1,5 @@
 # spanstack
-A Stet package that stacks nested and concurrent time spans into rows, as in a trace viewer. It packs the rows once. Then, for any window of time and any width, it returns a bar for each span that's wide enough to see, and a counted clump for each run of slivers. Tracks and families can be folded away, and still show when they were busy. You do the painting.
+A Stet package that stacks nested and concurrent time spans into rows, as in a trace viewer. It packs the rows once. Then, for any window of time and any width, it returns a bar for each span that's wide enough to see, and a counted clump for each run of slivers. Tracks and families can be folded away, and still show when they were busy. Pins show where a search's hits are inside clumps. You do the painting.
 
 ## Using it
 Add it to your project with `stet add PATH/TO/THIS/FOLDER local/spanstack`.
@@ -38,7 +38,7 @@ from 100 to 110
   row 1: span 22 at 400, 320 wide
 ```
 
-demo/ paints a build of 100,000 spans at three zooms, with tracks and labels, and then with a track and a family folded and shaded by load:
+demo/ paints a build of 100,000 spans at three zooms, with tracks and labels, and then with a track and a family folded and shaded by load. Each panel points out the hits of a search:
 
     stet build demo/main.stet -o tmp/demo && tmp/demo > tmp/build.svg
 
@@ -47,6 +47,7 @@ demo/ paints a build of 100,000 spans at three zooms, with tracks and labels, an
 | `Layout.new(spans)` | Packs the spans, which can be in any order. It fails with a `BadSpan` if one ends before it starts, its parent is missing, or its ancestors go in a circle. |
 | `layout.folded(track_ids, indexes)` | Returns a new layout with just those tracks and spans folded. Either list can be left out. It fails with a `BadFold` if an id has no track or an index has no span. |
 | `layout.draw(view)` | Returns the `bars` and `clumps`. It fails with a `BadView` if the window is empty or the width is under 1. |
+| `layout.draw_with_hits(view, hits)` | Returns the same drawing, with `pins` for the hits that are in its clumps. It refuses the same views, and otherwise fails with a `BadHit` if an index has no span. |
 | `layout.load(view)` | Returns how many tucked spans cover each pixel, as a list of `Stretch`. It covers the same rows and refuses the same views as `draw`. |
 | `layout.overview(width)` | Returns a view of the whole trace. |
 | `layout.spans_in(clump)` | Lists a clump's spans, as for a tooltip, by start, then end, then index. |
@@ -82,7 +83,18 @@ row 0: load 21 at 0, 50 wide
 row 0: load 1 at 50, 50 wide
 ```
 
-**Speed.** On one core, a million spans of requests were packed in 0.2 s and folded in about the same time, and 60 rows at 2,000 pixels were drawn in about 1 ms or less at each zoom. With every request folded, their load took up to 10 ms. Where a million tucked spans overlap at random, it took 13 ms for one row and 90 ms for 60. `spans_in` can take a few ms for a small clump, since it passes over the tucked spans among them that ended before the window.
+**Hits.** To point out a selection or a search's results, pass their indexes to `draw_with_hits`, in any order. Color the bars that are hits yourself. Each hit that a clump counts gets a pin, which you paint on top. Its `x` is the first pixel that the hit would cover in its `row`, and its `span` is the one to select on a click. Hits that start in the same pixel share a pin, which names the lowest index, so a row has at most `width` pins. With the first layout, span 0 is a bar, and spans 21 and 22 share a pixel:
+
+```stet
+found = layout.draw_with_hits(layout.overview(800), [0, 900, 22, 21])
+for pin in found.pins { Console.print("row {pin.row}: span {pin.span} at {pin.x}") }
+```
+```text
+row 1: span 21 at 8
+row 1: span 900 at 359
+```
+
+**Speed.** On one core, a million spans of requests were packed in 0.2 s and folded in about the same time, and 60 rows at 2,000 pixels were drawn in about 1 ms or less at each zoom. With every request folded, their load took up to 10 ms. Where a million tucked spans overlap at random, it took 13 ms for one row and 90 ms for 60. `spans_in` can take a few ms for a small clump, since it passes over the tucked spans among them that ended before the window. With all million spans as hits and every row in view, a frame took 60 to 120 ms for most shapes, and at most 0.4 s.
 
 The slowest shape in test/million.stet, where all million run at once, took 2 s to pack. A layout keeps a copy of its spans, which those folded from it share. That whole script, which holds two layouts at a time, needs about 700 MB.
 
@@ -115,6 +127,12 @@ Proved of `draw`, for any layout, folded or not, and any view:
 - Bars and clumps are each listed from top to bottom, and in a row from earliest to latest.
 - The search for a clump's end makes at most 3,249 passes of its loop, however many slivers there are. That nothing else in a frame visits each sliver is only tested.
 
+Proved of `draw_with_hits`, for any layout, view and hits:
+- It refuses the views that `draw` does, naming a fault that the view has. Otherwise it refuses just the hits that have no span, and names the lowest. It ends, and doesn't panic.
+- Its bars and clumps, with their rows and labels, are those of `draw`, which gives no pins.
+- Every hit that a clump counts has a pin in its row at its first pixel. Every pin names the lowest such hit that starts there.
+- Pins go from top to bottom and left to right, within the drawing's width, and no two in a row share a pixel.
+
 Proved of `load`, for any layout and any view:
 - It refuses the views that `draw` does, and a refusal names a fault that the view has. It ends, and doesn't panic.
 - Each stretch is in a row that you asked for, and has the load of every one of its pixels. Each pixel of those rows is in a stretch just if it has a load.
@@ -131,4 +149,4 @@ Only tested, on examples, generated traces and plain models:
 - That the order and repeats of folds change no row, and which of several bad folds is named.
 - The defaults' values, and the wording of refusals.
 
-test/million.stet runs a million spans in seven shapes, each unfolded and with three sets of folds. It checks the limit on marks in every row that it draws, that packing takes no longer than 500 sorts of a million spans, and that folding takes at most four times as long as packing. It also checks that a frame takes at most 30 times as long for a million spans as for a thousand, whether it shows one clump, ten spans of a long row, ten rows of a tall trace, or a folded track and its load. The times and the memory under Speed are only measured, and no test holds the package to them.
+test/million.stet runs a million spans in seven shapes, each unfolded and with three sets of folds. It checks the limit on marks in every row that it draws, that packing takes no longer than 500 sorts of a million spans, and that folding takes at most four times as long as packing. It also checks that a frame takes at most 30 times as long for a million spans as for a thousand, whether it shows one clump, ten spans of a long row, ten rows of a tall trace, a folded track and its load, or three hits in a clump. The times and the memory under Speed are only measured, and no test holds the package to them.
