@@ -99,49 +99,53 @@ row 1: span 900 at 359
 The slowest shape in test/million.stet, where all million run at once, took 2 s to pack. A layout keeps a copy of its spans, which those folded from it share. That whole script, which holds two layouts at a time, needs about 700 MB.
 
 ## What's proved, and what isn't
-The claims are on the functions in spanstack.stet, apart from one on shared pixels in src/view.stet. `stet prove --list-claims` lists them. They're about the spans that you pass in and the drawing that you get back. Only those on `spans_in` rest on a check at run time. A program that adds the package proves some of them again, which takes up to twenty seconds the first time.
+The claims are on the functions in spanstack.stet, apart from one on shared pixels in src/view.stet and one on finding a clump's end in src/row.stet. `stet prove --list-claims` lists them. They're about the spans that you pass in and the drawing that you get back. Only those on `spans_in` rest on a check at run time. A program that adds the package proves some of them again, which takes up to twenty seconds the first time.
+
+`Layout.new`, `folded`, `draw`, `draw_with_hits` and `load` are each proved to finish, and not to panic.
 
 Proved of `Layout.new`, for any list of spans:
 - It accepts all good spans and no bad ones, and a refusal names a span that has that fault.
 - A child is below its parent, and two spans in a row never overlap.
 - A family stays together: no other span comes inside its box of rows and time. It's in the rows of its root's track, and the tracks follow each other in the order of their ids.
 - There are never more rows than spans.
-- It ends, and doesn't panic.
 
 Proved of `folded`, for any layout and any folds:
-- It refuses just those that name no track or no span, and a refusal names one of them. It ends, and doesn't panic.
+- It refuses just the ids that have no track and the indexes that have no span, and a refusal names one of them.
 - Its answer is what packing the spans afresh with those folds gives, whatever was folded before. `Layout.new` is that same packing with no folds.
 - The tucked spans are exactly those on a folded track or below a folded span.
 - A folded track takes one row. A tucked child is in the row just below its parent, or in its parent's row if that's tucked too.
-- The rules above on rows still hold, except that two tucked spans may overlap, and a tucked span's own family needn't stay together. A folded family and a track still do, so spans that overlap are tucked by the same fold.
+- Otherwise the rules of `Layout.new` on rows still hold, except that spans tucked by the same fold may overlap, and may come inside each other's families.
 
 Proved of `draw`, for any layout, folded or not, and any view:
-- It refuses only an empty window or a width under 1, and a refusal names a fault that the view has. It ends, and doesn't panic.
+- It refuses just the views with an empty window or a width under 1, and a refusal names a fault that the view has.
 - Each span that's in the window, and in a row that you asked for, is exactly one bar if it's wide enough to see and isn't tucked, and otherwise is counted in exactly one clump. No other span is drawn or counted.
 - At any zoom, a bar or a clump is in the row that the layout gave its spans.
-- A clump's times run from its spans' earliest start to their latest end, and its `tucked` is right.
-- A mark's pixels are those that its spans' times fall in, within the drawing's width. Its label is those pixels less the padding, or none if that's too few.
-- Marks whose times don't overlap share at most one pixel, and only if one of them is a single pixel wide.
-- Slivers and tucked spans merge unless a bar or a visible gap is between them.
+- A clump's times run from its spans' earliest start to their latest end, and its `count` and `tucked` are right.
+- A bar or a clump is drawn from its start to its end, within the drawing's width. Both ends are rounded down, and it's at least one pixel wide. So a clump can stop one pixel short of its last span's pin or load.
+- A label gets the pixels of its bar or clump less the padding, or is none if that's too few.
+- Bars and clumps whose times don't overlap share at most one pixel, and only if one of them is a single pixel wide. That's enough for clumps to hide a bar with only one or two pixels in view.
+- Slivers and tucked spans in a row merge unless a bar or a visible gap is between them.
 - A row has at most `2 * (width / min_bar_width) + 3` bars and clumps.
 - Bars and clumps are each listed from top to bottom, and in a row from earliest to latest.
-- The search for a clump's end makes at most 3,249 passes of its loop, however many slivers there are. That nothing else in a frame visits each sliver is only tested.
+- Finding where a clump ends takes at most 3,249 steps, however many slivers it has. That nothing else in a frame visits each sliver is only tested.
 
 Proved of `draw_with_hits`, for any layout, view and hits:
-- It refuses the views that `draw` does, naming a fault that the view has. Otherwise it refuses just the hits that have no span, and names the lowest. It ends, and doesn't panic.
+- It refuses the views that `draw` does, naming a fault that the view has. Otherwise it refuses just the hits that have no span, and names the lowest.
 - Its bars and clumps, with their rows and labels, are those of `draw`, which gives no pins.
 - Every hit that a clump counts has a pin in its row at its first pixel. Every pin names the lowest such hit that starts there.
 - Pins go from top to bottom and left to right, within the drawing's width, and no two in a row share a pixel.
 
 Proved of `load`, for any layout and any view:
-- It refuses the views that `draw` does, and a refusal names a fault that the view has. It ends, and doesn't panic.
-- Each stretch is in a row that you asked for, and has the load of every one of its pixels. Each pixel of those rows is in a stretch just if it has a load.
+- It refuses the views that `draw` does, and a refusal names a fault that the view has.
+- In the rows that you asked for, every pixel that has a load is in a stretch with that load. No other pixel is in a stretch.
 - Stretches go from top to bottom and left to right, never overlap, and have different loads if they touch.
 
 It's also proved that `spans_in` lists just the spans that a clump counts, once each and in the order above. An overview is proved to hold every span and to have the default options. It runs from the first start to the last end, or for one unit if the trace takes no time.
 
 Where the proofs stop:
 - They take Stet's own library, such as its sort, on trust. They don't cover running out of memory, or out of stack in the packing's one recursion, which is at most 49 calls deep.
+- The limits on bars, clumps and pins are for one row. A million spans can take a million rows, so set `max_rows` to keep the whole drawing small.
+- "Any view" means any that can be built. Building a `View` panics if an option is negative, or if `min_bar_width` or `min_label_width` is 0.
 - `spans_in` checks on every call that the layout's spans at the clump's position start and end when the clump does, and panics if they don't. It's proved that every clump that this layout drew passes. One from another layout passes if its position and times happen to match, and then gets this layout's spans there.
 
 Only tested, on examples, generated traces and plain models:
