@@ -1,0 +1,41 @@
+// Lists a clump with a layout other than the one that drew it, as a tooltip does after a fold.
+
+import spanstack { Clump, Layout, Place, Span, View }
+import tasks
+
+const view = View { start: 0, end: 100, width: 10 }
+
+// Returns none if the layout refuses the clump. A panic still fails the test.
+fn listed(layout: Layout, clump: Clump) -> List<Size>? {
+  tasks.isolated(() => some(layout.spans_in(clump))) catch _ { none }
+}
+
+fn clump_in(row: Int, layout: Layout) -> Clump {
+  layout.draw(view).clumps.first_where(clump => clump.row == row) else panic("that row has a clump")
+}
+
+test "a clump is refused while its track is folded, and listed again once it isn't" {
+  var spans = List.filled(2, Span { start: 0, end: 1 })
+  if each(false, true) { spans.push(Span { start: 0, end: 1, place: :on_track(1) }) }
+  layout = Layout.new(spans)
+  (clump, folded) = (clump_in(1, layout), layout.folded([0]))
+  expect listed(layout, clump) == [1]
+  expect listed(folded, clump) is none
+  expect listed(folded.folded(), clump) == [1]
+  expect listed(Layout.new([]), clump) is none
+}
+
+test "a clump is refused when a fold has swapped a span in its middle" {
+  var spans = List.filled_by(9, at => Span {
+    start: at / 3 * 2,
+    end: at / 3 * 2 + 1,
+    place: if at % 3 == 0 { Place.on_track(0) } else { Place.under(at - 1) },
+  })
+
+  spans.push(Span { start: 2, end: 3 })
+
+  layout = Layout.new(spans)
+  clump = clump_in(2, layout)
+  expect listed(layout, clump) == [2, 5, 8]
+  expect listed(layout.folded(indexes: [3]), clump) is none
+}
