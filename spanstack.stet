@@ -588,11 +588,10 @@ pub fn Layout.load(self, view: View) -> List<Stretch> fails BadView {
 // Returns the indexes of the spans that a clump counts, by start, then end, then index. The clump
 // has to be one that this layout drew.
 pub fn Layout.spans_in(self, clump: Clump) -> List<Size> {
-  // It panics just when the clump doesn't match.
-  claim @matches(clump)
-  claim never panics except [refuse_clump]
-  claim before refuse_clump() { not @matches(clump) }
+  // No clump can crash it, wherever that came from.
+  claim never panics
 
+  claim @matches(clump)
   claim result.size == clump.count and every index in result { @row_of(index) == clump.row }
   claim result.all_distinct(index => index)
   claim every at in 1..result.size { @can_follow(result[at - 1], result[at]) }

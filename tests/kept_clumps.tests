@@ -3,6 +3,8 @@
 import spanstack { Clump, Layout, Place, Span, View }
 import tasks
 
+import /src/samples { Picks, Sketch, folds_of, trace_of }
+
 const view = View { start: 0, end: 100, width: 10 }
 
 // Returns none if the layout refuses the clump. A panic still fails the test.
@@ -38,4 +40,29 @@ test "a clump is refused when a fold has swapped a span in its middle" {
   clump = clump_in(2, layout)
   expect listed(layout, clump) == [2, 5, 8]
   expect listed(layout.folded(indexes: [3]), clump) is none
+}
+
+type Small = Int where 0 <= it <= 3
+
+test "whatever is folded since, a clump gives its own spans or is refused" (
+  sketches: List<Sketch>,
+  seed: u8,
+  picks: Picks,
+  later_picks: Picks,
+  window_start: Small,
+) {
+  // With so few times, the span that a fold moves into another's place often looks just like it.
+  spans = trace_of(sketches, seed)
+    .map(each => Span { ..each, start: each.start % 3, end: each.start % 3 + each.end % 2 })
+
+  (folds, later_folds) = (folds_of(spans, picks), folds_of(spans, later_picks))
+  layout = Layout.new(spans).folded(folds.track_ids, folds.indexes)
+  later = layout.folded(later_folds.track_ids, later_folds.indexes)
+  restored = later.folded(folds.track_ids, folds.indexes)
+  rebuilt = Layout.new(spans).folded(folds.track_ids.reversed(), folds.indexes.reversed())
+  for clump in layout.draw(View { ..view, start: window_start }).clumps {
+    counted = layout.spans_in(clump)
+    if listed(later, clump) is some(indexes) { expect indexes == counted }
+    expect listed(restored, clump) == counted and listed(rebuilt, clump) == counted
+  }
 }
