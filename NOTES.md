@@ -16,6 +16,7 @@ These hold however a layout is folded. A fold *tucks* away all of a track's span
 8. A layout's answers depend only on its spans and its folds, never on what was folded before.
 9. Every hit that a clump counts has a pin at its first pixel, and every pin names such a hit.
 10. Hits change no bar, clump, label, load or row, and their order and repeats don't matter.
+11. Listing a clump never crashes, and no fold makes it give spans other than those that it counted. A layout with the same spans and folds as the one that drew it always gives them.
 
 ## Other rules that a user would notice
 - A span names either a parent or a track, and a family is drawn on the track of its root.
@@ -28,7 +29,7 @@ These hold however a layout is folded. A fold *tucks* away all of a track's span
 - Both ends of a bar or a clump are rounded down to a whole pixel.
 - A clump may hide a thin bar, since every mark gets a pixel and clumps are painted last. That can hide a bar with one pixel in view, or one with two at the window's right edge.
 - A pin may be one pixel past the right end of its clump, since that end is rounded down.
-- `spans_in` panics unless a clump's position and times match this layout's spans. A clump from another layout is accepted if they do.
+- A fold that changes which spans are tucked makes `spans_in` refuse every earlier clump, even one on another track. A fold that tucks nothing new changes no answer.
 - When parents go in a circle, the refusal names the first span that has no root. That span may only hang below the circle.
 - When several folds are bad, the refusal names the lowest id that has no track, or else the lowest index that has no span. So their order doesn't matter there either.
 - When several hits have no span, the refusal names the lowest. A bad view is refused before any hit.

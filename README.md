@@ -50,11 +50,11 @@ demo/ paints a build of 100,000 spans at three zooms, with tracks and labels, an
 | `layout.draw_with_hits(view, hits)` | Returns the same drawing, with `pins` for the hits that are in its clumps. It refuses the same views, and otherwise fails with a `BadHit` if an index has no span. |
 | `layout.load(view)` | Returns how many tucked spans cover each pixel, as a list of `Stretch`. It covers the same rows and refuses the same views as `draw`. |
 | `layout.overview(width)` | Returns a view of the whole trace. |
-| `layout.spans_in(clump)` | Lists a clump's spans, as for a tooltip, by start, then end, then index. |
+| `layout.spans_in(clump)` | Lists a clump's spans, as for a tooltip, by start, then end, then index. It fails with a `BadClump` if the clump was drawn with other folds. |
 | `layout.row_of(index)`, `layout.row_count()` | Give a span's row, from 0 at the top, and how many rows there are. |
 | `layout.tracks` | Each track's `id`, `first_row` and `row_count`, in the order of their ids. |
 
-**Spans.** Times are Ints in any unit, and nanoseconds since 1970 stay exact. A span is known by its index in your list, so keep names and colors in a list beside it. Its place is `:on_track(id)` or `:under(parent_index)`, and by default track 0. A child may start before its parent, or outlast it. To add spans, make a new layout. After that or a fold, draw again before you call `spans_in`, which can panic on another layout's clump.
+**Spans.** Times are Ints in any unit, and nanoseconds since 1970 stay exact. A span is known by its index in your list, so keep names and colors in a list beside it. Its place is `:on_track(id)` or `:under(parent_index)`, and by default track 0. A child may start before its parent, or outlast it. To add spans, make a new layout.
 
 **Views.** Besides `start`, `end` and `width`, a `View` has these options. Widths are in pixels.
 
@@ -68,6 +68,8 @@ demo/ paints a build of 100,000 spans at three zooms, with tracks and labels, an
 **Drawings.** Each bar and clump has a `row`, its visible `pixels`, and a `label`, which is the room for its text. Those two have an `x` and a `width`. Everything is at least one pixel wide, and something that had to be widened to that may share its pixel with a neighbor, so paint clumps last. A row has at most `2 * (width / min_bar_width) + 3` bars and clumps.
 
 **Folding.** A fold *tucks* spans away. A folded track takes one row, which holds all its spans. A folded span is drawn as usual, with all its descendants in the row below it. Other families may move as a result. The folds replace any earlier ones, so keep your own lists of what's folded, and `layout.folded()` unfolds everything. A tucked span is never a bar. It merges like a sliver, and a clump's `tucked` says how many of its spans are tucked.
+
+**Keeping a clump.** Any layout with the same spans and folds as the one that drew a clump can list it. While other spans are tucked, `spans_in` fails, so catch that and draw again. Don't keep a clump once the list of spans changes, since that can't always be told. If the same indexes are tucked, and the new spans at the clump's position start and end when it does, you get those spans.
 
 **Load.** A pixel's load is how many of its row's tucked spans would cover it, if each were drawn alone. A stretch is a run of pixels with one load, and those with none are left out. With the layout above:
 
@@ -99,9 +101,9 @@ row 1: span 900 at 359
 The slowest shape in test/million.stet, where all million run at once, took 2 s to pack. A layout keeps a copy of its spans, which those folded from it share. That whole script, which holds two layouts at a time, needs about 700 MB.
 
 ## What's proved, and what isn't
-The claims are on the functions in spanstack.stet, apart from one on shared pixels in src/view.stet and one on finding a clump's end in src/row.stet. `stet prove --list-claims` lists them. They're about the spans that you pass in and the drawing that you get back. Only those on `spans_in` rest on a check at run time. A program that adds the package proves some of them again, which takes up to twenty seconds the first time.
+The claims are on the functions in spanstack.stet, apart from one on shared pixels in src/view.stet and one on finding a clump's end in src/row.stet. `stet prove --list-claims` lists them. They're about the spans that you pass in and the drawing that you get back. A program that adds the package proves some of them again, which takes up to twenty seconds the first time.
 
-`Layout.new`, `folded`, `draw`, `draw_with_hits` and `load` are each proved to finish, and not to panic.
+`Layout.new`, `folded`, `draw`, `draw_with_hits`, `load` and `spans_in` are each proved to finish, and not to panic.
 
 Proved of `Layout.new`, for any list of spans:
 - It accepts all good spans and no bad ones, and a refusal names a span that has that fault.
@@ -140,17 +142,18 @@ Proved of `load`, for any layout and any view:
 - In the rows that you asked for, every pixel that has a load is in a stretch with that load. No other pixel is in a stretch.
 - Stretches go from top to bottom and left to right, never overlap, and have different loads if they touch.
 
-It's also proved that `spans_in` lists just the spans that a clump counts, once each and in the order above. An overview is proved to hold every span and to have the default options. It runs from the first start to the last end, or for one unit if the trace takes no time.
+It's also proved that `spans_in` accepts every clump that its layout drew, and lists just the spans that a clump counts, once each and in the order above. An overview is proved to hold every span and to have the default options. It runs from the first start to the last end, or for one unit if the trace takes no time.
 
 Where the proofs stop:
 - They take Stet's own library, such as its sort, on trust. They don't cover running out of memory, or out of stack in the packing's one recursion, which is at most 49 calls deep.
 - The limits on bars, clumps and pins are for one row. A million spans can take a million rows, so set `max_rows` to keep the whole drawing small.
 - "Any view" means any that can be built. Building a `View` panics if an option is negative, or if `min_bar_width` or `min_label_width` is 0.
-- `spans_in` checks on every call that the layout's spans at the clump's position start and end when the clump does, and panics if they don't. It's proved that every clump that this layout drew passes. One from another layout passes if its position and times happen to match, and then gets this layout's spans there.
+- `spans_in` tells folds apart by a SHA-256 digest of which spans are tucked, which each clump carries. So it takes on trust that two digests never collide.
 
 Only tested, on examples, generated traces and plain models:
 - Which row a family gets: each goes as high as it fits, in the order that NOTES.md gives, and no row is empty. That goes for folded layouts too.
 - That the order and repeats of folds change no row, and which of several bad folds is named.
+- That no fold makes `spans_in` give a clump other spans.
 - The defaults' values, and the wording of refusals.
 
 test/million.stet runs a million spans in seven shapes, each unfolded and with three sets of folds. It checks the limit on marks in every row that it draws, that packing takes no longer than 500 sorts of a million spans, and that folding takes at most four times as long as packing. It also checks that a frame takes at most 30 times as long for a million spans as for a thousand, whether it shows one clump, ten spans of a long row, ten rows of a tall trace, a folded track and its load, or three hits in a clump. The times and the memory under Speed are only measured, and no test holds the package to them.

@@ -7,7 +7,7 @@ pub module
 part proofs/spanstack
 
 import ./src/entry { Entry, reach_at }
-import ./src/folds { are_tucked_by }
+import ./src/folds { Stamp, are_tucked_by, stamp_of }
 import ./src/load { are_in_reading_order, has_right_load, leave_none_out, stretches_of }
 import ./src/packing
 import ./src/pins
@@ -39,9 +39,10 @@ pub data Bar { span: Size, row: Size, pixels: Pixels, label: Pixels? }
 // only those in the window, and `tucked` says how many of those are tucked. `start` and `end` are
 // their earliest and latest times.
 //
-// The last three fields tell `spans_in` where they are. `first` is the first one's position in its
+// The last four fields tell `spans_in` where they are. `first` is the first one's position in its
 // row. If tucked spans that ended before the window lie among them there, `skipped` is how many,
-// and `cutoff` is when the window starts.
+// and `cutoff` is when the window starts. `stamp` says how the layout was folded, since another
+// fold can put other spans with the same times in that position.
 pub data Clump {
   count: Size,
   tucked: Size = 0,
@@ -53,6 +54,14 @@ pub data Clump {
   first: Size,
   skipped: Size = 0,
   cutoff: Int = Int.min_value(),
+  stamp: Stamp? = none,
+}
+
+// A clump can't be listed by a layout with other spans or other folds.
+pub data BadClump {}
+
+BadClump is Shown {
+  fn text(self) -> Text { "this clump was drawn by another layout" }
 }
 
 // Each list goes from top to bottom, and from left to right in each row.
@@ -64,9 +73,11 @@ pub type Layout {
   pub readonly tracks: List<Track>,
   spans: Frozen<List<Span>>,
   tucked: List<Bool>,
+  stamp: Stamp?,
   row_by_span: List<Size>,
   rows: List<Row>,
 }
+  claim @stamp == stamp_of(@tucked)
   claim are_filed(@rows, @spans, @row_by_span, @tucked)
   claim are_good(@spans) and packing.are_in_order(@tracks, @rows.size)
 
@@ -176,6 +187,7 @@ fn Layout.pack(take spans: Frozen<List<Span>>, track_ids: [Int], indexes: [Int])
   Layout {
     tracks: packed.tracks,
     spans,
+    stamp: stamp_of(packed.tucked),
     tucked: packed.tucked,
     row_by_span: packed.row_by_span,
     rows,
@@ -432,7 +444,7 @@ fn Layout.clump_of(self, run: Run, row: Size, view: View, scale: Scale) -> Clump
   proved require is_whole(run, @rows[row].entries, scale, view.min_bar_width)
   claim result.row == row and result.first == run.from and result.limit() == run.to
   claim is_in_sight(result.pixels, result.label, view) and @places_clump(result, view)
-  claim @counts_tucked(result)
+  claim @counts_tucked(result) and result.stamp == @stamp
   claim @is_whole(result, view)
   claim every index in 0..@spans.size {
     @counts(result, index) == @is_drawn_by(run, row, index, view)
@@ -453,6 +465,7 @@ fn Layout.clump_of(self, run: Run, row: Size, view: View, scale: Scale) -> Clump
     first: run.from,
     skipped,
     cutoff: if skipped > 0 { view.start } else { Int.min_value() },
+    stamp: @stamp,
   }
 
   prove every at in run.from..run.to {
@@ -585,25 +598,36 @@ pub fn Layout.load(self, view: View) -> List<Stretch> fails BadView {
   stretches
 }
 
-// Returns the indexes of the spans that a clump counts, by start, then end, then index. The clump
-// has to be one that this layout drew.
-pub fn Layout.spans_in(self, clump: Clump) -> List<Size> {
+// Returns the indexes of the spans that a clump counts, by start, then end, then index. It refuses
+// a clump that was drawn while other spans were tucked.
+pub fn Layout.spans_in(self, clump: Clump) -> List<Size> fails BadClump {
   // No clump can crash it, wherever that came from.
   claim never panics
+  claim terminates
 
-  claim @matches(clump)
-  claim result.size == clump.count and every index in result { @row_of(index) == clump.row }
-  claim result.all_distinct(index => index)
-  claim every at in 1..result.size { @can_follow(result[at - 1], result[at]) }
-  claim every index in 0..@spans.size { result.has(index) == @counts(clump, index) }
+  claim succeeds == @matches(clump)
+  claim if succeeds {
+    result.size == clump.count and every index in result { @row_of(index) == clump.row }
+  }
+
+  claim if succeeds { result.all_distinct(index => index) }
+  claim if succeeds {
+    every at in 1..result.size { @can_follow(result[at - 1], result[at]) }
+  }
+
+  claim if succeeds {
+    every index in 0..@spans.size { result.has(index) == @counts(clump, index) }
+  }
 
   // Wherever the clump came from, the spans that are listed take just the time that it shows.
-  claim result.first() is some(first) and @spans[first].start == clump.start
-  claim every index in result { @spans[index].end <= clump.end }
-  claim any index in result { @spans[index].end == clump.end }
+  claim if succeeds {
+    result.first() is some(first)
+      and @spans[first].start == clump.start
+      and (every index in result { @spans[index].end <= clump.end })
+      and any index in result { @spans[index].end == clump.end }
+  }
 
-  // This isn't a `require`, since every caller would be warned that checking it runs a loop.
-  if not @matches(clump) { refuse_clump() }
+  if not @matches(clump) { fail BadClump {} }
   entries = @rows[clump.row].entries[clump.first..clump.limit()]
 
   // Any two are in order, whichever are skipped between them.
@@ -619,16 +643,15 @@ pub fn Layout.spans_in(self, clump: Clump) -> List<Size> {
   entries.filter_map(entry => if entry.is_before(clump.cutoff) { none } else { entry.span })
 }
 
-fn refuse_clump() -> never { panic("this clump was drawn by another layout") }
-
-// True if the spans at a clump's position start and end when it does. The position alone could name
-// other spans, if the clump is from an older layout.
+// True if a clump was drawn with these folds, and the spans at its position start and end when it
+// does. They might not, if it's from another list of spans.
 fn Layout.matches(self, clump: Clump) -> Bool {
-  claim result == @has_spans_of(clump)
+  claim result == (clump.stamp == @stamp and @has_spans_of(clump))
   claim never panics
   claim terminates
 
-  clump.count > 0
+  clump.stamp == @stamp
+    and clump.count > 0
     and @rows.get(clump.row) is some(row)
     and clump.limit() <= row.entries.size
     and row.entries[clump.first].start == clump.start

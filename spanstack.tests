@@ -1,6 +1,3 @@
-import sim
-import tasks
-
 import ./src/samples { Sketch, Tick, trace_of }
 
 // A request that makes a hundred short queries, and then one long call.
@@ -59,17 +56,11 @@ test "only the rows that are asked for are drawn, and they keep their numbers" {
   expect layout.draw(View { ..whole, max_rows: 0 }).bars.is_empty()
 }
 
-// Returns none if `spans_in` refuses the clump.
-fn try_spans_in(layout: Layout, clump: Clump) -> List<Size>? {
-  sim.allow_panics(1)
-  tasks.isolated(() => some(layout.spans_in(clump))) catch _ { none }
-}
-
 test "a clump that was drawn before a span was added isn't given that span" {
   slivers: List<Span> = [Span { start: 500, end: 501 }, Span { start: 501, end: 502 }]
   stale = Layout.new(slivers).draw(View { start: 0, end: 1000, width: 100 }).clumps[0]
   layout = Layout.new(slivers + [Span { start: 0, end: 400 }])
-  expect try_spans_in(layout, stale) is none
+  expect layout.spans_in(stale) fails BadClump {}
 }
 
 test "a clump that was drawn before a fold changed isn't given spans with other times" {
@@ -79,8 +70,8 @@ test "a clump that was drawn before a fold changed isn't given spans with other 
     Span { start: 900, end: 901 },
   ])
   (folded, view) = (unfolded.folded([0]), View { start: 500, end: 1000, width: 100 })
-  expect try_spans_in(folded, unfolded.draw(view).clumps[0]) is none
-  expect try_spans_in(unfolded, folded.draw(view).clumps[0]) is none
+  expect folded.spans_in(unfolded.draw(view).clumps[0]) fails BadClump {}
+  expect unfolded.spans_in(folded.draw(view).clumps[0]) fails BadClump {}
 }
 
 test "an overview runs from the first start to the last end" {
@@ -121,6 +112,7 @@ test "a refusal says what's wrong" {
   expect "{BadFold.missing_track(3)}" == "there's no track 3 to fold"
   expect "{BadFold.missing_span(3)}" == "there's no span 3 to fold"
   expect "{BadHit.missing_hit(3)}" == "there's no span 3 to point out"
+  expect "{BadClump {}}" == "this clump was drawn by another layout"
   expect "{BadView.empty_window}" == "the window has to end after it starts"
   expect "{BadView.no_width}" == "the drawing has to be at least one pixel wide"
 }

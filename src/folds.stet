@@ -1,5 +1,7 @@
 // Works out which spans are tucked away when some tracks and spans are folded.
 
+import sha256
+
 import ./forest { is_parents_first }
 import ./span { Span }
 
@@ -46,6 +48,16 @@ pub fn tuck(spans: [Span], parents_first: [Size], track_ids: [Int], indexes: [In
   }
 
   tucked
+}
+
+// Stands for which spans are tucked, in a size that doesn't grow with the spans or the folds. It's
+// a SHA-256 digest, so no two choices are known that share one.
+pub type Stamp = [u8; 32]
+
+// Returns none if nothing is tucked.
+pub fn stamp_of(tucked: [Bool]) -> Stamp? {
+  if not tucked.has(true) { return none }
+  sha256.sha256(tucked.map(is_tucked => u8(is_tucked)))
 }
 
 // The claims about folds are written in these terms.

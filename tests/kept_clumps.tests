@@ -1,15 +1,14 @@
 // Lists a clump with a layout other than the one that drew it, as a tooltip does after a fold.
 
 import spanstack { Clump, Layout, Place, Span, View }
-import tasks
 
 import /src/samples { Picks, Sketch, folds_of, trace_of }
 
 const view = View { start: 0, end: 100, width: 10 }
 
-// Returns none if the layout refuses the clump. A panic still fails the test.
+// Returns none if the layout refuses the clump.
 fn listed(layout: Layout, clump: Clump) -> List<Size>? {
-  tasks.isolated(() => some(layout.spans_in(clump))) catch _ { none }
+  some(layout.spans_in(clump)) catch _ { none }
 }
 
 fn clump_in(row: Int, layout: Layout) -> Clump {
