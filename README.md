@@ -142,7 +142,12 @@ Proved of `load`, for any layout and any view:
 - In the rows that you asked for, every pixel that has a load is in a stretch with that load. No other pixel is in a stretch.
 - Stretches go from top to bottom and left to right, never overlap, and have different loads if they touch.
 
-It's also proved that `spans_in` accepts every clump that its layout drew, and lists just the spans that a clump counts, once each and in the order above. An overview is proved to hold every span and to have the default options. It runs from the first start to the last end, or for one unit if the trace takes no time.
+Proved of `spans_in`, for any layout and any clump:
+- It accepts every clump that its layout drew, and lists just the spans that the clump counts, once each and in the order above.
+- After any folding or unfolding, it gives that same list while the same spans are tucked, and otherwise fails.
+- Even for a clump from another list of spans, any spans that it lists are this layout's, and take just the time that the clump shows.
+
+An overview is proved to hold every span and to have the default options. It runs from the first start to the last end, or for one unit if the trace takes no time.
 
 Where the proofs stop:
 - They take Stet's own library, such as its sort, on trust. They don't cover running out of memory, or out of stack in the packing's one recursion, which is at most 49 calls deep.
@@ -153,7 +158,6 @@ Where the proofs stop:
 Only tested, on examples, generated traces and plain models:
 - Which row a family gets: each goes as high as it fits, in the order that NOTES.md gives, and no row is empty. That goes for folded layouts too.
 - That the order and repeats of folds change no row, and which of several bad folds is named.
-- That no fold makes `spans_in` give a clump other spans.
 - The defaults' values, and the wording of refusals.
 
 test/million.stet runs a million spans in seven shapes, each unfolded and with three sets of folds. It checks the limit on marks in every row that it draws, that packing takes no longer than 500 sorts of a million spans, and that folding takes at most four times as long as packing. It also checks that a frame takes at most 30 times as long for a million spans as for a thousand, whether it shows one clump, ten spans of a long row, ten rows of a tall trace, a folded track and its load, or three hits in a clump. The times and the memory under Speed are only measured, and no test holds the package to them.

@@ -7,7 +7,7 @@ pub module
 part proofs/spanstack
 
 import ./src/entry { Entry, reach_at }
-import ./src/folds { Stamp, are_tucked_by, stamp_of }
+import ./src/folds { Stamp, are_tucked_by, digests_collide, stamp_of }
 import ./src/load { are_in_reading_order, has_right_load, leave_none_out, stretches_of }
 import ./src/packing
 import ./src/pins
@@ -641,6 +641,27 @@ pub fn Layout.spans_in(self, clump: Clump) -> List<Size> fails BadClump {
   // Each of these is either skipped or counted.
   prove entries.count(entry => not entry.is_before(clump.cutoff)) == clump.count
   entries.filter_map(entry => if entry.is_before(clump.cutoff) { none } else { entry.span })
+}
+
+// Whatever has been folded since a clump was drawn, it gives the spans that it counted or is
+// refused. While the same spans are tucked, it's never refused.
+pub proof fn folds_never_change_a_list(
+  unfolded: Layout,
+  folds: (List<Int>, List<Int>),
+  later_folds: (List<Int>, List<Int>),
+  view: View,
+  clump: Clump,
+) {
+  claim if unfolded.folded(folds.0, folds.1) returns layout
+      and unfolded.folded(later_folds.0, later_folds.1) returns later
+      and layout.draw(view) returns drawing
+      and drawing.clumps.has(clump) {
+    if later.tucked == layout.tucked {
+      later.spans_in(clump) == layout.spans_in(clump)
+    } else {
+      not (later.spans_in(clump) returns _) or digests_collide(later.tucked, layout.tucked)
+    }
+  }
 }
 
 // True if a clump was drawn with these folds, and the spans at its position start and end when it

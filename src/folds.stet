@@ -68,6 +68,10 @@ pub spec fn are_tucked_by(tucked: [Bool], spans: [Span], track_ids: [Int], index
   }
 }
 
+pub spec fn digests_collide(a: [Bool], b: [Bool]) -> Bool {
+  a != b and sha256.sha256(a.map(each => u8(each))) == sha256.sha256(b.map(each => u8(each)))
+}
+
 // A root is tucked if its track is folded, and a child is if its parent is folded or tucked.
 spec fn is_under_fold(span: Span, tucked: [Bool], track_ids: [Int], indexes: [Int]) -> Bool {
   match span.place {

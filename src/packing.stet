@@ -69,8 +69,23 @@ pub fn pack(spans: [Span], track_ids: [Int] = [], indexes: [Int] = []) -> Packin
     every row in result.row_by_span { row < result.row_count }
   }
 
+  // Folds only bear on it through the spans that they tuck.
+  claim if succeeds {
+    identical(result, place_forest(spans, Forest.new(spans), result.tucked))
+  }
+
   forest = Forest.new(spans)
-  tucked = tuck(spans, forest.parents_first, track_ids, indexes)
+  place_forest(spans, forest, tuck(spans, forest.parents_first, track_ids, indexes))
+}
+
+// This isn't given the folds, since a clump's stamp relies on the tucked spans deciding every row.
+fn place_forest(spans: [Span], forest: Forest, take tucked: List<Bool>) -> Packing {
+  proved require are_good(spans) and are_tucked_together(tucked, spans)
+  proved require are_roots(forest.roots_by_track, spans, spans.size)
+  proved require are_children(forest.children, spans, spans.size)
+  proved require is_parents_first(forest.parents_first, spans)
+  proved require every index in 0..spans.size { forest.parents_first.has(index) }
+
   var packer = Packer.new(spans, tucked)
   packer.enclose_all(forest, proof_only(spans), proof_only(tucked))
 
