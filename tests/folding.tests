@@ -139,3 +139,24 @@ test "tucked spans merge with the slivers of other families" {
 
   expect loads(layout, view) == ["row 1: 5 at 0+100"]
 }
+
+test "a clump reaches the load of its last span, and grows only if that needs it" {
+  view = View { start: 0, end: 100, width: 10 }
+  late = Layout.new([Span { start: 0, end: 9 }, Span { start: 21, end: 29 }]).folded([0])
+  expect clumps(late, view) == ["row 0: 2 of 2 tucked, 0..29 at 0+3"]
+  expect loads(late, view) == ["row 0: 1 at 0+1", "row 0: 1 at 2+1"]
+
+  early = Layout.new([Span { start: 0, end: 9 }, Span { start: 19, end: 29 }]).folded([0])
+  expect clumps(early, view) == ["row 0: 2 of 2 tucked, 0..29 at 0+2"]
+}
+
+test "a label follows a clump that grew, as in the README's first example" {
+  var spans: List<Span> = [Span { start: 0, end: 10_000 }]
+  for query in 0..1000 {
+    spans.push(Span { start: 5 * query, end: 5 * query + 4, place: :under(0) })
+  }
+
+  layout = Layout.new(spans)
+  expect clumps(layout, layout.overview(800)) == ["row 1: 0 of 1000 tucked, 0..4999 at 0+400"]
+  expect layout.draw(layout.overview(800)).clumps[0].label == Pixels { x: 4, width: 392 }
+}

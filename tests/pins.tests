@@ -68,3 +68,12 @@ test "a pin may be just past its clump, whose end is rounded down" {
   expect drawing.clumps.map(clump => clump.pixels) == [Pixels { x: 0, width: 1 }]
   expect drawing.pins == [Pin { span: 1, row: 0, x: 1 }]
 }
+
+test "a clump reaches the pin of its last span" {
+  layout = Layout.new([(0, 9), (11, 12), (12, 100)].map(((start, end)) => Span { start, end }))
+  drawing = layout.draw_with_hits(View { start: 0, end: 100, width: 10 }, [1, 2])
+  expect drawing.clumps.map(clump => (layout.spans_in(clump), clump.start, clump.end, clump.pixels))
+    == [([0, 1], 0, 12, Pixels { x: 0, width: 2 })]
+  expect drawing.bars.map(bar => (bar.span, bar.pixels)) == [(2, Pixels { x: 1, width: 9 })]
+  expect drawing.pins == [Pin { span: 1, row: 0, x: 1 }]
+}
