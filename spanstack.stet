@@ -317,6 +317,11 @@ pub fn Layout.draw(self, view: View) -> Drawing fails BadView {
     every clump in result.clumps { @places_clump(clump, view) }
   }
 
+  // A clump has every pixel that its spans would alone, and so is under their pins and their load.
+  claim if succeeds {
+    every clump in result.clumps { @covers_its_spans(clump, view) }
+  }
+
   // A clump says how many of its spans are tucked.
   claim if succeeds {
     every clump in result.clumps { @counts_tucked(clump) }
@@ -794,6 +799,15 @@ spec fn Layout.places_clump(self, clump: Clump, view: View) -> Bool {
   @has_spans_of(clump)
     and view.puts_at(clump.start, clump.end, clump.pixels)
     and view.is_label_of(clump.label, clump.pixels)
+}
+
+spec fn Layout.covers_its_spans(self, clump: Clump, view: View) -> Bool {
+  every index, each in @spans {
+    if @counts(clump, index) {
+      clump.pixels.x <= view.first_pixel(each.start)
+        and view.end_pixel(each.start, each.end) <= clump.pixels.x + clump.pixels.width
+    }
+  }
 }
 
 // True if a clump's count is right, and it runs from the earliest start of those spans to their

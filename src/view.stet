@@ -191,11 +191,14 @@ pub spec fn View.first_pixel(self, start: Int) -> Int {
   min(pixel_at(start, @start, @end, @width), @width - 1)
 }
 
-// True if these are the pixels for a stretch of time: both of its ends are rounded down, and if
-// that leaves nothing, it gets one pixel.
+// The pixel that comes after a stretch of time. Its end is rounded down like its start, and if that
+// leaves nothing, it gets one pixel.
+pub spec fn View.end_pixel(self, start: Int, end: Int) -> Int {
+  max(pixel_at(end, @start, @end, @width), @first_pixel(start) + 1)
+}
+
 pub spec fn View.puts_at(self, start: Int, end: Int, pixels: Pixels) -> Bool {
-  pixels.x == @first_pixel(start)
-    and pixels.x + pixels.width == max(pixel_at(end, @start, @end, @width), pixels.x + 1)
+  pixels.x == @first_pixel(start) and pixels.x + pixels.width == @end_pixel(start, end)
 }
 
 // True if the label is all of the pixels but the padding, or is none because that's too few.

@@ -163,6 +163,29 @@ test "a folded layout answers as the model does, whatever was folded before" (
   expect layout.folded().draw(view) == unfolded.draw(view)
 }
 
+test "a clump covers the pins and the load of all its spans" (
+  sketches: List<Sketch>,
+  seed: u8,
+  picks: Picks,
+  zoom: Zoom,
+) {
+  (spans, view) = (trace_of(sketches, seed), zoom.view())
+  folds = folds_of(spans, picks)
+  layout = Layout.new(spans).folded(folds.track_ids, folds.indexes)
+  clumps = layout.draw(view).clumps
+  for clump in clumps {
+    hits: List<Int> = layout.spans_in(clump).map(index => index)
+    expect layout.draw_with_hits(view, hits).pins.all(pin => covering(pin.x, [clump.pixels]) == 1)
+  }
+
+  for stretch in layout.load(view) {
+    drawn = clumps.filter(clump => clump.row == stretch.row).map(clump => clump.pixels)
+    for x in stretch.pixels.x..stretch.pixels.x + stretch.pixels.width {
+      expect covering(x, drawn) > 0
+    }
+  }
+}
+
 test "the order and repeats of folds don't matter" (
   sketches: List<Sketch>,
   seed: u8,
