@@ -17,6 +17,8 @@ These hold however a layout is folded. A fold *tucks* away all of a track's span
 9. Every hit that a clump counts has a pin at its first pixel, and every pin names such a hit.
 10. Hits change no bar, clump, label, load or row, and their order and repeats don't matter.
 11. Listing a clump never crashes, and no fold makes it give spans other than those that it counted. A layout with the same spans and folds as the one that drew it always gives them.
+12. A clump covers the pins and the load of all its spans.
+13. Two marks never share more than one pixel.
 
 ## Other rules that a user would notice
 - A span names either a parent or a track, and a family is drawn on the track of its root.
@@ -26,9 +28,8 @@ These hold however a layout is folded. A fold *tucks* away all of a track's span
 - Slivers in different rows never merge. A million spans that all run at once take a million rows unless they're tucked, and the caller keeps that drawing small by asking for just the rows on screen.
 - A span's whole length decides whether it's wide enough to see, even if the window cuts off all but a sliver. So panning never turns a bar into a clump.
 - A span that only touches the window's edge is outside it, but an instant on either edge is inside.
-- Both ends of a bar or a clump are rounded down to a whole pixel.
+- Both ends of a bar or a clump are rounded down to a whole pixel. A clump then grows by one pixel on the right if one of its spans starts there.
 - A clump may hide a thin bar, since every mark gets a pixel and clumps are painted last. That can hide a bar with one pixel in view, or one with two at the window's right edge.
-- A pin may be one pixel past the right end of its clump, since that end is rounded down.
 - A fold that changes which spans are tucked makes `spans_in` refuse every earlier clump, even one on another track. A fold that tucks nothing new changes no answer.
 - When parents go in a circle, the refusal names the first span that has no root. That span may only hang below the circle.
 - When several folds are bad, the refusal names the lowest id that has no track, or else the lowest index that has no span. So their order doesn't matter there either.

@@ -31,7 +31,7 @@ fn main() {
 ```text
 from 0 to 10000
   row 0: span 0 at 0, 800 wide
-  row 1: 1000 spans, 399 wide
+  row 1: 1000 spans, 400 wide
 from 100 to 110
   row 0: span 0 at 0, 800 wide
   row 1: span 21 at 0, 320 wide
@@ -65,7 +65,7 @@ demo/ paints a build of 100,000 spans at three zooms, with tracks and labels, an
 | `label_padding` | 4 | The space on each side of a label. |
 | `min_label_width` | 16 | With less room than this, `label` is none. |
 
-**Drawings.** Each bar and clump has a `row`, its visible `pixels`, and a `label`, which is the room for its text. Those two have an `x` and a `width`. Everything is at least one pixel wide, and something that had to be widened to that may share its pixel with a neighbor, so paint clumps last. A row has at most `2 * (width / min_bar_width) + 3` bars and clumps.
+**Drawings.** Each bar and clump has a `row`, its visible `pixels`, and a `label`, which is the room for its text. Those two have an `x` and a `width`. Everything is at least one pixel wide, and a clump has every pixel that one of its spans would cover alone. Either can make it share one pixel with a neighbor, so paint clumps last. A row has at most `2 * (width / min_bar_width) + 3` bars and clumps.
 
 **Folding.** A fold *tucks* spans away. A folded track takes one row, which holds all its spans. A folded span is drawn as usual, with all its descendants in the row below it. Other families may move as a result. The folds replace any earlier ones, so keep your own lists of what's folded, and `layout.folded()` unfolds everything. A tucked span is never a bar. It merges like a sliver, and a clump's `tucked` says how many of its spans are tucked.
 
@@ -123,9 +123,10 @@ Proved of `draw`, for any layout, folded or not, and any view:
 - Each span that's in the window, and in a row that you asked for, is exactly one bar if it's wide enough to see and isn't tucked, and otherwise is counted in exactly one clump. No other span is drawn or counted.
 - At any zoom, a bar or a clump is in the row that the layout gave its spans.
 - A clump's times run from its spans' earliest start to their latest end, and its `count` and `tucked` are right.
-- A bar or a clump is drawn from its start to its end, within the drawing's width. Both ends are rounded down, and it's at least one pixel wide. So a clump can stop one pixel short of its last span's pin or load.
+- A bar or a clump is drawn from its start to its end, within the drawing's width. Both ends are rounded down, and it's at least one pixel wide. A clump takes one more pixel on the right just when one of its spans starts there.
+- A clump has every pixel that one of its spans would cover alone, and so is under their pins and their load.
 - A label gets the pixels of its bar or clump less the padding, or is none if that's too few.
-- Bars and clumps whose times don't overlap share at most one pixel, and only if one of them is a single pixel wide. That's enough for clumps to hide a bar with only one or two pixels in view.
+- Bars whose times don't overlap share at most one pixel, and only if one of them is a single pixel wide.
 - Slivers and tucked spans in a row merge unless a bar or a visible gap is between them.
 - A row has at most `2 * (width / min_bar_width) + 3` bars and clumps.
 - Bars and clumps are each listed from top to bottom, and in a row from earliest to latest.
@@ -158,6 +159,7 @@ Where the proofs stop:
 Only tested, on examples, generated traces and plain models:
 - Which row a family gets: each goes as high as it fits, in the order that NOTES.md gives, and no row is empty. That goes for folded layouts too.
 - That the order and repeats of folds change no row, and which of several bad folds is named.
+- That a clump shares at most one pixel with a neighbor.
 - The defaults' values, and the wording of refusals.
 
 test/million.stet runs a million spans in seven shapes, each unfolded and with three sets of folds. It checks the limit on marks in every row that it draws, that packing takes no longer than 500 sorts of a million spans, and that folding takes at most four times as long as packing. It also checks that a frame takes at most 30 times as long for a million spans as for a thousand, whether it shows one clump, ten spans of a long row, ten rows of a tall trace, a folded track and its load, or three hits in a clump. The times and the memory under Speed are only measured, and no test holds the package to them.

@@ -16,7 +16,7 @@ import ./src/row {
   spread_at,
 }
 import ./src/span { are_good }
-import ./src/view { Scale, label_within }
+import ./src/view { Scale, label_within, later_starts_further_right }
 
 pub type Span = span.Span
 pub type Place = span.Place
@@ -450,13 +450,13 @@ fn Layout.clump_of(self, run: Run, row: Size, view: View, scale: Scale) -> Clump
   claim result.row == row and result.first == run.from and result.limit() == run.to
   claim is_in_sight(result.pixels, result.label, view) and @places_clump(result, view)
   claim @counts_tucked(result) and result.stamp == @stamp
-  claim @is_whole(result, view)
+  claim @is_whole(result, view) and @covers_its_spans(result, view)
   claim every index in 0..@spans.size {
     @counts(result, index) == @is_drawn_by(run, row, index, view)
   }
 
   (start, end) = (@rows[row].entries[run.from].start, @rows[row].reach(run.to - 1))
-  pixels = scale.pixels(start, end)
+  pixels = scale.clump_pixels(start, @rows[row].entries[run.to - 1].start, end)
   skipped = @rows[row].count_before(run.from, run.to, view.start)
   proof skipped_are_tucked(@rows[row].entries[run.from..run.to], view.start)
   clump = Clump {
@@ -477,6 +477,9 @@ fn Layout.clump_of(self, run: Run, row: Size, view: View, scale: Scale) -> Clump
     @rows[row].entries[at].is_before(clump.cutoff) == not @rows[row].entries[at].is_in_window(scale)
   }
 
+  proof later_starts_further_right(view, start)
+  proof later_starts_further_right(view, @rows[row].entries[run.to - 1].start)
+  proof later_starts_further_right(view, end)
   proof clump_is_whole(self, clump, run, view, scale)
   clump
 }
@@ -795,9 +798,17 @@ spec fn Layout.places_bar(self, bar: Bar, view: View) -> Bool {
     and view.is_label_of(bar.label, bar.pixels)
 }
 
+// A clump is placed as a bar with its times would be. It takes the next pixel too only if one of
+// its spans starts there.
 spec fn Layout.places_clump(self, clump: Clump, view: View) -> Bool {
+  next = view.end_pixel(clump.start, clump.end)
+  growth = clump.pixels.x + clump.pixels.width - next
   @has_spans_of(clump)
-    and view.puts_at(clump.start, clump.end, clump.pixels)
+    and clump.pixels.x == view.first_pixel(clump.start)
+    and (growth == 0
+      or (growth == 1 and any index, each in @spans {
+        @counts(clump, index) and view.first_pixel(each.start) == next
+      }))
     and view.is_label_of(clump.label, clump.pixels)
 }
 

@@ -19,8 +19,8 @@ test "from afar, the queries are one clump" {
     Clump {
       count: 100,
       row: 1,
-      pixels: Pixels { x: 0, width: 39 },
-      label: Pixels { x: 4, width: 31 },
+      pixels: Pixels { x: 0, width: 40 },
+      label: Pixels { x: 4, width: 32 },
       start: 0,
       end: 399,
       first: 0,
@@ -221,7 +221,7 @@ test "that holds for any times and any view" (times: List<(Int, Int)>, view: Vie
   }
 }
 
-test "a row has few marks, which overlap only where one is a single pixel" (
+test "a row has few marks, and two only share a lone pixel or the one that a clump grew by" (
   sketches: List<Sketch>,
   seed: u8,
   zoom: Zoom,
@@ -229,14 +229,19 @@ test "a row has few marks, which overlap only where one is a single pixel" (
   layout = Layout.new(trace_of(sketches, seed))
   drawing = layout.draw(zoom.view())
   for row in 0..layout.row_count() {
-    marks = drawing.bars.filter(bar => bar.row == row).map(bar => bar.pixels)
-      + drawing.clumps.filter(clump => clump.row == row).map(clump => clump.pixels)
+    // Each mark has its pixels, and whether they go past its rounded end.
+    marks = drawing.bars.filter(bar => bar.row == row).map(bar => (bar.pixels, false))
+      + drawing.clumps.filter(clump => clump.row == row).map(clump => {
+        (clump.pixels, clump.pixels.x + clump.pixels.width > zoom.pixels_over_by(clump.end))
+      })
 
     expect marks.size <= 2 * (zoom.width / zoom.min_bar_width) + 3
-    for at, a in marks {
+    for at, (a, has_a_grown) in marks {
       expect a.x + a.width <= zoom.width
-      for b in marks[..at] {
-        expect a.x + a.width <= b.x or b.x + b.width <= a.x or min(a.width, b.width) == 1
+      for (b, has_b_grown) in marks[..at] {
+        overlap = min(a.x + a.width, b.x + b.width) - max(a.x, b.x)
+        may_share = min(a.width, b.width) == 1 or if a.x < b.x { has_a_grown } else { has_b_grown }
+        expect overlap <= Int(may_share)
       }
     }
   }
@@ -254,12 +259,22 @@ test "a row can have as many marks as its limit allows" {
   expect drawing.bars.size + drawing.clumps.size == 2 * (21 / 2) + 3
 }
 
-// Finds a mark's place by counting the pixels that are over by its start, and by its end.
-fn expect_placed(pixels: Pixels, label: Pixels?, start: Int, end: Int, zoom: Zoom) {
-  pixel_ends = List.filled_by(zoom.width, x => zoom.start * zoom.width + (x + 1) * zoom.length)
-  left = pixel_ends.count(edge => edge <= start * zoom.width)
-  right = pixel_ends.count(edge => edge <= end * zoom.width)
-  expect pixels == Pixels { x: min(left, zoom.width - 1), width: max(right - left, 1) }
+fn Zoom.pixels_over_by(self, time: Int) -> Int {
+  pixel_ends = List.filled_by(@width, x => @start * @width + (x + 1) * @length)
+  pixel_ends.count(edge => edge <= time * @width)
+}
+
+// Finds a mark's place by counting the pixels that are over by its spans' starts, and by their
+// ends.
+fn expect_placed(pixels: Pixels, label: Pixels?, members: [Span], zoom: Zoom) {
+  var left = Int(zoom.width), right = 0
+  for each in members {
+    first = min(zoom.pixels_over_by(each.start), zoom.width - 1)
+    left = min(left, first)
+    right = max(right, max(zoom.pixels_over_by(each.end), first + 1))
+  }
+
+  expect pixels == Pixels { x: left, width: right - left }
   if right - left >= 4 {
     expect label == Pixels { x: left + 1, width: right - left - 2 }
   } else {
@@ -276,12 +291,12 @@ test "marks and labels are where their times put them" (
   layout = Layout.new(spans)
   drawing = layout.draw(zoom.view())
   for bar in drawing.bars {
-    expect_placed(bar.pixels, bar.label, spans[bar.span].start, spans[bar.span].end, zoom)
+    expect_placed(bar.pixels, bar.label, [spans[bar.span]], zoom)
   }
 
   for clump in drawing.clumps {
     members = layout.spans_in(clump).map(index => spans[index])
     expect members.first()?.start == clump.start and members.last()?.end == clump.end
-    expect_placed(clump.pixels, clump.label, clump.start, clump.end, zoom)
+    expect_placed(clump.pixels, clump.label, members, zoom)
   }
 }

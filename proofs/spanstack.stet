@@ -13,6 +13,7 @@ spec fn Layout.are_right(self, drawing: Drawing, view: View) -> Bool {
     and every clump in drawing.clumps {
       is_in_sight(clump.pixels, clump.label, view)
         and @places_clump(clump, view)
+        and @covers_its_spans(clump, view)
         and @counts_tucked(clump)
         and clump.stamp == @stamp
         and @is_whole(clump, view)

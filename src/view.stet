@@ -105,9 +105,26 @@ pub fn Scale.pixels(self, start: Int, end: Int) -> Pixels {
     if @is_of(view) { view.puts_at(start, end, result) }
   }
 
-  x = min(@x_of(start), @width - 1)
+  x = @first_x(start)
   Pixels { x, width: max(@x_of(end) - x, 1) }
 }
+
+// Returns the same for a clump, whose last span may start in the pixel that rounding leaves out.
+pub fn Scale.clump_pixels(self, start: Int, last_start: Int, end: Int) -> Pixels {
+  claim result.x + result.width <= @width
+  claim every view: View {
+    if @is_of(view) {
+      result.x == view.first_pixel(start)
+        and result.x + result.width
+          == max(view.end_pixel(start, end), view.first_pixel(last_start) + 1)
+    }
+  }
+
+  pixels = @pixels(start, end)
+  Pixels { x: pixels.x, width: max(pixels.width, @first_x(last_start) + 1 - pixels.x) }
+}
+
+fn Scale.first_x(self, start: Int) -> Int { min(@x_of(start), @width - 1) }
 
 // Stretches of time that follow each other share at most one pixel, which is all of one of them.
 pub proof fn neighbors_barely_overlap(scale: Scale, earlier: (Int, Int), later: (Int, Int)) {
@@ -177,6 +194,17 @@ pub spec fn Scale.begins_at(self, x: Int, first: Int) -> Bool {
 pub proof fn later_is_further_right(scale: Scale, time: Int) {
   claim every later: Int {
     if later >= time { scale.pixel_of(later) >= scale.pixel_of(time) }
+  }
+}
+
+pub proof fn later_starts_further_right(view: View, time: Int) {
+  require view.start < view.end, view.width >= 1
+  claim every earlier: Int {
+    if earlier <= time {
+      view.first_pixel(earlier) <= view.first_pixel(time)
+        and pixel_at(earlier, view.start, view.end, view.width)
+          <= pixel_at(time, view.start, view.end, view.width)
+    }
   }
 }
 

@@ -77,6 +77,13 @@ fn model_clumps(seen: [Seen], view: View) -> List<List<Seen>> {
   clumps
 }
 
+// Starts from the pixels of a clump's times, and adds one if some span would stick out alone.
+fn model_clump_pixels(members: [Seen], view: View) -> Pixels {
+  Pixels { x, width } = model_pixels(members[0].start, latest_end(members), view)
+  alone = members.map(each => model_pixels(each.start, each.end, view))
+  Pixels { x, width: width + Int(alone.any(pixels => pixels.x + pixels.width > x + width)) }
+}
+
 fn expect_drawing(layout: Layout, seen: [Seen], view: View) {
   drawing = layout.draw(view)
   expect drawing.bars.map(bar => (bar.span, bar.row, bar.pixels))
@@ -91,8 +98,7 @@ fn expect_drawing(layout: Layout, seen: [Seen], view: View) {
     members = expected[at]
     expect clump.count == members.size and clump.tucked == members.count(each => each.is_tucked)
     expect clump.start == members[0].start and clump.end == latest_end(members)
-    expect clump.row == members[0].row
-      and clump.pixels == model_pixels(clump.start, clump.end, view)
+    expect clump.row == members[0].row and clump.pixels == model_clump_pixels(members, view)
   }
 }
 

@@ -62,10 +62,10 @@ test "an instant on either edge is pinned, but not a sliver that starts at the w
     == [Pin { span: 0, row: 0, x: 0 }, Pin { span: 2, row: 0, x: 199 }]
 }
 
-test "a pin may be just past its clump, whose end is rounded down" {
+test "a clump takes the pixel that its end falls in, if a span starts there" {
   layout = Layout.new([Span { start: 0, end: 11 }, Span { start: 11, end: 12 }])
   drawing = layout.draw_with_hits(View { ..whole, width: 20 }, [1])
-  expect drawing.clumps.map(clump => clump.pixels) == [Pixels { x: 0, width: 1 }]
+  expect drawing.clumps.map(clump => clump.pixels) == [Pixels { x: 0, width: 2 }]
   expect drawing.pins == [Pin { span: 1, row: 0, x: 1 }]
 }
 
