@@ -72,10 +72,10 @@ fn panel(layout: Layout, names: [Text], view: View, hits: [Int] = []) -> List<Ht
 
   for bar in drawing.bars {
     color = if hits.has(bar.span) { hit_color } else { bar_colors[bar.span % bar_colors.size] }
-    parts.push(box(bar.row, bar.pixels, color))
+    parts.push(box(bar.row, less_gap(bar.pixels), color))
   }
 
-  // Clumps go after bars, since a thin one may share its pixel with a bar.
+  // Clumps go after bars, since one may share a pixel with a bar.
   parts.append(drawing.clumps.map(clump => box(clump.row, clump.pixels, clump_color)))
 
   stretches = layout.load(view)
@@ -93,11 +93,13 @@ fn panel(layout: Layout, names: [Text], view: View, hits: [Int] = []) -> List<Ht
 
 fn box(row: Int, pixels: Pixels, color: Str) -> Html {
   (y, height) = (top_of(row), row_height - 2)
+  "<rect x='{pixels.x}' y='{y}' width='{pixels.width}' height='{height}' fill='{color}'/>"
+}
 
-  // A gap tells neighbors of one color apart. Two pixels can't spare one, since a clump may cover
-  // the first.
-  painted = if pixels.width > 2 { pixels.width - 1 } else { pixels.width }
-  "<rect x='{pixels.x}' y='{y}' width='{painted}' height='{height}' fill='{color}'/>"
+// A gap tells bars of one color apart. Two pixels can't spare one, since a clump may cover the
+// first. Nor can a clump, whose last pixel may have a pin.
+fn less_gap(pixels: Pixels) -> Pixels {
+  if pixels.width > 2 { Pixels { ..pixels, width: pixels.width - 1 } } else { pixels }
 }
 
 // Tints a stretch by its share of the panel's greatest load. Even the least load gets enough to

@@ -48,7 +48,9 @@ test "a bar that's just wide enough to see isn't hidden by the sliver before it"
 
 type Length = Int where 0 <= it <= 12
 
-test "every clump shows, and so does every bar with a pixel of its own" (lengths: List<Length>) {
+test "all of each clump shows, and so does every bar with a pixel of its own" (
+  lengths: List<Length>,
+) {
   var spans = List<Span>(), now = -5
   for length in lengths {
     spans.push(Span { start: now, end: now + length })
@@ -58,7 +60,9 @@ test "every clump shows, and so does every bar with a pixel of its own" (lengths
   (layout, view) = (Layout.new(spans), View { start: 0, end: 60, width: 20 })
   drawing = layout.draw(view)
   colors = top_row_colors(layout, view, spans.size)
-  expect drawing.clumps.all(clump => colors[clump.pixels.x] == clump_color)
+  for clump in drawing.clumps {
+    expect colors[clump.pixels.x..][..clump.pixels.width].all(color => color == clump_color)
+  }
 
   var marks_at = List.filled(view.width, 0)
   for pixels in drawing.bars.map(bar => bar.pixels) + drawing.clumps.map(clump => clump.pixels) {
