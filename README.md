@@ -126,7 +126,7 @@ Proved of `draw`, for any layout, folded or not, and any view:
 - A bar or a clump is drawn from its start to its end, within the drawing's width. Both ends are rounded down, and it's at least one pixel wide. A clump takes one more pixel on the right just when one of its spans starts there.
 - A clump has every pixel that one of its spans would cover alone, and so is under their pins and their load.
 - A label gets the pixels of its bar or clump less the padding, or is none if that's too few.
-- Bars whose times don't overlap share at most one pixel, and only if one of them is a single pixel wide.
+- No two marks share more than one pixel. Two bars only share one if either is a single pixel wide.
 - Slivers and tucked spans in a row merge unless a bar or a visible gap is between them.
 - A row has at most `2 * (width / min_bar_width) + 3` bars and clumps.
 - Bars and clumps are each listed from top to bottom, and in a row from earliest to latest.
@@ -159,7 +159,6 @@ Where the proofs stop:
 Only tested, on examples, generated traces and plain models:
 - Which row a family gets: each goes as high as it fits, in the order that NOTES.md gives, and no row is empty. That goes for folded layouts too.
 - That the order and repeats of folds change no row, and which of several bad folds is named.
-- That a clump shares at most one pixel with a neighbor.
 - The defaults' values, and the wording of refusals.
 
 test/million.stet runs a million spans in seven shapes, each unfolded and with three sets of folds. It checks the limit on marks in every row that it draws, that packing takes no longer than 500 sorts of a million spans, and that folding takes at most four times as long as packing. It also checks that a frame takes at most 30 times as long for a million spans as for a thousand, whether it shows one clump, ten spans of a long row, ten rows of a tall trace, a folded track and its load, or three hits in a clump. The times and the memory under Speed are only measured, and no test holds the package to them.

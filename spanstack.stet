@@ -347,6 +347,9 @@ pub fn Layout.draw(self, view: View) -> Drawing fails BadView {
   // Both lists go from top to bottom, and from left to right in each row.
   claim if succeeds { @is_in_order(result) }
 
+  // Two marks never share more than one pixel.
+  claim if succeeds { result.barely_overlaps() }
+
   claim if succeeds { result.pins.is_empty() }
 
   scale = Scale.new(view)
@@ -434,6 +437,7 @@ fn Layout.draw_run(self, run: Run, row: Size, view: View, scale: Scale, edit dra
     @adds(index, Int(@is_drawn_by(run, row, index, view)), view, old drawing, drawing)
   }
 
+  proof marks_end_by(self, drawing, row, run.from, view)
   if run.is_bar {
     entry = @rows[row].entries[run.from]
     pixels = scale.pixels(entry.start, entry.end)
@@ -882,6 +886,29 @@ spec fn Drawing.marks_in(self, row: Int) -> Int {
 spec fn Layout.is_in_order(self, drawing: Drawing) -> Bool {
   (every at in 1..drawing.bars.size { @is_before(drawing.bars[at - 1], drawing.bars[at]) })
     and every at in 1..drawing.clumps.size { drawing.clumps[at - 1].is_before(drawing.clumps[at]) }
+}
+
+spec fn Drawing.barely_overlaps(self) -> Bool {
+  (every at, bar in @bars {
+    every earlier in @bars[..at] {
+      comes_first(earlier.row, earlier.pixels, bar.row, bar.pixels)
+    }
+  })
+    and (every at, clump in @clumps {
+      every earlier in @clumps[..at] {
+        comes_first(earlier.row, earlier.pixels, clump.row, clump.pixels)
+      }
+    })
+    and every bar in @bars {
+      every clump in @clumps {
+        comes_first(bar.row, bar.pixels, clump.row, clump.pixels)
+          or comes_first(clump.row, clump.pixels, bar.row, bar.pixels)
+      }
+    }
+}
+
+spec fn comes_first(row: Int, pixels: Pixels, other_row: Int, other_pixels: Pixels) -> Bool {
+  row < other_row or (row == other_row and pixels.is_left_of(other_pixels))
 }
 
 spec fn Layout.is_before(self, a: Bar, b: Bar) -> Bool {

@@ -4,11 +4,13 @@ part of spanstack
 
 spec fn Layout.are_right(self, drawing: Drawing, view: View) -> Bool {
   @is_in_order(drawing)
+    and drawing.barely_overlaps()
     and drawing.pins.is_empty()
     and (every bar in drawing.bars {
       @row_of(bar.span) == bar.row
         and is_in_sight(bar.pixels, bar.label, view)
         and @places_bar(bar, view)
+        and not @tucked[bar.span]
     })
     and every clump in drawing.clumps {
       is_in_sight(clump.pixels, clump.label, view)
@@ -81,6 +83,26 @@ proof fn row_is_shown(layout: Layout, row: Int, runs: [Run], view: View, scale: 
     layout.times_in(runs, row, index, view)
       == Int(layout.row_by_span[index] == row and view.has_time(each.start, each.end))
   }
+}
+
+// What's drawn so far ends by the pixel in which the next entry starts.
+proof fn marks_end_by(layout: Layout, drawing: Drawing, row: Int, at: Int, view: View) {
+  spec start = layout.rows[row].entries[at].start
+
+  require 0 <= row < layout.rows.size, 0 <= at < layout.rows[row].entries.size
+  require view.start < view.end, view.width >= 1
+  require layout.are_right(drawing, view), layout.stops_by(drawing, row, at)
+  require every clump in drawing.clumps { clump.row < row or clump.end <= start }
+
+  claim every bar in drawing.bars {
+    bar.row < row or bar.pixels.x + bar.pixels.width - 1 <= view.first_pixel(start)
+  }
+
+  claim every clump in drawing.clumps {
+    clump.row < row or clump.pixels.x + clump.pixels.width - 1 <= view.first_pixel(start)
+  }
+
+  later_starts_further_right(view, start)
 }
 
 proof fn clump_is_whole(layout: Layout, clump: Clump, run: Run, view: View, scale: Scale) {

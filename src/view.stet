@@ -42,6 +42,9 @@ pub spec fn Pixels.is_within(self, outer: Pixels) -> Bool {
   outer.x <= @x and @x + @width <= outer.x + outer.width
 }
 
+// True if these come first, and the two share at most one pixel.
+pub spec fn Pixels.is_left_of(self, other: Pixels) -> Bool { @x + @width - 1 <= other.x }
+
 // Returns the room for a label on a bar or a clump, or none if there's too little.
 pub fn label_within(visible: Pixels, view: View) -> Pixels? {
   claim (result is none) == (visible.width < view.min_label_width + 2 * view.label_padding)
