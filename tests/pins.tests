@@ -69,11 +69,57 @@ test "a clump takes the pixel that its end falls in, if a span starts there" {
   expect drawing.pins == [Pin { span: 1, row: 0, x: 1 }]
 }
 
+fn layout_of(times: [(Int, Int)]) -> Layout {
+  Layout.new(times.map(((start, end)) => Span { start, end }))
+}
+
 test "a clump reaches the pin of its last span" {
-  layout = Layout.new([(0, 9), (11, 12), (12, 100)].map(((start, end)) => Span { start, end }))
+  layout = layout_of([(0, 9), (11, 12), (12, 100)])
   drawing = layout.draw_with_hits(View { start: 0, end: 100, width: 10 }, [1, 2])
   expect drawing.clumps.map(clump => (layout.spans_in(clump), clump.start, clump.end, clump.pixels))
     == [([0, 1], 0, 12, Pixels { x: 0, width: 2 })]
   expect drawing.bars.map(bar => (bar.span, bar.pixels)) == [(2, Pixels { x: 1, width: 9 })]
   expect drawing.pins == [Pin { span: 1, row: 0, x: 1 }]
+}
+
+const wide = View { start: 0, end: 1000, width: 100 }
+
+// Returns where the bars and then the clumps are.
+fn marks(layout: Layout, view: View) -> Text {
+  drawing = layout.draw(view)
+  bars = drawing.bars.map(bar => "bar {bar.span} at {bar.pixels.x}+{bar.pixels.width}")
+  clumps = drawing.clumps.map(clump => "clump at {clump.pixels.x}+{clump.pixels.width}")
+  (bars + clumps).join(", ")
+}
+
+test "a bar that a clump hides is pinned, until it has a pixel of its own" {
+  layout = layout_of([(-100_000, 5), (5, 6)])
+  expect layout.draw_with_hits(wide, [0]).pins == [Pin { span: 0, row: 0, x: 0 }]
+  expect layout.draw_with_hits(wide, [1, 0]).pins == [Pin { span: 0, row: 0, x: 0 }]
+
+  wider = View { ..wide, width: 1000 }
+  expect marks(layout, wider) == "bar 0 at 0+5, clump at 5+1"
+  expect layout.draw_with_hits(wider, [0]).pins.is_empty()
+}
+
+test "a bar that another bar hides is pinned" {
+  layout = layout_of([(-100_000, 5), (5, 500)])
+  expect marks(layout, wide) == "bar 0 at 0+1, bar 1 at 0+50"
+  expect layout.draw_with_hits(wide, [0, 1]).pins == [Pin { span: 0, row: 0, x: 0 }]
+}
+
+test "a bar is pinned if two clumps hide it between them, but not if one hides half" {
+  layout = layout_of([(980, 980), (980, 1000), (1000, 1000)])
+  expect marks(layout, wide) == "bar 1 at 98+2, clump at 98+1, clump at 99+1"
+  expect layout.draw_with_hits(wide, [1]).pins == [Pin { span: 1, row: 0, x: 98 }]
+  expect layout.draw_with_hits(wide, [0, 1, 2]).pins
+    == [Pin { span: 0, row: 0, x: 98 }, Pin { span: 2, row: 0, x: 99 }]
+  expect layout_of([(980, 980), (980, 1000)]).draw_with_hits(wide, [1]).pins.is_empty()
+}
+
+test "a bar is pinned if a clump has grown over it" {
+  layout = layout_of([(975, 985), (991, 992), (992, 2000)])
+  expect marks(layout, wide) == "bar 2 at 99+1, clump at 97+3"
+  expect layout.spans_in(layout.draw(wide).clumps[0]) == [0, 1]
+  expect layout.draw_with_hits(wide, [2]).pins == [Pin { span: 2, row: 0, x: 99 }]
 }
