@@ -522,11 +522,21 @@ pub fn Layout.draw_with_hits(self, view: View, hits: [Int]) -> Drawing fails Bad
     }
   }
 
-  // Every pin names such a hit, and is at that hit's first pixel.
+  // Every hit in view shows, by a pixel that its bar has to itself or else by such a pin.
+  claim if succeeds {
+    every hit in hits {
+      if @is_in_view(hit, view) and not result.shows_bar_of(hit) {
+        any pin in result.pins { pin.span <= hit and @starts_at(hit, pin.row, pin.x, view) }
+      }
+    }
+  }
+
+  // Every pin names a hit that needs one, and is at that hit's first pixel.
   claim if succeeds {
     every pin in result.pins {
       hits.has(pin.span)
-        and @is_counted(pin.span, result)
+        and @is_in_view(pin.span, view)
+        and not result.shows_bar_of(pin.span)
         and @starts_at(pin.span, pin.row, pin.x, view)
     }
   }
@@ -766,6 +776,33 @@ spec fn Layout.counts(self, clump: Clump, index: Int) -> Bool {
 
 spec fn Layout.is_counted(self, index: Int, drawing: Drawing) -> Bool {
   any clump in drawing.clumps { @counts(clump, index) }
+}
+
+spec fn Layout.is_in_view(self, index: Int, view: View) -> Bool {
+  @spans.get(index) is some(each)
+    and view.has_row(@row_by_span[index])
+    and view.has_time(each.start, each.end)
+}
+
+// True if a span is a bar, with a pixel that no other mark covers.
+spec fn Drawing.shows_bar_of(self, index: Int) -> Bool {
+  any at, bar in @bars { bar.span == index and not @hides_bar(at) }
+}
+
+spec fn Drawing.hides_bar(self, at: Int) -> Bool {
+  require 0 <= at < @bars.size
+
+  pixels = @bars[at].pixels
+  every x in pixels.x..pixels.x + pixels.width { @covers_bar(at, x) }
+}
+
+// True if a clump or another bar has pixel x of a bar's row.
+spec fn Drawing.covers_bar(self, at: Int, x: Int) -> Bool {
+  require 0 <= at < @bars.size
+
+  row = @bars[at].row
+  (any clump in @clumps { clump.row == row and clump.pixels.has(x) })
+    or any other, bar in @bars { other != at and bar.row == row and bar.pixels.has(x) }
 }
 
 // True if a span is in this row, and would start at pixel x if it were drawn alone.

@@ -66,10 +66,7 @@ spec fn Layout.times_in(self, runs: [Run], row: Int, index: Int, view: View) -> 
 
 // True if a span is in view and isn't a bar, which is just when a clump counts it.
 spec fn Layout.is_merged(self, index: Int, view: View) -> Bool {
-  @spans.get(index) is some(each)
-    and view.has_row(@row_by_span[index])
-    and view.has_time(each.start, each.end)
-    and not @is_bar(index, view)
+  @is_in_view(index, view) and not @is_bar(index, view)
 }
 
 // A span is in a row's runs as often as its one entry is.

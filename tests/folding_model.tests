@@ -124,10 +124,27 @@ fn covering(x: Int, drawn: [Pixels]) -> Int {
   drawn.count(pixels => pixels.x <= x < pixels.x + pixels.width)
 }
 
-// Looks through every clump for its hits, draws each alone, and keeps the lowest at each pixel.
+// True if a span is a bar, and is the only one of its row's marks at some pixel.
+fn Seen.shows(self, marks: [(Size, Pixels)], view: View) -> Bool {
+  if not @is_bar(view) { return false }
+  drawn = marks.filter(mark => mark.0 == @row).map(mark => mark.1)
+  own = model_pixels(@start, @end, view)
+  for x in own.x..own.x + own.width {
+    if covering(x, drawn) == 1 { return true }
+  }
+
+  false
+}
+
+// Looks through every span for hits that don't show, draws each alone, and keeps the lowest at each
+// pixel.
 fn model_pins(seen: [Seen], hits: [Int], view: View) -> List<Pin> {
-  alone = model_clumps(seen, view)
-    .flat_map(members => members.filter(each => hits.has(each.index)))
+  bars = seen.filter(each => each.is_bar(view))
+  marks = bars.map(each => (each.row, model_pixels(each.start, each.end, view)))
+    + model_clumps(seen, view).map(members => (members[0].row, model_clump_pixels(members, view)))
+
+  alone = seen
+    .filter(each => hits.has(each.index) and not each.shows(marks, view))
     .map(each => Pin {
       span: each.index,
       row: each.row,
@@ -230,6 +247,31 @@ test "the model agrees for any times and any view" (
 
     unfolded = layout.folded()
     expect_pins(unfolded, spans.size, seen_in(view, spans, Folds {}, unfolded), view, seed)
+  }
+}
+
+type Length = Int where 0 <= it <= 12
+
+// Most generated spans overlap, which leaves few marks side by side to hide one another.
+test "the model agrees on a crowded row" (
+  steps: List<(Length, Length)>,
+  seed: u8,
+  start: Length,
+  width: Length,
+  min_bar_width: Small,
+) {
+  var spans = List<Span>(), now = 0
+  for (length, gap) in steps {
+    spans.push(Span { start: now, end: now + length })
+    now += length + gap / 6
+  }
+
+  layout = Layout.new(spans)
+  for length in [5, 12, 30] {
+    view = View { start, end: start + length, width: width + 1, min_bar_width }
+    seen = seen_in(view, spans, Folds {}, layout)
+    expect_drawing(layout, seen, view)
+    expect_pins(layout, spans.size, seen, view, seed)
   }
 }
 
