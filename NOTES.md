@@ -1,7 +1,7 @@
 # Notes
 
 ## Open questions
-- Should hits that start in the same pixel of a row share a pin, and which should it name? The ticket on search hits doesn't say. A pin for each would break rule 7, so they share one, which names the lowest index.
+None.
 
 ## Rules that must always hold
 These hold however a layout is folded. A fold *tucks* away all of a track's spans, or all of a span's descendants. Only tucked spans are excused from a rule, and only where it says so.
@@ -14,11 +14,12 @@ These hold however a layout is folded. A fold *tucks* away all of a track's span
 6. A label stays within the visible part of its bar.
 7. A row's drawing grows with its width in pixels, and not with how many spans or hits it has.
 8. A layout's answers depend only on its spans and its folds, never on what was folded before.
-9. Every hit that a clump counts has a pin at its first pixel, and every pin names such a hit.
+9. Every hit in view shows, by a pixel of its bar that nothing else covers, or else by a pin at its first pixel. Every pin names a hit that needs one there.
 10. Hits change no bar, clump, label, load or row, and their order and repeats don't matter.
 11. Listing a clump never crashes, and no fold makes it give spans other than those that it counted. A layout with the same spans and folds as the one that drew it always gives them.
 12. A clump covers the pins and the load of all its spans.
 13. Two marks never share more than one pixel.
+14. Hits that need a pin in the same pixel of a row share one, which names the lowest index.
 
 ## Other rules that a user would notice
 - A span names either a parent or a track, and a family is drawn on the track of its root.
@@ -29,7 +30,7 @@ These hold however a layout is folded. A fold *tucks* away all of a track's span
 - A span's whole length decides whether it's wide enough to see, even if the window cuts off all but a sliver. So panning never turns a bar into a clump.
 - A span that only touches the window's edge is outside it, but an instant on either edge is inside.
 - Both ends of a bar or a clump are rounded down to a whole pixel. A clump then grows by one pixel on the right if one of its spans starts there.
-- A clump may hide a thin bar, since every mark gets a pixel and clumps are painted last. That can hide a bar with one pixel in view, or one with two at the window's right edge.
+- Other marks may hide a bar with one pixel in view, or one with two at the window's right edge. If it's a hit it gets a pin, even where the order of painting would leave it on top of another bar.
 - A fold that changes which spans are tucked makes `spans_in` refuse every earlier clump, even one on another track. A fold that tucks nothing new changes no answer.
 - When parents go in a circle, the refusal names the first span that has no root. That span may only hang below the circle.
 - When several folds are bad, the refusal names the lowest id that has no track, or else the lowest index that has no span. So their order doesn't matter there either.

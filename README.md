@@ -1,5 +1,5 @@
 # spanstack
-A Stet package that stacks nested and concurrent time spans into rows, as in a trace viewer. It packs the rows once. Then, for any window of time and any width, it returns a bar for each span that's wide enough to see, and a counted clump for each run of slivers. Tracks and families can be folded away, and still show when they were busy. Pins show where a search's hits are inside clumps. You do the painting.
+A Stet package that stacks nested and concurrent time spans into rows, as in a trace viewer. It packs the rows once. Then, for any window of time and any width, it returns a bar for each span that's wide enough to see, and a counted clump for each run of slivers. Tracks and families can be folded away, and still show when they were busy. Pins show where a search's hits are when no bar does. You do the painting.
 
 ## Using it
 Add it to your project with `stet add PATH/TO/THIS/FOLDER local/spanstack`.
@@ -47,7 +47,7 @@ demo/ paints a build of 100,000 spans at three zooms, with tracks and labels, an
 | `Layout.new(spans)` | Packs the spans, which can be in any order. It fails with a `BadSpan` if one ends before it starts, its parent is missing, or its ancestors go in a circle. |
 | `layout.folded(track_ids, indexes)` | Returns a new layout with just those tracks and spans folded. Either list can be left out. It fails with a `BadFold` if an id has no track or an index has no span. |
 | `layout.draw(view)` | Returns the `bars` and `clumps`. It fails with a `BadView` if the window is empty or the width is under 1. |
-| `layout.draw_with_hits(view, hits)` | Returns the same drawing, with `pins` for the hits that are in its clumps. It refuses the same views, and otherwise fails with a `BadHit` if an index has no span. |
+| `layout.draw_with_hits(view, hits)` | Returns the same drawing, with `pins` for the hits that no bar shows. It refuses the same views, and otherwise fails with a `BadHit` if an index has no span. |
 | `layout.load(view)` | Returns how many tucked spans cover each pixel, as a list of `Stretch`. It covers the same rows and refuses the same views as `draw`. |
 | `layout.overview(width)` | Returns a view of the whole trace. |
 | `layout.spans_in(clump)` | Lists a clump's spans, as for a tooltip, by start, then end, then index. It fails with a `BadClump` if the clump was drawn with other folds. |
@@ -85,7 +85,7 @@ row 0: load 21 at 0, 50 wide
 row 0: load 1 at 50, 50 wide
 ```
 
-**Hits.** To point out a selection or a search's results, pass their indexes to `draw_with_hits`, in any order. Color the bars that are hits yourself. Each hit that a clump counts gets a pin, which you paint on top. Its `x` is the first pixel that the hit would cover in its `row`, and its `span` is the one to select on a click. Hits that start in the same pixel share a pin, which names the lowest index, so a row has at most `width` pins. With the first layout, span 0 is a bar, and spans 21 and 22 share a pixel:
+**Hits.** To point out a selection or a search's results, pass their indexes to `draw_with_hits`, in any order. Color the bars that are hits yourself. A hit gets a pin if a clump counts it, or if it's a bar whose pixels are all covered by clumps or other bars. Paint the pins on top. A pin's `x` is the first pixel that the hit would cover in its `row`, and its `span` is the one to select on a click. Hits that need a pin in the same pixel share one, which names the lowest index, so a row has at most `width` pins. With the first layout, span 0 is a bar, and spans 21 and 22 share a pixel:
 
 ```stet
 found = layout.draw_with_hits(layout.overview(800), [0, 900, 22, 21])
@@ -135,7 +135,8 @@ Proved of `draw`, for any layout, folded or not, and any view:
 Proved of `draw_with_hits`, for any layout, view and hits:
 - It refuses the views that `draw` does, naming a fault that the view has. Otherwise it refuses just the hits that have no span, and names the lowest.
 - Its bars and clumps, with their rows and labels, are those of `draw`, which gives no pins.
-- Every hit that a clump counts has a pin in its row at its first pixel. Every pin names the lowest such hit that starts there.
+- Every hit in view shows. Either it's a bar with a pixel that no other mark covers, or there's a pin in its row at its first pixel.
+- Every pin names the lowest hit that needs one there.
 - Pins go from top to bottom and left to right, within the drawing's width, and no two in a row share a pixel.
 
 Proved of `load`, for any layout and any view:

@@ -488,8 +488,9 @@ fn Layout.clump_of(self, run: Run, row: Size, view: View, scale: Scale) -> Clump
   clump
 }
 
-// Returns what `draw` does, with pins for the hits that are in its clumps. A hit is the index of a
-// span to point out. Finding the pins takes time for each hit, and visits no other span.
+// Returns what `draw` does, with pins for the hits that are in its clumps or are hidden bars. A hit
+// is the index of a span to point out. Finding the pins takes time for each hit and each mark, and
+// visits no other span.
 //
 // It's a call of its own so that callers of `draw` needn't handle a `BadHit`.
 pub fn Layout.draw_with_hits(self, view: View, hits: [Int]) -> Drawing fails BadView | BadHit {
@@ -547,20 +548,92 @@ pub fn Layout.draw_with_hits(self, view: View, hits: [Int]) -> Drawing fails Bad
   scale = Scale.new(view)
   if @lowest_missing(hits) is some(index) { fail BadHit.missing_hit(index) }
 
-  Drawing { ..@draw(view), pins: @pins_of(hits, view, scale) }
+  var drawing = @draw(view)
+  drawing.pins = @pins_of(hits, drawing.hidden_bars(), view, scale)
+  drawing
+}
+
+// Returns the spans whose bars have no pixel to themselves. Marks barely overlap, so this looks at
+// no more than two pixels of a bar, and only its neighbors can cover them.
+fn Drawing.hidden_bars(self) -> Set<Size> {
+  proved require @barely_overlaps()
+  claim every at, bar in @bars {
+    if @hides_bar(at) { result.has(bar.span) }
+  }
+
+  claim every index in result {
+    any at, bar in @bars { bar.span == index and @hides_bar(at) }
+  }
+
+  var hidden = Set<Size>(), next = 0
+  for at, bar in @bars {
+    invariant every done in 0..at {
+      if @hides_bar(done) { hidden.has(@bars[done].span) }
+    }
+
+    invariant every index in hidden {
+      any done, each in @bars { each.span == index and @hides_bar(done) }
+    }
+
+    invariant 0 <= next <= @clumps.size
+    invariant if at < @bars.size {
+      every clump in @clumps[..next] { clump.ends_by(@bars[at].row, @bars[at].pixels.x) }
+    }
+
+    var x = bar.pixels.x
+    while x < bar.pixels.x + bar.pixels.width {
+      invariant bar.pixels.x <= x <= bar.pixels.x + bar.pixels.width
+      invariant every left in bar.pixels.x..x { @covers_bar(at, left) }
+      invariant 0 <= next <= @clumps.size
+      invariant every clump in @clumps[..next] {
+        clump.ends_by(bar.row, min(x, bar.pixels.x + bar.pixels.width - 1))
+      }
+
+      while next < @clumps.size and @clumps[next].ends_by(bar.row, x) { next += 1 }
+      is_covered = (@clumps.get(next) is some(clump)
+          and clump.row == bar.row
+          and clump.pixels.x <= x)
+        or @is_bar_at(at - 1, bar.row, x)
+        or @is_bar_at(at + 1, bar.row, x)
+      prove is_covered == @covers_bar(at, x)
+      if not is_covered { break }
+      x += 1
+    }
+
+    if x == bar.pixels.x + bar.pixels.width { hidden.add(bar.span) }
+  }
+
+  hidden
+}
+
+// True if it's wholly above this row, or to the left of pixel x in it.
+fn Clump.ends_by(self, row: Size, x: Int) -> Bool { (@row, @pixels.x + @pixels.width) <= (row, x) }
+
+fn Drawing.is_bar_at(self, at: Int, row: Size, x: Int) -> Bool {
+  @bars.get(at) is some(bar)
+    and bar.row == row
+    and bar.pixels.x <= x < bar.pixels.x + bar.pixels.width
 }
 
 // Hits that start in one pixel share a pin, so that the drawing stays small however many there are.
-fn Layout.pins_of(self, hits: [Int], view: View, scale: Scale) -> List<Pin> {
+fn Layout.pins_of(
+  self,
+  hits: [Int],
+  hidden_bars: Set<Size>,
+  view: View,
+  scale: Scale,
+) -> List<Pin> {
   proved require scale.is_of(view) and every hit in hits { 0 <= hit < @spans.size }
   claim every hit in hits {
-    if @is_merged(hit, view) {
+    if @needs_pin(hit, hidden_bars, view) {
       any pin in result { pin.span <= hit and @starts_at(hit, pin.row, pin.x, view) }
     }
   }
 
   claim every pin in result {
-    hits.has(pin.span) and @is_merged(pin.span, view) and @starts_at(pin.span, pin.row, pin.x, view)
+    hits.has(pin.span)
+      and @needs_pin(pin.span, hidden_bars, view)
+      and @starts_at(pin.span, pin.row, pin.x, view)
   }
 
   claim pins.are_in_order(result, view.width)
@@ -569,7 +642,7 @@ fn Layout.pins_of(self, hits: [Int], view: View, scale: Scale) -> List<Pin> {
   var lowest_hits = Map<(Size, Int), Size>()
   for done, hit in hits {
     invariant every earlier in hits[..done] {
-      if @is_merged(earlier, view) {
+      if @needs_pin(earlier, hidden_bars, view) {
         any (row, x), lowest in lowest_hits {
           lowest <= earlier and @starts_at(earlier, row, x, view)
         }
@@ -577,7 +650,9 @@ fn Layout.pins_of(self, hits: [Int], view: View, scale: Scale) -> List<Pin> {
     }
 
     invariant every (row, x), lowest in lowest_hits {
-      hits.has(lowest) and @is_merged(lowest, view) and @starts_at(lowest, row, x, view)
+      hits.has(lowest)
+        and @needs_pin(lowest, hidden_bars, view)
+        and @starts_at(lowest, row, x, view)
     }
 
     row = @row_by_span[hit]
@@ -585,7 +660,7 @@ fn Layout.pins_of(self, hits: [Int], view: View, scale: Scale) -> List<Pin> {
     Span { start, end, .. } = @spans[hit]
     entry = Entry { span: hit, start, end, is_tucked: @tucked[hit] }
     if entry.is_before(view.start) or entry.is_after(view.end) { continue }
-    if bar_length(entry) >= visible_time { continue }
+    if bar_length(entry) >= visible_time and not hidden_bars.has(hit) { continue }
 
     edit lowest = lowest_hits.get_or_insert((row, scale.pixels(start, end).x), hit)
     lowest = min(lowest, hit)

@@ -64,9 +64,9 @@ spec fn Layout.times_in(self, runs: [Run], row: Int, index: Int, view: View) -> 
   runs.count(run => @is_drawn_by(run, row, index, view))
 }
 
-// True if a span is in view and isn't a bar, which is just when a clump counts it.
-spec fn Layout.is_merged(self, index: Int, view: View) -> Bool {
-  @is_in_view(index, view) and not @is_bar(index, view)
+// A span that's in view and isn't a bar is in a clump.
+spec fn Layout.needs_pin(self, index: Int, hidden_bars: Set<Size>, view: View) -> Bool {
+  @is_in_view(index, view) and (not @is_bar(index, view) or hidden_bars.has(index))
 }
 
 // A span is in a row's runs as often as its one entry is.

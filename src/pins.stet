@@ -1,4 +1,4 @@
-// Points out the hits that are hidden in clumps.
+// Points out the hits that are hidden in clumps, or under other marks.
 
 // Marks the hits whose first pixel in this row is `x`. `span` is the lowest of their indexes.
 pub data Pin { span: Size, row: Size, x: Int }

@@ -4,7 +4,7 @@ import spanstack { Drawing, Layout, Pin, Pixels, Span, View }
 
 import ./folding { unfolded, whole }
 
-test "a hit is pinned while it's a sliver, and not once it's a bar" {
+test "a hit is pinned while it's a sliver, and not once it's a bar that shows" {
   expect unfolded().draw_with_hits(View { ..whole, width: 20 }, [3, 5]).pins
     == [Pin { span: 3, row: 3, x: 2 }]
   expect unfolded().draw_with_hits(whole, [3, 5]).pins.is_empty()
