@@ -26,3 +26,23 @@ test "every family needs a root" {
   expect forest_of([:under(0)]) fails :circular_parents(0)
   expect forest_of([:on_track(0), :under(2), :under(3), :under(2)]) fails :circular_parents(1)
 }
+
+test "a circle is blamed on the lowest span that's in one" {
+  expect forest_of([:under(1), :under(2), :under(1)]) fails :circular_parents(1)
+  expect forest_of([
+    :under(5),
+    :on_track(0),
+    :under(3),
+    :under(2),
+    :under(5),
+    :under(4),
+  ]) fails :circular_parents(2)
+}
+
+test "other faults are reported before a circle" {
+  expect forest_of([:under(1), :under(0), :under(3)]) fails :missing_parent(2)
+  expect Forest.new([
+    Span { start: 0, end: 1, place: :under(0) },
+    Span { start: 1, end: 0 },
+  ]) fails :ends_before_start(1)
+}

@@ -331,7 +331,35 @@ fn check_million_pins() {
   )
 }
 
+// Returns the span that's blamed for a circle of parents, or none if the spans are accepted.
+fn blamed_in(spans: [Span]) -> Int? {
+  _ = Layout.new(spans) catch :circular_parents(index) { return index }
+  none
+}
+
+// Each span is under the next, and the last is under the one that starts the circle.
+fn check_million_in_chain(first_in_circle: Int) {
+  var spans = List.filled_by(million, at => Span { start: 0, end: 1, place: :under(at + 1) })
+  spans[million - 1].place = :on_track(0)
+  var began = Clock.monotonic()
+  check(blamed_in(spans) is none, "a chain is packed")
+  pack_time = Clock.monotonic() - began
+
+  // It's the best of a few tries, so that a busy machine doesn't count.
+  spans[million - 1].place = :under(first_in_circle)
+  var refusal_time = 24h
+  for _ in 0..5 {
+    began = Clock.monotonic()
+    check(blamed_in(spans) == first_in_circle, "the lowest span in a circle is blamed")
+    refusal_time = min(refusal_time, Clock.monotonic() - began)
+  }
+
+  Console.print("a chain was packed in {pack_time}, and refused with a circle in {refusal_time}")
+  check(refusal_time <= pack_time * 2, "refusing takes about as long as packing, or less")
+}
+
 fn main() {
+  for first_in_circle in [million - 1, million / 2, 0] { check_million_in_chain(first_in_circle) }
   check_million_overlap()
   check_million_pins()
   for scene in Scene.all { check_spans_are_skipped(scene) }
