@@ -40,6 +40,7 @@ pub fn Forest.new(spans: [Span]) -> Forest fails BadSpan {
 // This is a loop and not a recursion, since a chain of spans can be a million deep.
 fn walk_from_roots(spans: [Span], children: [List<Size>]) -> List<Size> fails BadSpan {
   proved require are_children(children, spans, spans.size)
+  proved require every span in spans { span.start <= span.end }
   claim succeeds == every index in 0..spans.size { reaches_root(index, spans, spans.size) }
   claim if fails problem { problem.is_true_of(spans) }
   claim if succeeds { is_parents_first(result, spans) }

@@ -50,17 +50,34 @@ pub spec fn is_in_family(member: Int, head: Int, spans: [Span], steps: Int) -> B
         and is_in_family(parent, head, spans, steps - 1)))
 }
 
-// True if the span that a failure names has the fault that it says.
+// A span's parent, or -1 if it has none.
+pub spec fn parent_of(index: Int, spans: [Span]) -> Int {
+  if spans.get(index) is some(span) and span.place is :under(parent) { parent } else { -1 }
+}
+
+pub spec fn ancestor_of(index: Int, steps: Int, spans: [Span]) -> Int {
+  decreases steps
+
+  if steps <= 0 { index } else { ancestor_of(parent_of(index, spans), steps - 1, spans) }
+}
+
+pub spec fn is_own_ancestor(index: Int, spans: [Span]) -> Bool {
+  0 <= index < spans.size
+    and any steps in 1..=spans.size { ancestor_of(index, steps, spans) == index }
+}
+
+// True if the span that a failure names has the fault that it says. A circle is blamed on the
+// lowest span that's in one, and only if the spans have no other fault.
 pub spec fn BadSpan.is_true_of(self, spans: [Span]) -> Bool {
   match self {
     :ends_before_start(index) => 0 <= index < spans.size and spans[index].end < spans[index].start
     :missing_parent(index) => 0 <= index < spans.size
       and spans[index].place is :under(parent)
       and not (0 <= parent < spans.size)
-    :circular_parents(index) => 0 <= index < spans.size
-      and not reaches_root(index, spans, spans.size)
+    :circular_parents(index) => is_own_ancestor(index, spans)
+      and (every lower in 0..index { not is_own_ancestor(lower, spans) })
       and every span in spans {
-        if span.place is :under(parent) { 0 <= parent < spans.size }
+        span.start <= span.end and if span.place is :under(parent) { 0 <= parent < spans.size }
       }
   }
 }
