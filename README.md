@@ -44,7 +44,7 @@ demo/ paints a build of 100,000 spans at three zooms, with tracks and labels, an
 
 | Call | What it does |
 |-|-|
-| `Layout.new(spans)` | Packs the spans, which can be in any order. It fails with a `BadSpan` if one ends before it starts, its parent is missing, or its ancestors go in a circle. |
+| `Layout.new(spans)` | Packs the spans, which can be in any order. It fails with a `BadSpan` if one ends before it starts, its parent is missing, or it's its own ancestor. |
 | `layout.folded(track_ids, indexes)` | Returns a new layout with just those tracks and spans folded. Either list can be left out. It fails with a `BadFold` if an id has no track or an index has no span. |
 | `layout.draw(view)` | Returns the `bars` and `clumps`. It fails with a `BadView` if the window is empty or the width is under 1. |
 | `layout.draw_with_hits(view, hits)` | Returns the same drawing, with `pins` for the hits that no bar shows. It refuses the same views, and otherwise fails with a `BadHit` if an index has no span. |
@@ -106,7 +106,7 @@ The claims are on the functions in spanstack.stet, apart from one on shared pixe
 `Layout.new`, `folded`, `draw`, `draw_with_hits`, `load` and `spans_in` are each proved to finish, and not to panic.
 
 Proved of `Layout.new`, for any list of spans:
-- It accepts all good spans and no bad ones, and a refusal names a span that has that fault.
+- It accepts all good spans and no bad ones, and a refusal names a span that has that fault. For a circle of parents, that's the lowest span that's its own ancestor, and no span has another fault.
 - A child is below its parent, and two spans in a row never overlap.
 - A family stays together: no other span comes inside its box of rows and time. It's in the rows of its root's track, and the tracks follow each other in the order of their ids.
 - There are never more rows than spans.
@@ -162,4 +162,4 @@ Only tested, on examples, generated traces and plain models:
 - That the order and repeats of folds change no row, and which of several bad folds is named.
 - The defaults' values, and the wording of refusals.
 
-test/million.stet runs a million spans in seven shapes, each unfolded and with three sets of folds. It checks the limit on marks in every row that it draws, that packing takes no longer than 500 sorts of a million spans, and that folding takes at most four times as long as packing. It also checks that a frame takes at most 30 times as long for a million spans as for a thousand, whether it shows one clump, ten spans of a long row, ten rows of a tall trace, a folded track and its load, or three hits in a clump. The times and the memory under Speed are only measured, and no test holds the package to them.
+test/million.stet runs a million spans in seven shapes, each unfolded and with three sets of folds. It checks the limit on marks in every row that it draws, that packing takes no longer than 500 sorts of a million spans, that folding takes at most four times as long as packing, and that refusing a chain with a circle takes at most twice as long as packing it without. It also checks that a frame takes at most 30 times as long for a million spans as for a thousand, whether it shows one clump, ten spans of a long row, ten rows of a tall trace, a folded track and its load, or three hits in a clump. The times and the memory under Speed are only measured, and no test holds the package to them.

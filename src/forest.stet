@@ -1,6 +1,8 @@
 // Checks a list of spans, and sorts it into families.
 
-import ./span { BadSpan, Span, are_good, reaches_root }
+part proofs/forest
+
+import ./span { BadSpan, Span, ancestor_of, are_good, is_own_ancestor, parent_of, reaches_root }
 
 pub data Forest {
   roots_by_track: Map<Int, List<Size>>,
@@ -80,8 +82,64 @@ fn walk_from_roots(spans: [Span], children: [List<Size>]) -> List<Size> fails Ba
     rooted_spans_are_listed(order, spans, index, spans.size)
   }
 
-  if is_reached.find(false) is some(index) { fail :circular_parents(index) }
+  if is_reached.has(false) {
+    fail :circular_parents(lowest_in_circle(spans, children, is_reached))
+  }
+
   order
+}
+
+// A span that has no root is in a circle or hangs below one. This cuts off those that have no
+// children left, until only the circles remain.
+fn lowest_in_circle(spans: [Span], children: [List<Size>], is_reached: [Bool]) -> Size {
+  proved require are_children(children, spans, spans.size)
+  proved require is_reached.size == spans.size and is_reached.has(false)
+  proved require every index, span in spans {
+    is_reached[index] == if span.place is :under(parent) { is_reached[parent] } else { true }
+  }
+
+  proved require every index in 0..spans.size {
+    is_reached[index] == reaches_root(index, spans, spans.size)
+  }
+
+  claim is_own_ancestor(result, spans)
+  claim every lower in 0..result { not is_own_ancestor(lower, spans) }
+
+  var is_left = is_reached.map(has_root => not has_root)
+  var children_left: List<Int> = children.map(siblings => siblings.size)
+  prove every index in 0..spans.size {
+    if is_own_ancestor(index, spans) { is_left[index] }
+  } by {
+    circles_have_no_root(index, spans, spans.size)
+  }
+
+  for first in 0..spans.size {
+    invariant holds_the_circles(is_left, spans)
+      and count_what_is_left(children_left, children, is_left)
+    invariant every done in 0..first { not is_left[done] or children_left[done] > 0 }
+
+    var index = first
+    while is_left[index] and children_left[index] == 0 {
+      decreases is_left.count(each => each)
+      invariant 0 <= index < spans.size
+      invariant holds_the_circles(is_left, spans)
+        and count_what_is_left(children_left, children, is_left)
+      invariant every done in 0..=first {
+        done == index or not is_left[done] or children_left[done] > 0
+      }
+
+      :under(parent) = spans[index].place else panic("a root is reached")
+      proof circles_have_no_leaf(index, spans)
+      proof cutting_one_off(is_left, index, parent, children, spans)
+      is_left[index] = false
+      children_left[parent] -= 1
+      index = parent
+    }
+  }
+
+  lowest = is_left.find(true) else panic("a circle is never cut")
+  proof only_circles_are_left(lowest, is_left, children, spans)
+  lowest
 }
 
 // The claims above are written in these terms.

@@ -24,7 +24,7 @@ test "a parent has to be in the list" {
 
 test "every family needs a root" {
   expect forest_of([:under(0)]) fails :circular_parents(0)
-  expect forest_of([:on_track(0), :under(2), :under(3), :under(2)]) fails :circular_parents(1)
+  expect forest_of([:on_track(0), :under(2), :under(3), :under(2)]) fails :circular_parents(2)
 }
 
 test "a circle is blamed on the lowest span that's in one" {
