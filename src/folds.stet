@@ -51,13 +51,24 @@ pub fn tuck(spans: [Span], parents_first: [Size], track_ids: [Int], indexes: [In
 }
 
 // Stands for which spans are tucked, in a size that doesn't grow with the spans or the folds. It's
-// a SHA-256 digest, so no two choices are known that share one.
-pub type Stamp = [u8; 32]
+// a SHA-256 digest, so no two choices are known that share one. It's kept as words, since other
+// packages couldn't print a clump that held an array.
+pub type Stamp = (u64, u64, u64, u64)
 
 // Returns none if nothing is tucked.
 pub fn stamp_of(tucked: [Bool]) -> Stamp? {
   if not tucked.has(true) { return none }
-  sha256.sha256(tucked.map(is_tucked => u8(is_tucked)))
+  words_of(sha256.sha256(tucked.map(is_tucked => u8(is_tucked))))
+}
+
+fn words_of(digest: [u8; 32]) -> Stamp {
+  (word_at(0, digest), word_at(8, digest), word_at(16, digest), word_at(24, digest))
+}
+
+fn word_at(at: Int, digest: [u8; 32]) -> u64 {
+  proved require 0 <= at <= 24
+
+  digest.be64(at) else panic("a digest has four words")
 }
 
 // The claims about folds are written in these terms.
@@ -93,4 +104,29 @@ pub spec fn are_tucked_together(tucked: [Bool], spans: [Span]) -> Bool {
         if spans[a].place == spans[b].place { tucked[a] == tucked[b] }
       }
     }
+}
+
+proof fn words_keep_all_bytes(a: [u8; 32], b: [u8; 32]) {
+  claim if words_of(a) == words_of(b) { a == b }
+
+  prove every word in 0..4 {
+    if word_at(8 * word, a) == word_at(8 * word, b) {
+      a[8 * word..8 * word + 8] == b[8 * word..8 * word + 8]
+    }
+  } by {
+    big_endian_order(a[8 * word..8 * word + 8], b[8 * word..8 * word + 8])
+  }
+}
+
+pub proof fn stamps_tell_apart(a: [Bool], b: [Bool]) {
+  about digests_collide(a, b)
+
+  require a.size == b.size <= 1 << 48
+
+  claim if a != b and stamp_of(a) == stamp_of(b) { digests_collide(a, b) }
+
+  words_keep_all_bytes(
+    sha256.sha256(a.map(each => u8(each))),
+    sha256.sha256(b.map(each => u8(each))),
+  )
 }

@@ -1,5 +1,6 @@
 // Lists a clump with a layout other than the one that drew it, as a tooltip does after a fold.
 
+import json { Json }
 import spanstack { Clump, Layout, Place, Span, View }
 
 import /src/samples { Picks, Sketch, folds_of, trace_of }
@@ -39,6 +40,16 @@ test "a clump is refused when a fold has swapped a span in its middle" {
   clump = clump_in(2, layout)
   expect listed(layout, clump) == [2, 5, 8]
   expect listed(layout.folded(indexes: [3]), clump) is none
+}
+
+data Tooltip { clump: Clump }
+
+Tooltip is Json
+
+test "a clump of a folded layout can be sent away, and listed when it comes back" {
+  layout = Layout.new(List.filled(2, Span { start: 0, end: 1 })).folded([0])
+  clump = clump_in(0, layout)
+  expect listed(layout, json.decode<Tooltip>(json.encode(Tooltip { clump })).clump) == [0, 1]
 }
 
 type Small = Int where 0 <= it <= 3
