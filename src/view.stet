@@ -124,6 +124,7 @@ pub fn Scale.clump_pixels(self, start: Int, last_start: Int, end: Int) -> Pixels
   }
 
   pixels = @pixels(start, end)
+  if last_start == start { return pixels }  // This saves a lone sliver a division.
   Pixels { x: pixels.x, width: max(pixels.width, @first_x(last_start) + 1 - pixels.x) }
 }
 
