@@ -85,6 +85,17 @@ fn place_forest(spans: [Span], forest: Forest, take tucked: List<Bool>) -> Packi
   proved require are_children(forest.children, spans, spans.size)
   proved require is_parents_first(forest.parents_first, spans)
   proved require every index in 0..spans.size { forest.parents_first.has(index) }
+  claim result.tucked == old tucked and result.row_count <= spans.size
+  claim every index in 0..spans.size {
+    is_below_parent(index, spans, result.row_by_span, result.tucked)
+  }
+
+  claim never_overlap(spans, result.row_by_span, result.tucked)
+  claim families_stay_together(spans, result.row_by_span, result.tucked)
+  claim are_on_their_tracks(spans, result.row_by_span, result.tracks)
+  claim are_in_order(result.tracks, result.row_count)
+  claim every track in result.tracks { is_open_or_flat(track, spans, result.tucked) }
+  claim every row in result.row_by_span { row < result.row_count }
 
   var packer = Packer.new(spans, tucked)
   packer.enclose_all(forest, proof_only(spans), proof_only(tucked))

@@ -93,6 +93,7 @@ proof fn circles_have_no_leaf(index: Int, spans: [Span]) {
   prove every length in 1..=spans.size {
     if index >= 0 and ancestor_of(index, length, spans) == index { has_child_in_circle }
   } by {
+    // The last span on the way round is its child.
     spec child = ancestor_of(index, length - 1, spans)
     steps_add_up(index, length - 1, 1, spans)
     circles_turn(index, length, length - 1, spans)
@@ -160,6 +161,8 @@ proof fn only_circles_are_left(index: Int, is_left: [Bool], children: [List<Size
     } by {
       descent_goes_on(index, lower, is_left, children, spans)
       descent_goes_on(index, upper, is_left, children, spans)
+
+      // If they were one span, the steps between them would lead from `index` back to itself.
       steps_add_up(descendant_of(index, lower, is_left, children), upper, lower - upper, spans)
     }
 
