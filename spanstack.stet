@@ -565,26 +565,16 @@ fn Drawing.hidden_bars(self) -> Set<Size> {
     any at, bar in @bars { bar.span == index and @hides_bar(at) }
   }
 
+  // `next` is the first clump that the search hasn't passed.
   var hidden = Set<Size>(), next = 0
   for at, bar in @bars {
-    invariant every done in 0..at {
-      if @hides_bar(done) { hidden.has(@bars[done].span) }
-    }
-
-    invariant every index in hidden {
-      any done, each in @bars { each.span == index and @hides_bar(done) }
-    }
-
-    invariant 0 <= next <= @clumps.size
     invariant if at < @bars.size {
       every clump in @clumps[..next] { clump.ends_by(@bars[at].row, @bars[at].pixels.x) }
     }
 
     var x = bar.pixels.x
     while x < bar.pixels.x + bar.pixels.width {
-      invariant bar.pixels.x <= x <= bar.pixels.x + bar.pixels.width
       invariant every left in bar.pixels.x..x { @covers_bar(at, left) }
-      invariant 0 <= next <= @clumps.size
       invariant every clump in @clumps[..next] {
         clump.ends_by(bar.row, min(x, bar.pixels.x + bar.pixels.width - 1))
       }

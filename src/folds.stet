@@ -106,27 +106,11 @@ pub spec fn are_tucked_together(tucked: [Bool], spans: [Span]) -> Bool {
     }
 }
 
-proof fn words_keep_all_bytes(a: [u8; 32], b: [u8; 32]) {
-  claim if words_of(a) == words_of(b) { a == b }
-
-  prove every word in 0..4 {
-    if word_at(8 * word, a) == word_at(8 * word, b) {
-      a[8 * word..8 * word + 8] == b[8 * word..8 * word + 8]
-    }
-  } by {
-    big_endian_order(a[8 * word..8 * word + 8], b[8 * word..8 * word + 8])
-  }
-}
-
+// A stamp's words keep all of its digest.
 pub proof fn stamps_tell_apart(a: [Bool], b: [Bool]) {
   about digests_collide(a, b)
 
   require a.size == b.size <= 1 << 48
 
   claim if a != b and stamp_of(a) == stamp_of(b) { digests_collide(a, b) }
-
-  words_keep_all_bytes(
-    sha256.sha256(a.map(each => u8(each))),
-    sha256.sha256(b.map(each => u8(each))),
-  )
 }

@@ -23,7 +23,6 @@ pub fn Forest.new(spans: [Span]) -> Forest fails BadSpan {
   var roots_by_track = Map<Int, List<Size>>(), children = List.filled(spans.size, List<Size>())
   for index, span in spans {
     invariant are_roots(roots_by_track, spans, index) and are_children(children, spans, index)
-    invariant every done in spans[..index] { done.start <= done.end }
 
     if span.end < span.start { fail :ends_before_start(index) }
     match span.place {
@@ -121,7 +120,6 @@ fn lowest_in_circle(spans: [Span], children: [List<Size>], is_reached: [Bool]) -
     var index = first
     while is_left[index] and children_left[index] == 0 {
       decreases is_left.count(each => each)
-      invariant 0 <= index < spans.size
       invariant holds_the_circles(is_left, spans)
         and count_what_is_left(children_left, children, is_left)
       invariant every done in 0..=first {

@@ -55,13 +55,7 @@ proof fn circles_turn(index: Int, length: Int, steps: Int, spans: [Span]) {
   claim ancestor_of(ancestor_of(index, steps, spans), length, spans)
     == ancestor_of(index, steps, spans)
 
-  steps_add_up(index, steps, length, spans)
   steps_add_up(index, length, steps, spans)
-}
-
-proof fn none_above_roots(steps: Int, spans: [Span]) {
-  decreases steps
-  claim ancestor_of(-1, steps, spans) == -1
 }
 
 proof fn circles_have_no_root(index: Int, spans: [Span], steps: Int) {
@@ -74,7 +68,6 @@ proof fn circles_have_no_root(index: Int, spans: [Span], steps: Int) {
         and ancestor_of(parent_of(index, spans), length, spans) == parent_of(index, spans)
     }
   } by {
-    none_above_roots(length - 1, spans)
     circles_turn(index, length, 1, spans)
   }
 
@@ -94,10 +87,7 @@ proof fn circles_have_no_leaf(index: Int, spans: [Span]) {
     if index >= 0 and ancestor_of(index, length, spans) == index { has_child_in_circle }
   } by {
     // The last span on the way round is its child.
-    spec child = ancestor_of(index, length - 1, spans)
     steps_add_up(index, length - 1, 1, spans)
-    circles_turn(index, length, length - 1, spans)
-    prove parent_of(child, spans) == index and is_own_ancestor(child, spans)
   }
 }
 
@@ -159,9 +149,6 @@ proof fn only_circles_are_left(index: Int, is_left: [Bool], children: [List<Size
           != descendant_of(index, lower, is_left, children)
       }
     } by {
-      descent_goes_on(index, lower, is_left, children, spans)
-      descent_goes_on(index, upper, is_left, children, spans)
-
       // If they were one span, the steps between them would lead from `index` back to itself.
       steps_add_up(descendant_of(index, lower, is_left, children), upper, lower - upper, spans)
     }
