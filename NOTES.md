@@ -31,7 +31,7 @@ These hold however a layout is folded. A fold *tucks* away all of a track's span
 - A span that only touches the window's edge is outside it, but an instant on either edge is inside.
 - Both ends of a bar or a clump are rounded down to a whole pixel. A clump then grows by one pixel on the right if one of its spans starts there.
 - Other marks may hide a bar with one pixel in view, or one with two at the window's right edge. If it's a hit it gets a pin, even where the order of painting would leave it on top of another bar.
-- A fold that changes which spans are tucked makes `spans_in` refuse every earlier clump, even one on another track. A fold that tucks nothing new changes no answer.
+- A fold that changes which spans are tucked makes `spans_in` refuse every earlier clump, even one on another track. One that leaves the same spans tucked refuses none.
 - When parents go in a circle, the refusal names the lowest index of any span that's its own ancestor. Any other fault in the spans is reported first.
 - When several folds are bad, the refusal names the lowest id that has no track, or else the lowest index that has no span. So their order doesn't matter there either.
 - When several hits have no span, the refusal names the lowest. A bad view is refused before any hit.

@@ -50,7 +50,7 @@ demo/ paints a build of 100,000 spans at three zooms, with tracks and labels, an
 | `layout.draw_with_hits(view, hits)` | Returns the same drawing, with `pins` for the hits that no bar shows. It refuses the same views, and otherwise fails with a `BadHit` if an index has no span. |
 | `layout.load(view)` | Returns how many tucked spans cover each pixel, as a list of `Stretch`. It covers the same rows and refuses the same views as `draw`. |
 | `layout.overview(width)` | Returns a view of the whole trace. |
-| `layout.spans_in(clump)` | Lists a clump's spans, as for a tooltip, by start, then end, then index. It fails with a `BadClump` if the clump was drawn with other folds. |
+| `layout.spans_in(clump)` | Lists a clump's spans, as for a tooltip, by start, then end, then index. It fails with a `BadClump` if other spans were tucked when the clump was drawn. |
 | `layout.row_of(index)`, `layout.row_count()` | Give a span's row, from 0 at the top, and how many rows there are. |
 | `layout.tracks` | Each track's `id`, `first_row` and `row_count`, in the order of their ids. |
 
