@@ -54,13 +54,13 @@ demo/ paints a build of 100,000 spans at three zooms, with tracks and labels, an
 | `layout.row_of(index)`, `layout.row_count()` | Give a span's row, from 0 at the top, and how many rows there are. |
 | `layout.tracks` | Each track's `id`, `first_row` and `row_count`, in the order of their ids. |
 
-**Spans.** Times are Ints in any unit, and nanoseconds since 1970 stay exact. A span is known by its index in your list, so keep names and colors in a list beside it. Its place is `:on_track(id)` or `:under(parent_index)`, and by default track 0. A child may start before its parent, or outlast it. To add spans, make a new layout.
+**Spans.** Times are Ints in any unit, and nanoseconds since 1970 stay exact. A span is known by its index in your list, so keep names and colors in a list beside it. Its place is `:on_track(id)` or `:under(parent_index)`, and by default track 0. A span and its descendants are a *family*, which is drawn on the track of its root. A child may start before its parent, or outlast it.
 
 **Views.** Besides `start`, `end` and `width`, a `View` has these options. Widths are in pixels.
 
 | Option | Default | Meaning |
 |-|-|-|
-| `first_row`, `max_rows` | all rows | The rows to draw. Pass those on screen if the trace can be tall, since merging never crosses rows. |
+| `first_row`, `max_rows` | all rows | The rows to draw. Pass those on screen if the trace can be tall. |
 | `min_bar_width` | 2 | A span that's narrower is a sliver. Slivers merge unless a bar, or a gap this wide, is between them. A lone sliver is a clump of one. |
 | `label_padding` | 4 | The space on each side of a label. |
 | `min_label_width` | 16 | With less room than this, `label` is none. |
@@ -69,7 +69,7 @@ demo/ paints a build of 100,000 spans at three zooms, with tracks and labels, an
 
 **Folding.** A fold *tucks* spans away. A folded track takes one row, which holds all its spans. A folded span is drawn as usual, with all its descendants in the row below it. Other families may move as a result. The folds replace any earlier ones, so keep your own lists of what's folded, and `layout.folded()` unfolds everything. A tucked span is never a bar. It merges like a sliver, and a clump's `tucked` says how many of its spans are tucked.
 
-**Keeping a clump.** Any layout with the same spans and folds as the one that drew a clump can list it. While other spans are tucked, `spans_in` fails, so catch that and draw again. Don't keep a clump once the list of spans changes, since that can't always be told. If the same indexes are tucked, and the new spans at the clump's position start and end when it does, you get those spans.
+**Keeping a clump.** Any layout with the same spans and folds as the one that drew a clump can list it. While other spans are tucked, `spans_in` fails, so catch that and draw again.
 
 **Load.** A pixel's load is how many of its row's tucked spans would cover it, if each were drawn alone. A stretch is a run of pixels with one load, and those with none are left out. With the layout above:
 
@@ -99,6 +99,18 @@ row 1: span 900 at 359
 **Speed.** On one core, a million spans of requests were packed in 0.2 s and folded in about the same time, and 60 rows at 2,000 pixels were drawn in about 1 ms or less at each zoom. With every request folded, their load took up to 10 ms. Where a million tucked spans overlap at random, it took 13 ms for one row and 90 ms for 60. `spans_in` can take a few ms for a small clump, since it passes over the tucked spans among them that ended before the window. With all million spans as hits and every row in view, a frame took 60 to 120 ms for most shapes, and at most 0.4 s.
 
 The slowest shape in test/million.stet, where all million run at once, took 2 s to pack. A layout keeps a copy of its spans, which those folded from it share. That whole script, which holds two layouts at a time, needs about 700 MB.
+
+## Limits
+- A layout's spans are fixed. To add spans, make a new layout.
+- Slivers in different rows never merge, so the limits on bars, clumps and pins are for one row. A million spans that all run at once take a million rows unless they're tucked. Set `max_rows` to keep the whole drawing small.
+- Children that run long after their parents make a trace tall, since a family keeps its rows for all of its time. If 1,000 requests follow each other, and each has one child that runs after them all, they take 2,000 rows. Folding the requests doesn't help, but folding the track does.
+- Folding a family can make its track taller, since the families are packed again and may fit together less well.
+- Load counts spans and not time, so many short spans can shade darker than a few long ones.
+- Hits that start together in a row share a pin at every zoom, so a click on it can only select the lowest.
+- Any change in which spans are tucked makes `spans_in` refuse every earlier clump, even one on another track. Draw again to get new clumps.
+- `spans_in` can't always tell that a clump is from another list of spans, so don't keep one once the list changes. If the same indexes are tucked, and the new spans at the clump's position start and end when it does, you get those spans.
+- Building a `View` panics if an option is negative, or if `min_bar_width` or `min_label_width` is 0.
+- A caller that says `must not panic` can't be released, but one that says `must only panic explicitly` can.
 
 ## What's proved, and what isn't
 The claims are on the functions in spanstack.stet, apart from one on shared pixels in src/view.stet and one on finding a clump's end in src/row.stet. `stet prove --list-claims` lists them. They're about the spans that you pass in and the drawing that you get back. A program that adds the package proves some of them again, which takes up to twenty seconds the first time.
@@ -153,8 +165,7 @@ An overview is proved to hold every span and to have the default options. It run
 
 Where the proofs stop:
 - They take Stet's own library, such as its sort, on trust. They don't cover running out of memory, or out of stack in the packing's one recursion, which is at most 49 calls deep.
-- The limits on bars, clumps and pins are for one row. A million spans can take a million rows, so set `max_rows` to keep the whole drawing small.
-- "Any view" means any that can be built. Building a `View` panics if an option is negative, or if `min_bar_width` or `min_label_width` is 0.
+- "Any view" means any that can be built.
 - `spans_in` tells folds apart by a SHA-256 digest of which spans are tucked, which each clump carries. So it takes on trust that two digests never collide.
 
 Only tested, on examples, generated traces and plain models:
