@@ -1,4 +1,4 @@
-import ./src/samples { Sketch, Tick, trace_of }
+import ./src/samples { Sketch, Zoom, trace_of }
 
 // A request that makes a hundred short queries, and then one long call.
 fn request() -> Layout {
@@ -115,110 +115,6 @@ test "a refusal says what's wrong" {
   expect "{BadClump {}}" == "this clump was drawn by another layout"
   expect "{BadView.empty_window}" == "the window has to end after it starts"
   expect "{BadView.no_width}" == "the drawing has to be at least one pixel wide"
-}
-
-// Views of a generated trace, at zooms where some of its spans are slivers and some aren't.
-type Small = Int where 1 <= it <= 4
-type Medium = Int where 1 <= it <= 80
-data Zoom { start: Tick, length: Medium, width: Medium, min_bar_width: Small }
-
-fn Zoom.view(self) -> View {
-  View {
-    start: @start,
-    end: @start + @length,
-    width: @width,
-    min_bar_width: @min_bar_width,
-    label_padding: 1,
-    min_label_width: 2,
-  }
-}
-
-// The model, which looks at every span.
-
-fn is_in_window(each: Span, view: View) -> Bool {
-  shared_time = min(each.end, view.end) - i128(max(each.start, view.start))
-  shared_time > 0 or (shared_time == 0 and each.start == each.end)
-}
-
-fn is_asked_for(row: Int, view: View) -> Bool {
-  row >= view.first_row and not (view.max_rows is some(most) and row - view.first_row >= most)
-}
-
-fn can_be_seen(start: Int, end: Int, view: View) -> Bool {
-  (i128(end) - start) * view.width / (i128(view.end) - view.start) >= view.min_bar_width
-}
-
-fn model_bars(spans: [Span], layout: Layout, view: View) -> List<Size> {
-  row_of = List.filled_by(spans.size, index => layout.row_of(index) else panic("it has a row"))
-  List
-    .filled_by(spans.size, index => Size(index))
-    .filter(index => is_in_window(spans[index], view) and is_asked_for(row_of[index], view))
-    .filter(index => can_be_seen(spans[index].start, spans[index].end, view))
-    .sorted_by(index => (row_of[index], spans[index].start))
-}
-
-fn model_clumps(spans: [Span], layout: Layout, view: View) -> List<List<Size>> {
-  var clumps = List<List<Size>>()
-  by_time = List
-    .filled_by(spans.size, index => Size(index))
-    .sorted_by(index => (spans[index].start, spans[index].end))
-  for row in 0..layout.row_count() {
-    if not is_asked_for(row, view) { continue }
-    var sliver_end: Int? = none
-    for index in by_time {
-      each = spans[index]
-      if layout.row_of(index) != row or not is_in_window(each, view) { continue }
-      if can_be_seen(each.start, each.end, view) { continue }
-      if sliver_end is some(end) and not can_be_seen(end, each.start, view) {
-        clumps[clumps.size - 1].push(index)
-      } else {
-        clumps.push([index])
-      }
-
-      sliver_end = each.end
-    }
-  }
-
-  clumps
-}
-
-fn expect_rules(spans: [Span], view: View) {
-  layout = Layout.new(spans)
-  drawing = layout.draw(view)
-  var shown = 0
-  for index, each in spans {
-    row = layout.row_of(index) else panic("every span has a row")
-    is_shown = is_in_window(each, view) and is_asked_for(row, view)
-    shown += Int(is_shown)
-    bars = drawing.bars.filter(bar => bar.span == index)
-    clumps = drawing.clumps.filter(clump => layout.spans_in(clump).has(index))
-    expect bars.size + clumps.size == Int(is_shown)
-    expect if can_be_seen(each.start, each.end, view) { clumps.is_empty() } else { bars.is_empty() }
-    expect bars.all(bar => bar.row == row) and clumps.all(clump => clump.row == row)
-  }
-
-  expect drawing.bars.map(bar => bar.span) == model_bars(spans, layout, view)
-  expect drawing.clumps.map(clump => layout.spans_in(clump)) == model_clumps(spans, layout, view)
-  expect drawing.bars.size + drawing.clumps.sum(clump => clump.count) == shown
-}
-
-test "each span in the window is shown once, in its own row" (
-  sketches: List<Sketch>,
-  seed: u8,
-  zoom: Zoom,
-) {
-  expect_rules(trace_of(sketches, seed), zoom.view())
-}
-
-test "that holds for any times and any view" (times: List<(Int, Int)>, view: View) {
-  spans = times.map(((a, b)) => Span { start: min(a, b), end: max(a, b) })
-  if view.end <= view.start {
-    expect Layout.new(spans).draw(view) fails :empty_window
-  } else if view.width < 1 {
-    expect Layout.new(spans).draw(view) fails :no_width
-  } else {
-    expect_rules(spans, view)
-  }
 }
 
 test "a row has few marks, and two only share a lone pixel or the one that a clump grew by" (

@@ -1,6 +1,8 @@
 import spanstack { Span }
 import system { FakeLog, FakeStdout }
 
+import /src/samples { Length }
+
 test "the picture has names and counts, and is far smaller than its trace" {
   var stdout = FakeStdout.new()
   code = with Console = edit stdout, Log = FakeLog.new() { main() }
@@ -45,8 +47,6 @@ test "a bar that's just wide enough to see isn't hidden by the sliver before it"
   colors = top_row_colors(layout, View { start: 0, end: 100, width: 10 }, 2)
   expect colors.has(clump_color) and colors.has(bar_colors[1])
 }
-
-type Length = Int where 0 <= it <= 12
 
 test "all of each clump shows, and so does every bar with a pixel of its own" (
   lengths: List<Length>,

@@ -1,8 +1,9 @@
-// Turns generated values into valid traces and folds.
+// Turns generated values into valid traces, folds and views.
 
 import random
 
 import ./span { Place, Span }
+import ./view { View }
 
 // There are few times, so that spans often touch, tie and overlap.
 pub type Tick = Int where 0 <= it <= 40
@@ -61,3 +62,29 @@ pub fn Folds.that_tucks(self, index: Int, spans: [Span]) -> Place? {
       else if @indexes.has(parent) { some(place) } else { none }
   }
 }
+
+pub type Small = Int where 1 <= it <= 4
+pub type Medium = Int where 1 <= it <= 80
+
+// A view of a generated trace, at a zoom where some of its spans are slivers and some aren't.
+pub data Zoom { start: Tick, length: Medium, width: Medium, min_bar_width: Small }
+
+// The first row to draw, counted from 1, and how many. With none, all the rows are drawn.
+pub type Rows = (Small, Small)?
+
+pub fn Zoom.view(self, rows: Rows = none) -> View {
+  view = View {
+    start: @start,
+    end: @start + @length,
+    width: @width,
+    min_bar_width: @min_bar_width,
+    label_padding: 1,
+    min_label_width: 2,
+  }
+
+  (first, most) = rows else return view
+  View { ..view, first_row: first - 1, max_rows: most }
+}
+
+// The length of a span in a crowded row, which is at most a few pixels.
+pub type Length = Int where 0 <= it <= 12

@@ -52,14 +52,15 @@ test "a clump of a folded layout can be sent away, and listed when it comes back
   expect listed(layout, json.decode<Tooltip>(json.encode(Tooltip { clump })).clump) == [0, 1]
 }
 
-type Small = Int where 0 <= it <= 3
+// The spans of the next test all lie within these times.
+type WindowStart = Int where 0 <= it <= 3
 
 test "whatever is folded since, a clump gives its own spans or is refused" (
   sketches: List<Sketch>,
   seed: u8,
   picks: Picks,
   later_picks: Picks,
-  window_start: Small,
+  window_start: WindowStart,
 ) {
   // With so few times, the span that a fold moves into another's place often looks just like it.
   spans = trace_of(sketches, seed)

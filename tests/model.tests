@@ -1,27 +1,10 @@
-// Compares folded layouts with a model that looks at every span. src/packing.tests has the model of
-// their rows.
+// Compares a layout's bars, clumps, load and pins with a model that looks at every span.
+// src/packing.tests has the model of its rows.
 
 import random
 import spanstack { Drawing, Layout, Pin, Pixels, Span, Stretch, View }
 
-import /src/samples { Folds, Picks, Sketch, Tick, folds_of, trace_of }
-
-type Small = Int where 1 <= it <= 4
-type Medium = Int where 1 <= it <= 80
-
-data Zoom {
-  start: Tick,
-  length: Medium,
-  width: Medium,
-  min_bar_width: Small,
-  rows: (Small, Small)?,
-}
-
-fn Zoom.view(self) -> View {
-  view = View { start: @start, end: @start + @length, width: @width, min_bar_width: @min_bar_width }
-  (first, most) = @rows else return view
-  View { ..view, first_row: first - 1, max_rows: most }
-}
+import /src/samples { Folds, Length, Picks, Rows, Sketch, Small, Zoom, folds_of, trace_of }
 
 // A span that's in view.
 data Seen { index: Size, start: Int, end: Int, row: Size, is_tucked: Bool }
@@ -82,6 +65,17 @@ fn model_clump_pixels(members: [Seen], view: View) -> Pixels {
   Pixels { x, width } = model_pixels(members[0].start, latest_end(members), view)
   alone = members.map(each => model_pixels(each.start, each.end, view))
   Pixels { x, width: width + Int(alone.any(pixels => pixels.x + pixels.width > x + width)) }
+}
+
+// This doesn't go by the model of which spans merge, so it holds even if that's wrong.
+fn expect_shown_once(layout: Layout, seen: [Seen], view: View) {
+  drawing = layout.draw(view)
+  as_bars = drawing.bars.map(bar => (bar.span, bar.row, true))
+  in_clumps =
+    drawing.clumps.flat_map(clump => layout.spans_in(clump).map(index => (index, clump.row, false)))
+  expect (as_bars + in_clumps).sorted()
+    == seen.map(each => (each.index, each.row, each.is_bar(view))).sorted()
+  expect drawing.bars.size + drawing.clumps.sum(clump => clump.count) == seen.size
 }
 
 fn expect_drawing(layout: Layout, seen: [Seen], view: View) {
@@ -166,22 +160,34 @@ fn expect_pins(layout: Layout, span_count: Size, seen: [Seen], view: View, seed:
   }
 }
 
+// Checks every answer for one view. `layout` has to be of these spans, with these folds.
+fn expect_model(layout: Layout, spans: [Span], folds: Folds, view: View, seed: u8) {
+  seen = seen_in(view, spans, folds, layout)
+  expect_shown_once(layout, seen, view)
+  expect_drawing(layout, seen, view)
+  expect layout.load(view) == model_load(seen, view)
+  expect_pins(layout, spans.size, seen, view, seed)
+}
+
+test "an unfolded layout answers as the model does" (sketches: List<Sketch>, seed: u8, zoom: Zoom) {
+  spans = trace_of(sketches, seed)
+  expect_model(Layout.new(spans), spans, Folds {}, zoom.view(), seed)
+}
+
 test "a folded layout answers as the model does, whatever was folded before" (
   sketches: List<Sketch>,
   seed: u8,
   earlier_picks: Picks,
   picks: Picks,
   zoom: Zoom,
+  rows: Rows,
 ) {
-  (spans, view) = (trace_of(sketches, seed), zoom.view())
+  (spans, view) = (trace_of(sketches, seed), zoom.view(rows))
   (earlier, folds) = (folds_of(spans, earlier_picks), folds_of(spans, picks))
   unfolded = Layout.new(spans)
   layout =
     unfolded.folded(earlier.track_ids, earlier.indexes).folded(folds.track_ids, folds.indexes)
-  seen = seen_in(view, spans, folds, layout)
-  expect_drawing(layout, seen, view)
-  expect layout.load(view) == model_load(seen, view)
-  expect_pins(layout, spans.size, seen, view, seed)
+  expect_model(layout, spans, folds, view, seed)
   expect layout.overview(9) == unfolded.overview(9)
   expect layout.folded().draw(view) == unfolded.draw(view)
 }
@@ -191,8 +197,9 @@ test "a clump covers the pins and the load of all its spans" (
   seed: u8,
   picks: Picks,
   zoom: Zoom,
+  rows: Rows,
 ) {
-  (spans, view) = (trace_of(sketches, seed), zoom.view())
+  (spans, view) = (trace_of(sketches, seed), zoom.view(rows))
   folds = folds_of(spans, picks)
   layout = Layout.new(spans).folded(folds.track_ids, folds.indexes)
   clumps = layout.draw(view).clumps
@@ -214,8 +221,9 @@ test "the order and repeats of folds don't matter" (
   seed: u8,
   picks: Picks,
   zoom: Zoom,
+  rows: Rows,
 ) {
-  (spans, view) = (trace_of(sketches, seed), zoom.view())
+  (spans, view) = (trace_of(sketches, seed), zoom.view(rows))
   (folds, repeated) = (folds_of(spans, picks), folds_of(spans, picks.reversed() + picks))
   a = Layout.new(spans).folded(folds.track_ids, folds.indexes)
   b = a.folded(repeated.track_ids, repeated.indexes)
@@ -228,29 +236,22 @@ test "the model agrees for any times and any view" (
   seed: u8,
 ) {
   spans = times.map(((a, b)) => Span { start: min(a, b), end: max(a, b) })
-  folds = Folds { track_ids: if spans.is_empty() { [] } else { [0] } }
-  layout = Layout.new(spans).folded(folds.track_ids)
 
-  // Few generated views ask for the one row that there is.
+  // Few generated views ask for the rows that there are.
   view = each(any_view, View { ..any_view, first_row: 0, max_rows: none })
-  if view.end <= view.start {
-    expect layout.draw(view) fails :empty_window
-    expect layout.load(view) fails :empty_window
-  } else if view.width < 1 {
-    expect layout.draw(view) fails :no_width
-    expect layout.load(view) fails :no_width
-  } else {
-    seen = seen_in(view, spans, folds, layout)
-    expect_drawing(layout, seen, view)
-    expect layout.load(view) == model_load(seen, view)
-    expect_pins(layout, spans.size, seen, view, seed)
-
-    unfolded = layout.folded()
-    expect_pins(unfolded, spans.size, seen_in(view, spans, Folds {}, unfolded), view, seed)
+  for folds in [Folds {}, Folds { track_ids: if spans.is_empty() { [] } else { [0] } }] {
+    layout = Layout.new(spans).folded(folds.track_ids)
+    if view.end <= view.start {
+      expect layout.draw(view) fails :empty_window
+      expect layout.load(view) fails :empty_window
+    } else if view.width < 1 {
+      expect layout.draw(view) fails :no_width
+      expect layout.load(view) fails :no_width
+    } else {
+      expect_model(layout, spans, folds, view, seed)
+    }
   }
 }
-
-type Length = Int where 0 <= it <= 12
 
 // Most generated spans overlap, which leaves few marks side by side to hide one another.
 test "the model agrees on a crowded row" (
@@ -269,9 +270,7 @@ test "the model agrees on a crowded row" (
   layout = Layout.new(spans)
   for length in [5, 12, 30] {
     view = View { start, end: start + length, width: width + 1, min_bar_width }
-    seen = seen_in(view, spans, Folds {}, layout)
-    expect_drawing(layout, seen, view)
-    expect_pins(layout, spans.size, seen, view, seed)
+    expect_model(layout, spans, Folds {}, view, seed)
   }
 }
 
@@ -297,9 +296,6 @@ test "the model agrees on long rows, in which folded families and open ones take
   for length in [3, 40, 500, 3000] {
     start = rng.below(3010 - length)
     view = View { start, end: start + length, width: rng.between(1, 200) }
-    seen = seen_in(view, spans, folds, layout)
-    expect_drawing(layout, seen, view)
-    expect layout.load(view) == model_load(seen, view)
-    expect_pins(layout, spans.size, seen, view, seed)
+    expect_model(layout, spans, folds, view, seed)
   }
 }
