@@ -1,7 +1,7 @@
 // Lists a clump with a layout other than the one that drew it, as a tooltip does after a fold.
 
 import json { Json }
-import spanstack { Clump, Layout, Place, Span, View }
+import spanstack { BadClump, Clump, Layout, Place, Span, View }
 
 import /src/samples { Picks, Sketch, folds_of, trace_of }
 
@@ -40,6 +40,24 @@ test "a clump is refused when a fold has swapped a span in its middle" {
   clump = clump_in(2, layout)
   expect listed(layout, clump) == [2, 5, 8]
   expect listed(layout.folded(indexes: [3]), clump) is none
+}
+
+test "a clump that was drawn before a span was added isn't given that span" {
+  slivers: List<Span> = [Span { start: 500, end: 501 }, Span { start: 501, end: 502 }]
+  stale = Layout.new(slivers).draw(View { start: 0, end: 1000, width: 100 }).clumps[0]
+  layout = Layout.new(slivers + [Span { start: 0, end: 400 }])
+  expect layout.spans_in(stale) fails BadClump {}
+}
+
+test "a clump that was drawn before a fold changed isn't given spans with other times" {
+  unfolded = Layout.new([
+    Span { start: 0, end: 900 },
+    Span { start: 1, end: 2 },
+    Span { start: 900, end: 901 },
+  ])
+  (folded, late) = (unfolded.folded([0]), View { start: 500, end: 1000, width: 100 })
+  expect folded.spans_in(unfolded.draw(late).clumps[0]) fails BadClump {}
+  expect unfolded.spans_in(folded.draw(late).clumps[0]) fails BadClump {}
 }
 
 data Tooltip { clump: Clump }

@@ -4,6 +4,7 @@
 import random
 import spanstack { Drawing, Layout, Pin, Pixels, Span, Stretch, View }
 
+import ./helpers { covering }
 import /src/samples { Folds, Length, Picks, Rows, Sketch, Small, Zoom, folds_of, trace_of }
 
 // A span that's in view.
@@ -114,10 +115,6 @@ fn model_load(seen: [Seen], view: View) -> List<Stretch> {
   stretches
 }
 
-fn covering(x: Int, drawn: [Pixels]) -> Int {
-  drawn.count(pixels => pixels.x <= x < pixels.x + pixels.width)
-}
-
 // True if a span is a bar, and is the only one of its row's marks at some pixel.
 fn Seen.shows(self, marks: [(Size, Pixels)], view: View) -> Bool {
   if not @is_bar(view) { return false }
@@ -190,44 +187,6 @@ test "a folded layout answers as the model does, whatever was folded before" (
   expect_model(layout, spans, folds, view, seed)
   expect layout.overview(9) == unfolded.overview(9)
   expect layout.folded().draw(view) == unfolded.draw(view)
-}
-
-test "a clump covers the pins and the load of all its spans" (
-  sketches: List<Sketch>,
-  seed: u8,
-  picks: Picks,
-  zoom: Zoom,
-  rows: Rows,
-) {
-  (spans, view) = (trace_of(sketches, seed), zoom.view(rows))
-  folds = folds_of(spans, picks)
-  layout = Layout.new(spans).folded(folds.track_ids, folds.indexes)
-  clumps = layout.draw(view).clumps
-  for clump in clumps {
-    hits: List<Int> = layout.spans_in(clump).map(index => index)
-    expect layout.draw_with_hits(view, hits).pins.all(pin => covering(pin.x, [clump.pixels]) == 1)
-  }
-
-  for stretch in layout.load(view) {
-    drawn = clumps.filter(clump => clump.row == stretch.row).map(clump => clump.pixels)
-    for x in stretch.pixels.x..stretch.pixels.x + stretch.pixels.width {
-      expect covering(x, drawn) > 0
-    }
-  }
-}
-
-test "the order and repeats of folds don't matter" (
-  sketches: List<Sketch>,
-  seed: u8,
-  picks: Picks,
-  zoom: Zoom,
-  rows: Rows,
-) {
-  (spans, view) = (trace_of(sketches, seed), zoom.view(rows))
-  (folds, repeated) = (folds_of(spans, picks), folds_of(spans, picks.reversed() + picks))
-  a = Layout.new(spans).folded(folds.track_ids, folds.indexes)
-  b = a.folded(repeated.track_ids, repeated.indexes)
-  expect a.tracks == b.tracks and a.draw(view) == b.draw(view) and a.load(view) == b.load(view)
 }
 
 test "the model agrees for any times and any view" (

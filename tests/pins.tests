@@ -1,8 +1,8 @@
-// Worked examples of hits and their pins, as a caller sees them.
+// Which hits get a pin, where it goes, and which hits are refused.
 
-import spanstack { Drawing, Layout, Pin, Pixels, Span, View }
+import spanstack { Drawing, Layout, Pin, Span, View }
 
-import ./folding { unfolded, whole }
+import ./helpers { layout_of, shown, unfolded, whole }
 
 test "a hit is pinned while it's a sliver, and not once it's a bar that shows" {
   expect unfolded().draw_with_hits(View { ..whole, width: 20 }, [3, 5]).pins
@@ -62,33 +62,13 @@ test "an instant on either edge is pinned, but not a sliver that starts at the w
     == [Pin { span: 0, row: 0, x: 0 }, Pin { span: 2, row: 0, x: 199 }]
 }
 
-test "a clump takes the pixel that its end falls in, if a span starts there" {
-  layout = Layout.new([Span { start: 0, end: 11 }, Span { start: 11, end: 12 }])
-  drawing = layout.draw_with_hits(View { ..whole, width: 20 }, [1])
-  expect drawing.clumps.map(clump => clump.pixels) == [Pixels { x: 0, width: 2 }]
-  expect drawing.pins == [Pin { span: 1, row: 0, x: 1 }]
-}
-
-fn layout_of(times: [(Int, Int)]) -> Layout {
-  Layout.new(times.map(((start, end)) => Span { start, end }))
-}
-
-test "a clump reaches the pin of its last span" {
-  layout = layout_of([(0, 9), (11, 12), (12, 100)])
-  drawing = layout.draw_with_hits(View { start: 0, end: 100, width: 10 }, [1, 2])
-  expect drawing.clumps.map(clump => (layout.spans_in(clump), clump.start, clump.end, clump.pixels))
-    == [([0, 1], 0, 12, Pixels { x: 0, width: 2 })]
-  expect drawing.bars.map(bar => (bar.span, bar.pixels)) == [(2, Pixels { x: 1, width: 9 })]
-  expect drawing.pins == [Pin { span: 1, row: 0, x: 1 }]
-}
-
 const wide = View { start: 0, end: 1000, width: 100 }
 
 // Returns where the bars and then the clumps are.
 fn marks(layout: Layout, view: View) -> Text {
   drawing = layout.draw(view)
-  bars = drawing.bars.map(bar => "bar {bar.span} at {bar.pixels.x}+{bar.pixels.width}")
-  clumps = drawing.clumps.map(clump => "clump at {clump.pixels.x}+{clump.pixels.width}")
+  bars = drawing.bars.map(bar => "bar {bar.span} at {shown(bar.pixels)}")
+  clumps = drawing.clumps.map(clump => "clump at {shown(clump.pixels)}")
   (bars + clumps).join(", ")
 }
 
