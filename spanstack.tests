@@ -13,6 +13,15 @@ test "a trace that takes no time has an overview" {
   expect layout.draw(layout.overview(10)).clumps.map(clump => clump.count) == [3]
 }
 
+test "the overview of no spans, or of one instant, is one unit long" {
+  last = Int.max_value()
+  expect Layout.new([]).overview(10) == View { start: 0, end: 1, width: 10 }
+  expect Layout.new([Span { start: 5, end: 5 }]).overview(10)
+    == View { start: 5, end: 6, width: 10 }
+  expect Layout.new([Span { start: last, end: last }]).overview(10)
+    == View { start: last - 1, end: last, width: 10 }
+}
+
 test "an overview shows every span" (sketches: List<Sketch>, seed: u8, width: Width) {
   layout = Layout.new(trace_of(sketches, seed))
   drawing = layout.draw(layout.overview(width))

@@ -2,7 +2,7 @@
 
 import spanstack { Clump, Layout, Pin, Pixels, Span, View }
 
-import ./helpers { clumps_of, covering, layout_of, loads_of, whole }
+import ./helpers { clumps_of, covering, layout_of, loads_of, marks_of, members_of, whole }
 import /src/samples { Picks, Rows, Sketch, Zoom, folds_of, trace_of }
 
 // A request that makes a hundred short queries, and then one long call.
@@ -59,6 +59,23 @@ test "only the rows that are asked for are drawn, and they keep their numbers" {
   expect layout.draw(View { ..all, first_row: 4 }).bars.map(bar => bar.row) == [4]
   expect layout.draw(View { ..all, first_row: 7 }).bars.is_empty()
   expect layout.draw(View { ..all, max_rows: 0 }).bars.is_empty()
+}
+
+test "a view's options decide which spans are bars, and which get labels" {
+  (layout, plain) =
+    (layout_of([(0, 40), (44, 48), (50, 100)]), View { start: 0, end: 100, width: 100 })
+  expect marks_of(layout, plain) == "bar 0 at 0+40, bar 1 at 44+4, bar 2 at 50+50"
+  expect layout.draw(plain).bars.map(bar => bar.label)
+    == [some(Pixels { x: 4, width: 32 }), none, some(Pixels { x: 54, width: 42 })]
+
+  fine = View { ..plain, label_padding: 0, min_label_width: 1, min_bar_width: 5 }
+  expect marks_of(layout, fine) == "bar 0 at 0+40, bar 2 at 50+50, clump at 44+4"
+  expect members_of(layout, fine) == [[1]]
+  expect layout.draw(fine).clumps[0].label == Pixels { x: 44, width: 4 }
+
+  coarse = View { ..fine, min_bar_width: 41 }
+  expect marks_of(layout, coarse) == "bar 2 at 50+50, clump at 0+48"
+  expect members_of(layout, coarse) == [[0, 1]]
 }
 
 test "a row can have as many marks as its limit allows" {

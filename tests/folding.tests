@@ -43,6 +43,36 @@ test "a folded track is one row, whatever is folded inside it" {
   expect layout.overview(200) == whole
 }
 
+test "folding a family can make its track taller" {
+  layout = Layout.new([
+    Span { start: 0, end: 1 },
+    Span { start: 0, end: 1, place: :under(0) },
+    Span { start: 0, end: 1, place: :under(1) },
+    Span { start: 0, end: 4 },
+    Span { start: 1, end: 5 },
+    Span { start: 2, end: 3 },
+    Span { start: 2, end: 3, place: :under(5) },
+  ])
+  expect rows_of(layout) == [0, 1, 2, 3, 0, 1, 2] and layout.row_count() == 4
+
+  folded = layout.folded(indexes: [0])
+  expect rows_of(folded) == [0, 1, 1, 2, 0, 3, 4] and folded.row_count() == 5
+}
+
+test "late children make a trace tall, and only folding their track makes it short" {
+  layout = Layout.new([
+    Span { start: 0, end: 10 },
+    Span { start: 10, end: 20 },
+    Span { start: 20, end: 30 },
+    Span { start: 40, end: 41, place: :under(0) },
+    Span { start: 50, end: 51, place: :under(1) },
+    Span { start: 60, end: 61, place: :under(2) },
+  ])
+  expect rows_of(layout) == [0, 2, 4, 1, 3, 5]
+  expect rows_of(layout.folded(indexes: [0, 1, 2])) == [0, 2, 4, 1, 3, 5]
+  expect rows_of(layout.folded([0])) == [0, 0, 0, 0, 0, 0]
+}
+
 fn expect_same_answers(a: Layout, b: Layout) {
   expect rows_of(a) == rows_of(b) and a.row_count() == b.row_count() and a.tracks == b.tracks
   expect a.overview(200) == b.overview(200)

@@ -42,6 +42,14 @@ pub fn clumps_of(layout: Layout, view: View) -> List<Text> {
   })
 }
 
+// Returns where the bars and then the clumps are.
+pub fn marks_of(layout: Layout, view: View) -> Text {
+  drawing = layout.draw(view)
+  bars = drawing.bars.map(bar => "bar {bar.span} at {shown(bar.pixels)}")
+  clumps = drawing.clumps.map(clump => "clump at {shown(clump.pixels)}")
+  (bars + clumps).join(", ")
+}
+
 pub fn members_of(layout: Layout, view: View) -> List<List<Size>> {
   layout.draw(view).clumps.map(clump => layout.spans_in(clump))
 }

@@ -3,6 +3,7 @@
 import json { Json }
 import spanstack { BadClump, Clump, Layout, Place, Span, View }
 
+import ./helpers { layout_of, rows_of }
 import /src/samples { Picks, Sketch, folds_of, trace_of }
 
 const view = View { start: 0, end: 100, width: 10 }
@@ -58,6 +59,25 @@ test "a clump that was drawn before a fold changed isn't given spans with other 
   (folded, late) = (unfolded.folded([0]), View { start: 500, end: 1000, width: 100 })
   expect folded.spans_in(unfolded.draw(late).clumps[0]) fails BadClump {}
   expect unfolded.spans_in(folded.draw(late).clumps[0]) fails BadClump {}
+}
+
+test "a fold on another track refuses a clump, unless it tucks nothing" {
+  layout = Layout.new(
+    List.filled(2, Span { start: 0, end: 1 }) + [Span { start: 0, end: 1, place: :on_track(1) }]
+  )
+  clump = clump_in(1, layout)
+  expect listed(layout.folded(indexes: [2]), clump) == [1]
+
+  folded = layout.folded([1])
+  expect rows_of(folded) == rows_of(layout) and listed(folded, clump) is none
+}
+
+test "another list of spans accepts a clump if those in its place have its times" {
+  layout = layout_of([(0, 1), (1, 2)])
+  [clump] = layout.draw(view).clumps else panic("there's one clump")
+  expect listed(layout, clump) == [0, 1]
+  expect listed(layout_of([(1, 2), (0, 1)]), clump) == [1, 0]
+  expect listed(layout_of([(0, 1), (1, 3)]), clump) is none
 }
 
 data Tooltip { clump: Clump }

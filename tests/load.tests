@@ -2,7 +2,7 @@
 
 import spanstack { View }
 
-import ./helpers { loads_of, unfolded, whole }
+import ./helpers { layout_of, loads_of, unfolded, whole }
 
 test "the load changes wherever a tucked span starts or ends" {
   expect loads_of(unfolded().folded(indexes: [0]), whole) == [
@@ -21,6 +21,14 @@ test "from afar each span still adds to a pixel, in just the rows that are asked
   expect loads_of(layout, view)
     == ["row 1: 1 at 0+1", "row 1: 3 at 1+1", "row 1: 1 at 2+1", "row 1: 1 at 4+2"]
   expect loads_of(layout, View { ..view, first_row: 2 }).is_empty()
+}
+
+test "load counts spans and not time, so from afar short spans can outweigh long ones" {
+  short = List.filled_by(10, at => (100 * at, 100 * at + 1))
+  layout = layout_of(short + [(1000, 2000), (1000, 2000)]).folded([0])
+  view = View { start: 0, end: 2000, width: 20 }
+  expect loads_of(layout, view) == ["row 0: 1 at 0+10", "row 0: 2 at 10+10"]
+  expect loads_of(layout, View { ..view, width: 2 }) == ["row 0: 10 at 0+1", "row 0: 2 at 1+1"]
 }
 
 test "a load is refused as its drawing is" {

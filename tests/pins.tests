@@ -2,7 +2,7 @@
 
 import spanstack { Drawing, Layout, Pin, Span, View }
 
-import ./helpers { layout_of, shown, unfolded, whole }
+import ./helpers { layout_of, marks_of, unfolded, whole }
 
 test "a hit is pinned while it's a sliver, and not once it's a bar that shows" {
   expect unfolded().draw_with_hits(View { ..whole, width: 20 }, [3, 5]).pins
@@ -52,6 +52,14 @@ test "hits that start in one pixel share a pin, which names the lowest" {
     == [Pin { span: 1, row: 0, x: 1 }]
 }
 
+test "hits that start together share a pin at every zoom" {
+  layout = layout_of([(0, 100), (0, 50)]).folded([0])
+  view = each(View { start: 0, end: 100, width: 10 }, View { start: 0, end: 1, width: 1000 })
+  expect layout.draw_with_hits(view, [0, 1]).pins == [Pin { span: 0, row: 0, x: 0 }]
+  expect layout.draw_with_hits(view, [1]).pins == [Pin { span: 1, row: 0, x: 0 }]
+  expect layout.draw_with_hits(View { start: 60, end: 100, width: 10 }, [1]).pins.is_empty()
+}
+
 test "an instant on either edge is pinned, but not a sliver that starts at the window's end" {
   layout = Layout.new([
     Span { start: 0, end: 0 },
@@ -64,33 +72,25 @@ test "an instant on either edge is pinned, but not a sliver that starts at the w
 
 const wide = View { start: 0, end: 1000, width: 100 }
 
-// Returns where the bars and then the clumps are.
-fn marks(layout: Layout, view: View) -> Text {
-  drawing = layout.draw(view)
-  bars = drawing.bars.map(bar => "bar {bar.span} at {shown(bar.pixels)}")
-  clumps = drawing.clumps.map(clump => "clump at {shown(clump.pixels)}")
-  (bars + clumps).join(", ")
-}
-
 test "a bar that a clump hides is pinned, until it has a pixel of its own" {
   layout = layout_of([(-100_000, 5), (5, 6)])
   expect layout.draw_with_hits(wide, [0]).pins == [Pin { span: 0, row: 0, x: 0 }]
   expect layout.draw_with_hits(wide, [1, 0]).pins == [Pin { span: 0, row: 0, x: 0 }]
 
   wider = View { ..wide, width: 1000 }
-  expect marks(layout, wider) == "bar 0 at 0+5, clump at 5+1"
+  expect marks_of(layout, wider) == "bar 0 at 0+5, clump at 5+1"
   expect layout.draw_with_hits(wider, [0]).pins.is_empty()
 }
 
 test "a bar that another bar hides is pinned" {
   layout = layout_of([(-100_000, 5), (5, 500)])
-  expect marks(layout, wide) == "bar 0 at 0+1, bar 1 at 0+50"
+  expect marks_of(layout, wide) == "bar 0 at 0+1, bar 1 at 0+50"
   expect layout.draw_with_hits(wide, [0, 1]).pins == [Pin { span: 0, row: 0, x: 0 }]
 }
 
 test "a bar is pinned if two clumps hide it between them, but not if one hides half" {
   layout = layout_of([(980, 980), (980, 1000), (1000, 1000)])
-  expect marks(layout, wide) == "bar 1 at 98+2, clump at 98+1, clump at 99+1"
+  expect marks_of(layout, wide) == "bar 1 at 98+2, clump at 98+1, clump at 99+1"
   expect layout.draw_with_hits(wide, [1]).pins == [Pin { span: 1, row: 0, x: 98 }]
   expect layout.draw_with_hits(wide, [0, 1, 2]).pins
     == [Pin { span: 0, row: 0, x: 98 }, Pin { span: 2, row: 0, x: 99 }]
@@ -99,7 +99,7 @@ test "a bar is pinned if two clumps hide it between them, but not if one hides h
 
 test "a bar is pinned if a clump has grown over it" {
   layout = layout_of([(975, 985), (991, 992), (992, 2000)])
-  expect marks(layout, wide) == "bar 2 at 99+1, clump at 97+3"
+  expect marks_of(layout, wide) == "bar 2 at 99+1, clump at 97+3"
   expect layout.spans_in(layout.draw(wide).clumps[0]) == [0, 1]
   expect layout.draw_with_hits(wide, [2]).pins == [Pin { span: 2, row: 0, x: 99 }]
 }
