@@ -12,7 +12,7 @@ import ./src/load { are_in_reading_order, has_right_load, leave_none_out, stretc
 import ./src/packing
 import ./src/pins
 import ./src/row {
-  Row, Run, are_apart, bar_length, is_right_kind, is_whole, keeps_to_window, runs_holding,
+  Row, Run, are_apart, bar_length, is_right_kind, is_longest_run, keeps_to_window, runs_holding,
   spread_at,
 }
 import ./src/span { are_good }
@@ -329,12 +329,12 @@ pub fn Layout.draw(self, view: View) -> Drawing fails BadView {
 
   // Slivers and tucked spans merge unless a bar or a visible gap is between them.
   claim if succeeds {
-    every clump in result.clumps { @is_whole(clump, view) }
+    every clump in result.clumps { @is_fully_merged(clump, view) }
   }
 
   // `spans_in` accepts every clump.
   claim if succeeds {
-    every clump in result.clumps { @matches(clump) }
+    every clump in result.clumps { @can_list(clump) }
   }
 
   // However many spans a row has, it has few bars and clumps.
@@ -356,7 +356,7 @@ pub fn Layout.draw(self, view: View) -> Drawing fails BadView {
   var drawing = Drawing { bars: [], clumps: [] }
   for row in view.first_row..@end_row(view) {
     // The rows above this one are drawn, and nothing else is.
-    invariant @are_right(drawing, view) and @stops_by(drawing, row, 0)
+    invariant @marks_keep_the_rules(drawing, view) and @stops_by(drawing, row, 0)
     invariant every other in 0..@rows.size {
       drawing.marks_in(other)
         <= if other < row { 2 * (view.width / view.min_bar_width) + 3 } else { 0 }
@@ -383,16 +383,16 @@ fn Layout.end_row(self, view: View) -> Size {
 }
 
 fn Layout.draw_row(self, row: Size, view: View, scale: Scale, edit drawing: Drawing) {
-  proved require row < @rows.size and scale.is_of(view) and @are_right(drawing, view)
+  proved require row < @rows.size and scale.is_of(view) and @marks_keep_the_rules(drawing, view)
   proved require @stops_by(drawing, row, 0)
-  claim @are_right(drawing, view) and @stops_by(drawing, row + 1, 0)
+  claim @marks_keep_the_rules(drawing, view) and @stops_by(drawing, row + 1, 0)
   claim every other in 0..@rows.size {
     drawing.marks_in(other) - (old drawing).marks_in(other)
       <= if other == row { 2 * (view.width / view.min_bar_width) + 3 } else { 0 }
   }
 
   claim every index, each in @spans {
-    @adds(
+    @is_in_more_marks(
       index,
       Int(@row_by_span[index] == row and view.has_time(each.start, each.end)),
       view,
@@ -403,13 +403,20 @@ fn Layout.draw_row(self, row: Size, view: View, scale: Scale, edit drawing: Draw
 
   runs = @rows[row].runs(scale, view.min_bar_width)
   for done, run in runs {
-    invariant @are_right(drawing, view) and @stops_by(drawing, row, runs[..done].last()?.to else 0)
+    invariant @marks_keep_the_rules(drawing, view)
+      and @stops_by(drawing, row, runs[..done].last()?.to else 0)
     invariant every other in 0..@rows.size {
       drawing.marks_in(other) == (old drawing).marks_in(other) + if other == row { done } else { 0 }
     }
 
     invariant every index in 0..@spans.size {
-      @adds(index, @times_in(runs[..done], row, index, view), view, old drawing, drawing)
+      @is_in_more_marks(
+        index,
+        @times_in(runs[..done], row, index, view),
+        view,
+        old drawing,
+        drawing,
+      )
     }
 
     @draw_run(run, row, view, scale, edit drawing)
@@ -419,22 +426,22 @@ fn Layout.draw_row(self, row: Size, view: View, scale: Scale, edit drawing: Draw
 }
 
 fn Layout.draw_run(self, run: Run, row: Size, view: View, scale: Scale, edit drawing: Drawing) {
-  proved require row < @rows.size and scale.is_of(view) and @are_right(drawing, view)
+  proved require row < @rows.size and scale.is_of(view) and @marks_keep_the_rules(drawing, view)
   proved require is_right_kind(run, @rows[row].entries, scale, view.min_bar_width)
   proved require keeps_to_window(run, @rows[row].entries, scale)
-  proved require run.is_bar or is_whole(run, @rows[row].entries, scale, view.min_bar_width)
+  proved require run.is_bar or is_longest_run(run, @rows[row].entries, scale, view.min_bar_width)
   proved require @stops_by(drawing, row, run.from)
   proved require every clump in drawing.clumps {
     clump.row < row or clump.end <= @rows[row].entries[run.from].start
   }
 
-  claim @are_right(drawing, view) and @stops_by(drawing, row, run.to)
+  claim @marks_keep_the_rules(drawing, view) and @stops_by(drawing, row, run.to)
   claim every other in 0..@rows.size {
     drawing.marks_in(other) == (old drawing).marks_in(other) + Int(other == row)
   }
 
   claim every index in 0..@spans.size {
-    @adds(index, Int(@is_drawn_by(run, row, index, view)), view, old drawing, drawing)
+    @is_in_more_marks(index, Int(@is_drawn_by(run, row, index, view)), view, old drawing, drawing)
   }
 
   proof marks_end_by(self, drawing, row, run.from, view)
@@ -450,18 +457,18 @@ fn Layout.draw_run(self, run: Run, row: Size, view: View, scale: Scale, edit dra
 fn Layout.clump_of(self, run: Run, row: Size, view: View, scale: Scale) -> Clump {
   proved require row < @rows.size and scale.is_of(view)
   proved require keeps_to_window(run, @rows[row].entries, scale)
-  proved require is_whole(run, @rows[row].entries, scale, view.min_bar_width)
+  proved require is_longest_run(run, @rows[row].entries, scale, view.min_bar_width)
   claim result.row == row and result.first == run.from and result.limit() == run.to
   claim is_in_sight(result.pixels, result.label, view) and @places_clump(result, view)
   claim @counts_tucked(result) and result.stamp == @stamp
-  claim @is_whole(result, view) and @covers_its_spans(result, view)
+  claim @is_fully_merged(result, view) and @covers_its_spans(result, view)
   claim every index in 0..@spans.size {
     @counts(result, index) == @is_drawn_by(run, row, index, view)
   }
 
   (start, end) = (@rows[row].entries[run.from].start, @rows[row].reach(run.to - 1))
   pixels = scale.clump_pixels(start, @rows[row].entries[run.to - 1].start, end)
-  skipped = @rows[row].count_before(run.from, run.to, view.start)
+  skipped = @rows[row].count_too_early(run.from, run.to, view.start)
   proof skipped_are_tucked(@rows[row].entries[run.from..run.to], view.start)
   clump = Clump {
     count: run.to - run.from - skipped,
@@ -478,13 +485,14 @@ fn Layout.clump_of(self, run: Run, row: Size, view: View, scale: Scale) -> Clump
   }
 
   prove every at in run.from..run.to {
-    @rows[row].entries[at].is_before(clump.cutoff) == not @rows[row].entries[at].is_in_window(scale)
+    @rows[row].entries[at].is_too_early_for(clump.cutoff)
+      == not @rows[row].entries[at].is_in_window(scale)
   }
 
   proof later_starts_further_right(view, start)
   proof later_starts_further_right(view, @rows[row].entries[run.to - 1].start)
   proof later_starts_further_right(view, end)
-  proof clump_is_whole(self, clump, run, view, scale)
+  proof clump_is_fully_merged(self, clump, run, view, scale)
   clump
 }
 
@@ -649,7 +657,7 @@ fn Layout.pins_of(
     if not (view.first_row <= row < @end_row(view)) { continue }
     Span { start, end, .. } = @spans[hit]
     entry = Entry { span: hit, start, end, is_tucked: @tucked[hit] }
-    if entry.is_before(view.start) or entry.is_after(view.end) { continue }
+    if entry.is_too_early_for(view.start) or entry.is_too_late_for(view.end) { continue }
     if bar_length(entry) >= visible_time and not hidden_bars.has(hit) { continue }
 
     edit lowest = lowest_hits.get_or_insert((row, scale.pixels(start, end).x), hit)
@@ -692,7 +700,7 @@ pub fn Layout.spans_in(self, clump: Clump) -> List<Size> fails BadClump {
   claim never panics
   claim terminates
 
-  claim succeeds == @matches(clump)
+  claim succeeds == @can_list(clump)
   claim if succeeds {
     result.size == clump.count and every index in result { @row_of(index) == clump.row }
   }
@@ -714,7 +722,7 @@ pub fn Layout.spans_in(self, clump: Clump) -> List<Size> fails BadClump {
       and any index in result { @spans[index].end == clump.end }
   }
 
-  if not @matches(clump) { fail BadClump {} }
+  if not @can_list(clump) { fail BadClump {} }
   entries = @rows[clump.row].entries[clump.first..clump.limit()]
 
   // Any two are in order, whichever are skipped between them.
@@ -726,8 +734,8 @@ pub fn Layout.spans_in(self, clump: Clump) -> List<Size> fails BadClump {
   prove entries.all_distinct(entry => entry.span)
 
   // Each of these is either skipped or counted.
-  prove entries.count(entry => not entry.is_before(clump.cutoff)) == clump.count
-  entries.filter_map(entry => if entry.is_before(clump.cutoff) { none } else { entry.span })
+  prove entries.count(entry => not entry.is_too_early_for(clump.cutoff)) == clump.count
+  entries.filter_map(entry => if entry.is_too_early_for(clump.cutoff) { none } else { entry.span })
 }
 
 // Whatever has been folded since a clump was drawn, it gives the spans that it counted or is
@@ -753,7 +761,7 @@ pub proof fn folds_never_change_a_list(
 
 // True if a clump was drawn with these folds, and the spans at its position start and end when it
 // does. They might not, if it's from another list of spans.
-fn Layout.matches(self, clump: Clump) -> Bool {
+fn Layout.can_list(self, clump: Clump) -> Bool {
   claim result == (clump.stamp == @stamp and @has_spans_of(clump))
   claim never panics
   claim terminates
@@ -763,8 +771,8 @@ fn Layout.matches(self, clump: Clump) -> Bool {
     and @rows.get(clump.row) is some(row)
     and clump.limit() <= row.entries.size
     and row.entries[clump.first].start == clump.start
-    and not row.entries[clump.first].is_before(clump.cutoff)
-    and row.count_before(clump.first, clump.limit(), clump.cutoff) == clump.skipped
+    and not row.entries[clump.first].is_too_early_for(clump.cutoff)
+    and row.count_too_early(clump.first, clump.limit(), clump.cutoff) == clump.skipped
     and row.latest_end(clump.first, clump.limit()) == clump.end
 }
 
@@ -835,7 +843,9 @@ spec fn Layout.is_bar(self, index: Int, view: View) -> Bool {
 // True if `spans_in` lists this span for the clump.
 spec fn Layout.counts(self, clump: Clump, index: Int) -> Bool {
   clump.row < @rows.size and any at, entry in @rows[clump.row].entries {
-    clump.first <= at < clump.limit() and entry.span == index and not entry.is_before(clump.cutoff)
+    clump.first <= at < clump.limit()
+      and entry.span == index
+      and not entry.is_too_early_for(clump.cutoff)
   }
 }
 
@@ -932,11 +942,12 @@ spec fn Layout.covers_its_spans(self, clump: Clump, view: View) -> Bool {
 spec fn Layout.has_spans_of(self, clump: Clump) -> Bool {
   if not @is_in_own_row(clump) or clump.count == 0 { return false }
   entries = @rows[clump.row].entries
-  clump.skipped == entries[clump.first..clump.limit()].count(entry => entry.is_before(clump.cutoff))
-    and not entries[clump.first].is_before(clump.cutoff)
+  clump.skipped
+      == entries[clump.first..clump.limit()].count(entry => entry.is_too_early_for(clump.cutoff))
+    and not entries[clump.first].is_too_early_for(clump.cutoff)
     and entries[clump.first].start == clump.start
     and (any at in clump.first..clump.limit() {
-      not entries[at].is_before(clump.cutoff) and entries[at].end == clump.end
+      not entries[at].is_too_early_for(clump.cutoff) and entries[at].end == clump.end
     })
     and every at in clump.first..clump.limit() {
       clump.start <= entries[at].start and entries[at].end <= clump.end
@@ -946,11 +957,12 @@ spec fn Layout.has_spans_of(self, clump: Clump) -> Bool {
 spec fn Layout.counts_tucked(self, clump: Clump) -> Bool {
   if not @is_in_own_row(clump) { return false }
   entries = @rows[clump.row].entries[clump.first..clump.limit()]
-  clump.tucked == entries.count(entry => entry.is_tucked and not entry.is_before(clump.cutoff))
+  clump.tucked
+    == entries.count(entry => entry.is_tucked and not entry.is_too_early_for(clump.cutoff))
 }
 
 // True if no visible gap is inside a clump, and the next span in its row couldn't join it.
-spec fn Layout.is_whole(self, clump: Clump, view: View) -> Bool {
+spec fn Layout.is_fully_merged(self, clump: Clump, view: View) -> Bool {
   if not @is_in_own_row(clump) { return false }
   entries = @rows[clump.row].entries
   (every at in clump.first + 1..clump.limit() {
@@ -986,8 +998,10 @@ spec fn Drawing.marks_in(self, row: Int) -> Int {
 }
 
 spec fn Layout.is_in_order(self, drawing: Drawing) -> Bool {
-  (every at in 1..drawing.bars.size { @is_before(drawing.bars[at - 1], drawing.bars[at]) })
-    and every at in 1..drawing.clumps.size { drawing.clumps[at - 1].is_before(drawing.clumps[at]) }
+  (every at in 1..drawing.bars.size { @is_listed_before(drawing.bars[at - 1], drawing.bars[at]) })
+    and every at in 1..drawing.clumps.size {
+      drawing.clumps[at - 1].is_listed_before(drawing.clumps[at])
+    }
 }
 
 spec fn Drawing.barely_overlaps(self) -> Bool {
@@ -1010,17 +1024,17 @@ spec fn Drawing.barely_overlaps(self) -> Bool {
 }
 
 spec fn comes_first(row: Int, pixels: Pixels, other_row: Int, other_pixels: Pixels) -> Bool {
-  row < other_row or (row == other_row and pixels.is_left_of(other_pixels))
+  row < other_row or (row == other_row and pixels.ends_by_first_pixel_of(other_pixels))
 }
 
-spec fn Layout.is_before(self, a: Bar, b: Bar) -> Bool {
+spec fn Layout.is_listed_before(self, a: Bar, b: Bar) -> Bool {
   a.row < b.row
     or (a.row == b.row
       and max(a.span, b.span) < @spans.size
       and @spans[a.span].end <= @spans[b.span].start)
 }
 
-spec fn Clump.is_before(self, other: Clump) -> Bool {
+spec fn Clump.is_listed_before(self, other: Clump) -> Bool {
   @row < other.row or (@row == other.row and @end <= other.start)
 }
 

@@ -2,7 +2,8 @@
 
 part of spanstack
 
-spec fn Layout.are_right(self, drawing: Drawing, view: View) -> Bool {
+// True if the marks that are drawn so far are each right and are in order. Others may be missing.
+spec fn Layout.marks_keep_the_rules(self, drawing: Drawing, view: View) -> Bool {
   @is_in_order(drawing)
     and drawing.barely_overlaps()
     and drawing.pins.is_empty()
@@ -18,7 +19,7 @@ spec fn Layout.are_right(self, drawing: Drawing, view: View) -> Bool {
         and @covers_its_spans(clump, view)
         and @counts_tucked(clump)
         and clump.stamp == @stamp
-        and @is_whole(clump, view)
+        and @is_fully_merged(clump, view)
     }
 }
 
@@ -33,7 +34,7 @@ spec fn Layout.stops_by(self, drawing: Drawing, row: Int, at: Int) -> Bool {
 }
 
 // True if a span is in this many more marks than it was, all of the kind that its width calls for.
-spec fn Layout.adds(
+spec fn Layout.is_in_more_marks(
   self,
   index: Int,
   times: Int,
@@ -88,7 +89,7 @@ proof fn marks_end_by(layout: Layout, drawing: Drawing, row: Int, at: Int, view:
 
   require 0 <= row < layout.rows.size, 0 <= at < layout.rows[row].entries.size
   require view.start < view.end, view.width >= 1
-  require layout.are_right(drawing, view), layout.stops_by(drawing, row, at)
+  require layout.marks_keep_the_rules(drawing, view), layout.stops_by(drawing, row, at)
   require every clump in drawing.clumps { clump.row < row or clump.end <= start }
 
   claim every bar in drawing.bars {
@@ -102,18 +103,19 @@ proof fn marks_end_by(layout: Layout, drawing: Drawing, row: Int, at: Int, view:
   later_starts_further_right(view, start)
 }
 
-proof fn clump_is_whole(layout: Layout, clump: Clump, run: Run, view: View, scale: Scale) {
+proof fn clump_is_fully_merged(layout: Layout, clump: Clump, run: Run, view: View, scale: Scale) {
   spec entries = layout.rows[clump.row].entries
 
   require clump.row < layout.rows.size, clump.first == run.from, clump.limit() == run.to
-  require scale.is_of(view), is_whole(run, entries, scale, view.min_bar_width)
+  require scale.is_of(view), is_longest_run(run, entries, scale, view.min_bar_width)
   require clump.end == reach_at(entries, run.to - 1)
 
-  claim layout.is_whole(clump, view)
+  claim layout.is_fully_merged(clump, view)
 }
 
 proof fn skipped_are_tucked(entries: [Entry], time: Int) {
-  require every entry in entries { entry.is_tucked or not entry.is_before(time) }
-  claim entries.count(entry => entry.is_tucked and not entry.is_before(time))
-    == entries.count(entry => entry.is_tucked) - entries.count(entry => entry.is_before(time))
+  require every entry in entries { entry.is_tucked or not entry.is_too_early_for(time) }
+  claim entries.count(entry => entry.is_tucked and not entry.is_too_early_for(time))
+    == entries.count(entry => entry.is_tucked)
+      - entries.count(entry => entry.is_too_early_for(time))
 }

@@ -5,10 +5,10 @@ import ./view { Scale }
 pub data Entry { span: Size, start: Int, end: Int, is_tucked: Bool = false } where start <= end
 
 // True if it's too early for a window that starts at this time.
-pub fn Entry.is_before(self, time: Int) -> Bool { @end <= time and @start < time }
+pub fn Entry.is_too_early_for(self, time: Int) -> Bool { @end <= time and @start < time }
 
 // True if it's too late for a window that ends at this time.
-pub fn Entry.is_after(self, time: Int) -> Bool { @start >= time and @end > time }
+pub fn Entry.is_too_late_for(self, time: Int) -> Bool { @start >= time and @end > time }
 
 // The claims about entries are written in these terms.
 

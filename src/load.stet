@@ -103,10 +103,10 @@ pub spec fn leave_none_out(
 
 // True if they go from top to bottom and left to right, and no two that touch have the same load.
 pub spec fn are_in_reading_order(stretches: [Stretch]) -> Bool {
-  every at in 1..stretches.size { stretches[at - 1].is_before(stretches[at]) }
+  every at in 1..stretches.size { stretches[at - 1].is_listed_before(stretches[at]) }
 }
 
-spec fn Stretch.is_before(self, next: Stretch) -> Bool {
+spec fn Stretch.is_listed_before(self, next: Stretch) -> Bool {
   gap = next.pixels.x - @pixels.end()
   @row < next.row or (@row == next.row and (gap > 0 or (gap == 0 and @load != next.load)))
 }

@@ -68,13 +68,13 @@ pub fn Row.latest_end(self, from: Size, to: Size) -> Int {
 
 // Counts those of the entries from..to that are too early for a window that starts at this time.
 // The first of them mustn't be. Any that are then overlap it, and so are tucked.
-pub fn Row.count_before(self, from: Size, to: Size, time: Int) -> Size {
-  proved require from < to <= @entries.size and not @entries[from].is_before(time)
-  claim result == @entries[from..to].count(entry => entry.is_before(time))
+pub fn Row.count_too_early(self, from: Size, to: Size, time: Int) -> Size {
+  proved require from < to <= @entries.size and not @entries[from].is_too_early_for(time)
+  claim result == @entries[from..to].count(entry => entry.is_too_early_for(time))
 
   if @entries[from].start >= time { return 0 }
   begun = @entries[from..to].partition_point(entry => entry.start < time)
-  proof only_tucked_are_before(@entries, from, from + begun, to, time)
+  proof only_tucked_are_too_early(@entries, from, from + begun, to, time)
   @count_tucked(from, from + begun) - @running_at(time, from, from + begun).count
 }
 
@@ -101,7 +101,9 @@ pub fn Row.runs(self, scale: Scale, min_bar_width: Width) -> List<Run> {
   // The runs follow each other, and slivers merge unless a bar or a visible gap is between them.
   claim every at in 1..result.size { result[at - 1].to == result[at].from }
   claim every at in 1..result.size { is_clear(@entries, result[at].from) }
-  claim every run in result { run.is_bar or is_whole(run, @entries, scale, min_bar_width) }
+  claim every run in result {
+    run.is_bar or is_longest_run(run, @entries, scale, min_bar_width)
+  }
 
   // However many spans there are, there are few runs.
   claim result.size <= 2 * (scale.width / min_bar_width) + 3
@@ -113,7 +115,9 @@ pub fn Row.runs(self, scale: Scale, min_bar_width: Width) -> List<Run> {
     invariant every at in 0..@entries.size { runs_holding(runs, at) == Int(first <= at < from) }
     invariant from == (runs.last()?.to else first) and first <= from
     invariant every run in runs { is_right_kind(run, @entries, scale, min_bar_width) }
-    invariant every run in runs { run.is_bar or is_whole(run, @entries, scale, min_bar_width) }
+    invariant every run in runs {
+      run.is_bar or is_longest_run(run, @entries, scale, min_bar_width)
+    }
 
     is_bar = bar_length(@entries[from]) >= visible_time
     to = if is_bar { from + 1 } else { @end_of_slivers(from + 1, limit, visible_time) }
@@ -129,7 +133,8 @@ pub fn Row.runs(self, scale: Scale, min_bar_width: Width) -> List<Run> {
 fn Row.window(self, scale: Scale) -> (Size, Size) {
   claim result.1 <= @entries.size
   claim every at, entry in @entries {
-    entry.is_in_window(scale) == (result.0 <= at < result.1 and not entry.is_before(scale.start))
+    entry.is_in_window(scale)
+      == (result.0 <= at < result.1 and not entry.is_too_early_for(scale.start))
   }
 
   claim if result.0 < result.1 { starts_run(@entries, result.0, scale) }
@@ -137,7 +142,7 @@ fn Row.window(self, scale: Scale) -> (Size, Size) {
   first = @entries.size.partition_point(
     at => @reach(at) <= scale.start and @entries[at].start < scale.start
   )
-  limit = @entries.partition_point(entry => not entry.is_after(scale.end))
+  limit = @entries.partition_point(entry => not entry.is_too_late_for(scale.end))
   (first, limit)
 }
 
@@ -285,7 +290,7 @@ spec fn starts_run(entries: [Entry], at: Int, scale: Scale) -> Bool {
 
 pub spec fn keeps_to_window(run: Run, entries: [Entry], scale: Scale) -> Bool {
   run.to <= entries.size and starts_run(entries, run.from, scale) and every at in run.from..run.to {
-    entries[at].is_in_window(scale) or entries[at].is_before(scale.start)
+    entries[at].is_in_window(scale) or entries[at].is_too_early_for(scale.start)
   }
 }
 
@@ -300,7 +305,7 @@ pub spec fn is_right_kind(run: Run, entries: [Entry], scale: Scale, min_bar_widt
 }
 
 // True if a run of slivers has no visible gap in it, and couldn't take in the next entry.
-pub spec fn is_whole(run: Run, entries: [Entry], scale: Scale, min_bar_width: Int) -> Bool {
+pub spec fn is_longest_run(run: Run, entries: [Entry], scale: Scale, min_bar_width: Int) -> Bool {
   run.to <= entries.size
     and (every at in run.from + 1..run.to {
       not is_wide(spread_at(entries, at), scale, min_bar_width)

@@ -42,8 +42,10 @@ pub spec fn Pixels.is_within(self, outer: Pixels) -> Bool {
   outer.x <= @x and @x + @width <= outer.x + outer.width
 }
 
-// True if these come first, and the two share at most one pixel.
-pub spec fn Pixels.is_left_of(self, other: Pixels) -> Bool { @x + @width - 1 <= other.x }
+// True if none of these is to the right of the other's first, so the two share at most that one.
+pub spec fn Pixels.ends_by_first_pixel_of(self, other: Pixels) -> Bool {
+  @x + @width - 1 <= other.x
+}
 
 // Returns the room for a label on a bar or a clump, or none if there's too little.
 pub fn label_within(visible: Pixels, view: View) -> Pixels? {

@@ -137,13 +137,13 @@ proof fn strides_close_in(entries: [Entry], at: Size, within: Int, peak: Int, vi
 
 // The entries from..begun start before a time, and the first of them lasts past it. So any that
 // have ended by then overlap it.
-proof fn only_tucked_are_before(entries: [Entry], from: Int, begun: Int, to: Int, time: Int) {
+proof fn only_tucked_are_too_early(entries: [Entry], from: Int, begun: Int, to: Int, time: Int) {
   require is_in_order(entries), 0 <= from < begun <= to <= entries.size, entries[from].end > time
   require every at in from..to { (at < begun) == (entries[at].start < time) }
-  claim entries[from..to].count(entry => entry.is_before(time))
+  claim entries[from..to].count(entry => entry.is_too_early_for(time))
     == entries[from..begun].count(entry => entry.is_tucked)
       - count_running(entries[from..begun], time)
 
   // The rest start too late to be before it.
-  prove entries[begun..to].count(entry => entry.is_before(time)) == 0
+  prove entries[begun..to].count(entry => entry.is_too_early_for(time)) == 0
 }
