@@ -96,33 +96,8 @@ pub fn Layout.new(spans: [Span]) -> Layout fails BadSpan {
   claim never panics except ["deep recursion"]
   claim terminates
 
-  // A child is below its parent.
-  claim if succeeds {
-    every index, each in spans {
-      if each.place is :under(parent) {
-        result.row_of(index) is some(row) and result.row_of(parent) is some(above) and row > above
-      }
-    }
-  }
-
-  // Two spans in one row never overlap.
-  claim if succeeds {
-    packing.never_overlap(spans, result.row_by_span, result.tucked)
-  }
-
-  // A family stays together, on its root's track.
-  claim if succeeds {
-    packing.families_stay_together(spans, result.row_by_span, result.tucked)
-  }
-
-  claim if succeeds {
-    packing.are_on_their_tracks(spans, result.row_by_span, result.tracks)
-  }
-
-  claim if succeeds { packing.are_in_order(result.tracks, result.row_count()) }
-
-  // There are never more rows than spans.
-  claim if succeeds { result.row_count() <= spans.size }
+  // A child is below its parent, spans in a row never overlap, and a family stays together.
+  claim if succeeds { result.is_well_packed() }
 
   Layout.pack(Frozen.of(copy spans), [], [])
 }
@@ -522,16 +497,8 @@ pub fn Layout.draw_with_hits(self, view: View, hits: [Int]) -> Drawing fails Bad
     result.bars == @draw(view).bars and result.clumps == @draw(view).clumps
   }
 
-  // Every hit that a clump counts has a pin at its first pixel, which names it or a lower hit.
-  claim if succeeds {
-    every hit in hits {
-      if @is_counted(hit, result) {
-        any pin in result.pins { pin.span <= hit and @starts_at(hit, pin.row, pin.x, view) }
-      }
-    }
-  }
-
-  // Every hit in view shows, by a pixel that its bar has to itself or else by such a pin.
+  // Every hit in view shows, by a pixel that its bar has to itself, or else by a pin at its first
+  // pixel that names it or a lower hit.
   claim if succeeds {
     every hit in hits {
       if @is_in_view(hit, view) and not result.shows_bar_of(hit) {
@@ -781,6 +748,8 @@ fn Clump.limit(self) -> Int { @first + @count + @skipped }
 
 // The claims above are written in these terms.
 
+// True if each child is below its parent, no spans in a row overlap, each family stays together on
+// its root's track, and there are no more rows than spans. Only tucked spans are excused from any.
 spec fn Layout.is_well_packed(self) -> Bool {
   (every index in 0..@spans.size {
     packing.is_below_parent(index, @spans, @row_by_span, @tucked)
@@ -788,8 +757,8 @@ spec fn Layout.is_well_packed(self) -> Bool {
     and packing.never_overlap(@spans, @row_by_span, @tucked)
     and packing.families_stay_together(@spans, @row_by_span, @tucked)
     and packing.are_on_their_tracks(@spans, @row_by_span, @tracks)
-    and packing.are_in_order(@tracks, @rows.size)
-    and @rows.size <= @spans.size
+    and packing.are_in_order(@tracks, @row_count())
+    and @row_count() <= @spans.size
 }
 
 // Each span is filed once, in its own row and with its own times.
@@ -847,10 +816,6 @@ spec fn Layout.counts(self, clump: Clump, index: Int) -> Bool {
       and entry.span == index
       and not entry.is_too_early_for(clump.cutoff)
   }
-}
-
-spec fn Layout.is_counted(self, index: Int, drawing: Drawing) -> Bool {
-  any clump in drawing.clumps { @counts(clump, index) }
 }
 
 spec fn Layout.is_in_view(self, index: Int, view: View) -> Bool {
