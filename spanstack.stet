@@ -16,7 +16,7 @@ import ./src/row {
   spread_at,
 }
 import ./src/span { are_good }
-import ./src/view { Scale, label_within, later_starts_further_right }
+import ./src/view { Scale, label_within, later_is_further_right }
 
 pub type Span = span.Span
 pub type Place = span.Place
@@ -442,7 +442,8 @@ fn Layout.clump_of(self, run: Run, row: Size, view: View, scale: Scale) -> Clump
   }
 
   (start, end) = (@rows[row].entries[run.from].start, @rows[row].reach(run.to - 1))
-  pixels = scale.clump_pixels(start, @rows[row].entries[run.to - 1].start, end)
+  last = @rows[row].entries[run.to - 1]
+  pixels = scale.clump_pixels(start, last.start, end)
   skipped = @rows[row].count_too_early(run.from, run.to, view.start)
   proof skipped_are_tucked(@rows[row].entries[run.from..run.to], view.start)
   clump = Clump {
@@ -464,9 +465,14 @@ fn Layout.clump_of(self, run: Run, row: Size, view: View, scale: Scale) -> Clump
       == not @rows[row].entries[at].is_in_window(scale)
   }
 
-  proof later_starts_further_right(view, start)
-  proof later_starts_further_right(view, @rows[row].entries[run.to - 1].start)
-  proof later_starts_further_right(view, end)
+  // It only grows for its last span, which it counts unless that began before the window.
+  prove last.start <= view.start or @counts(clump, last.span)
+
+  // Its spans all start from `start` to `last.start`, and end by `end`. So the pixels of those
+  // three times bound theirs.
+  proof later_is_further_right(view, start)
+  proof later_is_further_right(view, last.start)
+  proof later_is_further_right(view, end)
   proof clump_is_fully_merged(self, clump, run, view, scale)
   clump
 }

@@ -100,7 +100,7 @@ proof fn marks_end_by(layout: Layout, drawing: Drawing, row: Int, at: Int, view:
     clump.row < row or clump.pixels.x + clump.pixels.width - 1 <= view.first_pixel(start)
   }
 
-  later_starts_further_right(view, start)
+  later_is_further_right(view, start)
 }
 
 proof fn clump_is_fully_merged(layout: Layout, clump: Clump, run: Run, view: View, scale: Scale) {

@@ -77,7 +77,10 @@ spec fn load_at(x: Int, entries: [Entry], scale: Scale) -> Int {
 }
 
 spec fn adds_to_load(entry: Entry, x: Int, scale: Scale) -> Bool {
-  entry.is_tucked and entry.is_in_window(scale) and scale.draws_in(x, entry.start, entry.end)
+  view = scale.view()
+  entry.is_tucked
+    and entry.is_in_window(scale)
+    and view.first_pixel(entry.start) <= x < view.end_pixel(entry.start, entry.end)
 }
 
 pub spec fn has_right_load(stretch: Stretch, entries: [Entry], scale: Scale) -> Bool {

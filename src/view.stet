@@ -95,7 +95,7 @@ pub fn Scale.time_at(self, x: Int) -> Int {
 // Returns the pixel that a time falls in. A time outside the window is cut off at its edge.
 fn Scale.x_of(self, time: Int) -> Int {
   claim 0 <= result <= @width
-  claim result == pixel_at(time, @start, @end, @width)
+  claim result == @view().pixel_of(time)
 
   elapsed = time_between(@start, time.clamp(@start, @end))
   Int(i128(elapsed) * @width / time_between(@start, @end))
@@ -105,10 +105,7 @@ fn Scale.x_of(self, time: Int) -> Int {
 // nothing, it gets one pixel, which it may share with a neighbor.
 pub fn Scale.pixels(self, start: Int, end: Int) -> Pixels {
   claim result.x + result.width <= @width
-  claim every pixel: Int { result.has(pixel) == @draws_in(pixel, start, end) }
-  claim every view: View {
-    if @is_of(view) { view.puts_at(start, end, result) }
-  }
+  claim @view().puts_at(start, end, result)
 
   x = @first_x(start)
   Pixels { x, width: max(@x_of(end) - x, 1) }
@@ -117,13 +114,8 @@ pub fn Scale.pixels(self, start: Int, end: Int) -> Pixels {
 // Returns the same for a clump, whose last span may start in the pixel that rounding leaves out.
 pub fn Scale.clump_pixels(self, start: Int, last_start: Int, end: Int) -> Pixels {
   claim result.x + result.width <= @width
-  claim every view: View {
-    if @is_of(view) {
-      result.x == view.first_pixel(start)
-        and result.x + result.width
-          == max(view.end_pixel(start, end), view.first_pixel(last_start) + 1)
-    }
-  }
+  claim result.x == @view().first_pixel(start)
+  claim result.end() == max(@view().end_pixel(start, end), @view().first_pixel(last_start) + 1)
 
   pixels = @pixels(start, end)
   if last_start == start { return pixels }  // This saves a lone sliver a division.
@@ -170,8 +162,18 @@ pub spec fn View.can_see(self, time: Int) -> Bool {
   time * @width >= @min_bar_width * (@end - @start)
 }
 
+// Where a span is drawn is said of a View alone. This lets code that has only a Scale say it too.
+pub spec fn Scale.view(self) -> View { View { start: @start, end: @end, width: @width } }
+
 // The pixel that a time falls in, which is 0 before the window and `width` after it.
+internal spec fn View.pixel_of(self, time: Int) -> Int { pixel_at(time, @start, @end, @width) }
+
+// This takes no view, so that the prover sees without dividing that a view's options don't matter.
 spec fn pixel_at(time: Int, start: Int, end: Int, width: Int) -> Int {
+  opaque
+
+  claim if width >= 0 { 0 <= result <= width }
+
   if time <= start {
     0
   } else if time >= end {
@@ -181,12 +183,17 @@ spec fn pixel_at(time: Int, start: Int, end: Int, width: Int) -> Int {
   }
 }
 
-pub spec fn Scale.pixel_of(self, time: Int) -> Int {
-  opaque
+// The first pixel of something that starts at this time.
+pub spec fn View.first_pixel(self, start: Int) -> Int { min(@pixel_of(start), @width - 1) }
 
-  claim 0 <= result <= @width
+// The pixel that comes after a stretch of time. Its end is rounded down like its start, and if that
+// leaves nothing, it gets one pixel.
+pub spec fn View.end_pixel(self, start: Int, end: Int) -> Int {
+  max(@pixel_of(end), @first_pixel(start) + 1)
+}
 
-  pixel_at(time, @start, @end, @width)
+pub spec fn View.puts_at(self, start: Int, end: Int, pixels: Pixels) -> Bool {
+  pixels.x == @first_pixel(start) and pixels.x + pixels.width == @end_pixel(start, end)
 }
 
 // True if this is the first time in the window that falls in pixel x or a later one.
@@ -194,45 +201,18 @@ pub spec fn Scale.begins_at(self, x: Int, first: Int) -> Bool {
   if x == 0 { return first == @start }
   @start < first <= @end
     and (x < @width or first == @end)
-    and every time: Int { (@pixel_of(time) >= x) == (time >= first) }
+    and every time: Int { (@view().pixel_of(time) >= x) == (time >= first) }
 }
 
-pub proof fn later_is_further_right(scale: Scale, time: Int) {
-  claim every later: Int {
-    if later >= time { scale.pixel_of(later) >= scale.pixel_of(time) }
-  }
-}
-
-pub proof fn later_starts_further_right(view: View, time: Int) {
+pub proof fn later_is_further_right(view: View, time: Int) {
   require view.start < view.end, view.width >= 1
   claim every earlier: Int {
-    if earlier <= time {
-      view.first_pixel(earlier) <= view.first_pixel(time)
-        and pixel_at(earlier, view.start, view.end, view.width)
-          <= pixel_at(time, view.start, view.end, view.width)
-    }
+    if earlier <= time { view.pixel_of(earlier) <= view.pixel_of(time) }
   }
-}
 
-// True if pixel x is one of those that a stretch of time is drawn in.
-pub spec fn Scale.draws_in(self, x: Int, start: Int, end: Int) -> Bool {
-  left = min(@pixel_of(start), @width - 1)
-  x == left or left < x < @pixel_of(end)
-}
-
-// The first pixel of something that starts at this time.
-pub spec fn View.first_pixel(self, start: Int) -> Int {
-  min(pixel_at(start, @start, @end, @width), @width - 1)
-}
-
-// The pixel that comes after a stretch of time. Its end is rounded down like its start, and if that
-// leaves nothing, it gets one pixel.
-pub spec fn View.end_pixel(self, start: Int, end: Int) -> Int {
-  max(pixel_at(end, @start, @end, @width), @first_pixel(start) + 1)
-}
-
-pub spec fn View.puts_at(self, start: Int, end: Int, pixels: Pixels) -> Bool {
-  pixels.x == @first_pixel(start) and pixels.x + pixels.width == @end_pixel(start, end)
+  claim every later: Int {
+    if later >= time { view.pixel_of(later) >= view.pixel_of(time) }
+  }
 }
 
 // True if the label is all of the pixels but the padding, or is none because that's too few.

@@ -16,16 +16,16 @@ proof fn load_has_two_parts(entries: [Entry], scale: Scale, x: Int, from: Int, t
 
 // The load stays the same up to the pixel in which the next span starts or ends.
 proof fn load_is_level(entries: [Entry], scale: Scale, x: Int, next_change: Int) {
-  spec next = min(scale.pixel_of(next_change), scale.width - 1)
+  spec view = scale.view()
+  spec next = view.first_pixel(next_change)
 
   require every entry in entries {
     if entry.is_tucked and entry.start < next_change {
-      scale.pixel_of(entry.start) < x
-        and (scale.pixel_of(entry.end) <= x or entry.end >= next_change)
+      view.pixel_of(entry.start) < x and (view.pixel_of(entry.end) <= x or entry.end >= next_change)
     }
   }
 
   claim every pixel in x..next { load_at(pixel, entries, scale) == load_at(x, entries, scale) } by {
-    later_is_further_right(scale, next_change)
+    later_is_further_right(view, next_change)
   }
 }
