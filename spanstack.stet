@@ -9,11 +9,11 @@ part proofs/spanstack
 import ./src/entry { Entry, reach_at }
 import ./src/folds { Stamp, are_tucked_by, digests_collide, stamp_of }
 import ./src/load { are_in_reading_order, has_right_load, leave_none_out, stretches_of }
+import ./src/marks { barely_overlap, limit_of }
 import ./src/packing
-import ./src/pins
+import ./src/pins { hidden_bars, is_in_view, pins_of, shows_bar_of, starts_at }
 import ./src/row {
-  Row, Run, are_apart, bar_length, is_right_kind, is_longest_run, keeps_to_window, runs_holding,
-  spread_at,
+  Row, Run, are_apart, is_right_kind, is_longest_run, keeps_to_window, runs_holding, spread_at,
 }
 import ./src/span { are_good }
 import ./src/view { Scale, label_within, later_is_further_right }
@@ -26,36 +26,12 @@ pub type Track = packing.Track
 pub type View = view.View
 pub type BadView = view.BadView
 pub type Pixels = view.Pixels
+pub type Bar = marks.Bar
+pub type Clump = marks.Clump
 pub type Stretch = load.Stretch
 pub type Pin = pins.Pin
 pub type BadHit = pins.BadHit
 pub type Width = view.Width
-
-// A span that's wide enough to see. `span` is its index in the list that the layout was made from,
-// `pixels` is its visible part, and `label` is the room for text there.
-pub data Bar { span: Size, row: Size, pixels: Pixels, label: Pixels? }
-
-// One or more slivers or tucked spans in a row, with no bar or visible gap between them. It counts
-// only those in the window, and `tucked` says how many of those are tucked. `start` and `end` are
-// their earliest and latest times.
-//
-// The last four fields tell `spans_in` where they are. `first` is the first one's position in its
-// row. If tucked spans that ended before the window lie among them there, `skipped` is how many,
-// and `cutoff` is when the window starts. `stamp` says how the layout was folded, since another
-// fold can put other spans with the same times in that position.
-pub data Clump {
-  count: Size,
-  tucked: Size = 0,
-  row: Size,
-  pixels: Pixels,
-  label: Pixels?,
-  start: Int,
-  end: Int,
-  first: Size,
-  skipped: Size = 0,
-  cutoff: Int = Int.min_value(),
-  stamp: Stamp? = none,
-}
 
 // A clump can't be listed by a layout with other spans or other folds.
 pub data BadClump {}
@@ -323,7 +299,7 @@ pub fn Layout.draw(self, view: View) -> Drawing fails BadView {
   claim if succeeds { @is_in_order(result) }
 
   // Two marks never share more than one pixel.
-  claim if succeeds { result.barely_overlaps() }
+  claim if succeeds { barely_overlap(result.bars, result.clumps) }
 
   claim if succeeds { result.pins.is_empty() }
 
@@ -433,7 +409,7 @@ fn Layout.clump_of(self, run: Run, row: Size, view: View, scale: Scale) -> Clump
   proved require row < @rows.size and scale.is_of(view)
   proved require keeps_to_window(run, @rows[row].entries, scale)
   proved require is_longest_run(run, @rows[row].entries, scale, view.min_bar_width)
-  claim result.row == row and result.first == run.from and result.limit() == run.to
+  claim result.row == row and result.first == run.from and limit_of(result) == run.to
   claim is_in_sight(result.pixels, result.label, view) and @places_clump(result, view)
   claim @counts_tucked(result) and result.stamp == @stamp
   claim @is_fully_merged(result, view) and @covers_its_spans(result, view)
@@ -507,8 +483,11 @@ pub fn Layout.draw_with_hits(self, view: View, hits: [Int]) -> Drawing fails Bad
   // pixel that names it or a lower hit.
   claim if succeeds {
     every hit in hits {
-      if @is_in_view(hit, view) and not result.shows_bar_of(hit) {
-        any pin in result.pins { pin.span <= hit and @starts_at(hit, pin.row, pin.x, view) }
+      if is_in_view(hit, @spans, @row_by_span, view)
+          and not shows_bar_of(hit, result.bars, result.clumps) {
+        any pin in result.pins {
+          pin.span <= hit and starts_at(hit, pin.row, pin.x, @spans, @row_by_span, view)
+        }
       }
     }
   }
@@ -517,9 +496,9 @@ pub fn Layout.draw_with_hits(self, view: View, hits: [Int]) -> Drawing fails Bad
   claim if succeeds {
     every pin in result.pins {
       hits.has(pin.span)
-        and @is_in_view(pin.span, view)
-        and not result.shows_bar_of(pin.span)
-        and @starts_at(pin.span, pin.row, pin.x, view)
+        and is_in_view(pin.span, @spans, @row_by_span, view)
+        and not shows_bar_of(pin.span, result.bars, result.clumps)
+        and starts_at(pin.span, pin.row, pin.x, @spans, @row_by_span, view)
     }
   }
 
@@ -530,114 +509,9 @@ pub fn Layout.draw_with_hits(self, view: View, hits: [Int]) -> Drawing fails Bad
   if @lowest_missing(hits) is some(index) { fail BadHit.missing_hit(index) }
 
   var drawing = @draw(view)
-  drawing.pins = @pins_of(hits, drawing.hidden_bars(), view, scale)
+  hidden = hidden_bars(drawing.bars, drawing.clumps)
+  drawing.pins = pins_of(hits, @spans, @row_by_span, @tucked, hidden, view, scale)
   drawing
-}
-
-// Returns the spans whose bars have no pixel to themselves. Marks barely overlap, so this looks at
-// no more than two pixels of a bar, and only its neighbors can cover them.
-fn Drawing.hidden_bars(self) -> Set<Size> {
-  proved require @barely_overlaps()
-  claim every at, bar in @bars {
-    if @hides_bar(at) { result.has(bar.span) }
-  }
-
-  claim every index in result {
-    any at, bar in @bars { bar.span == index and @hides_bar(at) }
-  }
-
-  // `next` is the first clump that the search hasn't passed.
-  var hidden = Set<Size>(), next = 0
-  for at, bar in @bars {
-    invariant if at < @bars.size {
-      every clump in @clumps[..next] { clump.ends_by(@bars[at].row, @bars[at].pixels.x) }
-    }
-
-    var x = bar.pixels.x
-    while x < bar.pixels.x + bar.pixels.width {
-      invariant every left in bar.pixels.x..x { @covers_bar(at, left) }
-      invariant every clump in @clumps[..next] {
-        clump.ends_by(bar.row, min(x, bar.pixels.x + bar.pixels.width - 1))
-      }
-
-      while next < @clumps.size and @clumps[next].ends_by(bar.row, x) { next += 1 }
-      is_covered = (@clumps.get(next) is some(clump)
-          and clump.row == bar.row
-          and clump.pixels.x <= x)
-        or @is_bar_at(at - 1, bar.row, x)
-        or @is_bar_at(at + 1, bar.row, x)
-      prove is_covered == @covers_bar(at, x)
-      if not is_covered { break }
-      x += 1
-    }
-
-    if x == bar.pixels.x + bar.pixels.width { hidden.add(bar.span) }
-  }
-
-  hidden
-}
-
-// True if it's wholly above this row, or to the left of pixel x in it.
-fn Clump.ends_by(self, row: Size, x: Int) -> Bool { (@row, @pixels.x + @pixels.width) <= (row, x) }
-
-fn Drawing.is_bar_at(self, at: Int, row: Size, x: Int) -> Bool {
-  @bars.get(at) is some(bar)
-    and bar.row == row
-    and bar.pixels.x <= x < bar.pixels.x + bar.pixels.width
-}
-
-// Hits that start in one pixel share a pin, so that the drawing stays small however many there are.
-fn Layout.pins_of(
-  self,
-  hits: [Int],
-  hidden_bars: Set<Size>,
-  view: View,
-  scale: Scale,
-) -> List<Pin> {
-  proved require scale.is_of(view) and every hit in hits { 0 <= hit < @spans.size }
-  claim every hit in hits {
-    if @needs_pin(hit, hidden_bars, view) {
-      any pin in result { pin.span <= hit and @starts_at(hit, pin.row, pin.x, view) }
-    }
-  }
-
-  claim every pin in result {
-    hits.has(pin.span)
-      and @needs_pin(pin.span, hidden_bars, view)
-      and @starts_at(pin.span, pin.row, pin.x, view)
-  }
-
-  claim pins.are_in_order(result, view.width)
-
-  visible_time = scale.time_for(view.min_bar_width)
-  var lowest_hits = Map<(Size, Int), Size>()
-  for done, hit in hits {
-    invariant every earlier in hits[..done] {
-      if @needs_pin(earlier, hidden_bars, view) {
-        any (row, x), lowest in lowest_hits {
-          lowest <= earlier and @starts_at(earlier, row, x, view)
-        }
-      }
-    }
-
-    invariant every (row, x), lowest in lowest_hits {
-      hits.has(lowest)
-        and @needs_pin(lowest, hidden_bars, view)
-        and @starts_at(lowest, row, x, view)
-    }
-
-    row = @row_by_span[hit]
-    if not (view.first_row <= row < @end_row(view)) { continue }
-    Span { start, end, .. } = @spans[hit]
-    entry = Entry { span: hit, start, end, is_tucked: @tucked[hit] }
-    if entry.is_too_early_for(view.start) or entry.is_too_late_for(view.end) { continue }
-    if bar_length(entry) >= visible_time and not hidden_bars.has(hit) { continue }
-
-    edit lowest = lowest_hits.get_or_insert((row, scale.pixels(start, end).x), hit)
-    lowest = min(lowest, hit)
-  }
-
-  lowest_hits.map(((row, x), hit) => Pin { span: hit, row, x }).sorted_by(pin => (pin.row, pin.x))
 }
 
 // Returns how many tucked spans cover each pixel of a view, from top to bottom and left to right.
@@ -696,7 +570,7 @@ pub fn Layout.spans_in(self, clump: Clump) -> List<Size> fails BadClump {
   }
 
   if not @can_list(clump) { fail BadClump {} }
-  entries = @rows[clump.row].entries[clump.first..clump.limit()]
+  entries = @rows[clump.row].entries[clump.first..limit_of(clump)]
 
   // Any two are in order, whichever are skipped between them.
   prove every later in 0..entries.size {
@@ -742,15 +616,12 @@ fn Layout.can_list(self, clump: Clump) -> Bool {
   clump.stamp == @stamp
     and clump.count > 0
     and @rows.get(clump.row) is some(row)
-    and clump.limit() <= row.entries.size
+    and limit_of(clump) <= row.entries.size
     and row.entries[clump.first].start == clump.start
     and not row.entries[clump.first].is_too_early_for(clump.cutoff)
-    and row.count_too_early(clump.first, clump.limit(), clump.cutoff) == clump.skipped
-    and row.latest_end(clump.first, clump.limit()) == clump.end
+    and row.count_too_early(clump.first, limit_of(clump), clump.cutoff) == clump.skipped
+    and row.latest_end(clump.first, limit_of(clump)) == clump.end
 }
-
-// Returns the position in its row of the first span that comes after it.
-fn Clump.limit(self) -> Int { @first + @count + @skipped }
 
 // The claims above are written in these terms.
 
@@ -801,12 +672,12 @@ spec fn is_row_of(
 
 // True if a span is drawn just once, in the way that its width calls for, or if it isn't in view,
 // isn't drawn at all.
-spec fn Layout.is_shown(self, index: Int, is_in_view: Bool, view: View, drawing: Drawing) -> Bool {
+spec fn Layout.is_shown(self, index: Int, is_seen: Bool, view: View, drawing: Drawing) -> Bool {
   require 0 <= index < @spans.size
 
   is_bar = @is_bar(index, view)
-  drawing.bars.count(bar => bar.span == index) == Int(is_in_view and is_bar)
-    and drawing.clumps.count(clump => @counts(clump, index)) == Int(is_in_view and not is_bar)
+  drawing.bars.count(bar => bar.span == index) == Int(is_seen and is_bar)
+    and drawing.clumps.count(clump => @counts(clump, index)) == Int(is_seen and not is_bar)
 }
 
 spec fn Layout.is_bar(self, index: Int, view: View) -> Bool {
@@ -818,44 +689,10 @@ spec fn Layout.is_bar(self, index: Int, view: View) -> Bool {
 // True if `spans_in` lists this span for the clump.
 spec fn Layout.counts(self, clump: Clump, index: Int) -> Bool {
   clump.row < @rows.size and any at, entry in @rows[clump.row].entries {
-    clump.first <= at < clump.limit()
+    clump.first <= at < limit_of(clump)
       and entry.span == index
       and not entry.is_too_early_for(clump.cutoff)
   }
-}
-
-spec fn Layout.is_in_view(self, index: Int, view: View) -> Bool {
-  @spans.get(index) is some(each)
-    and view.has_row(@row_by_span[index])
-    and view.has_time(each.start, each.end)
-}
-
-// True if a span is a bar, with a pixel that no other mark covers.
-spec fn Drawing.shows_bar_of(self, index: Int) -> Bool {
-  any at, bar in @bars { bar.span == index and not @hides_bar(at) }
-}
-
-spec fn Drawing.hides_bar(self, at: Int) -> Bool {
-  require 0 <= at < @bars.size
-
-  pixels = @bars[at].pixels
-  every x in pixels.x..pixels.x + pixels.width { @covers_bar(at, x) }
-}
-
-// True if a clump or another bar has pixel x of a bar's row.
-spec fn Drawing.covers_bar(self, at: Int, x: Int) -> Bool {
-  require 0 <= at < @bars.size
-
-  row = @bars[at].row
-  (any clump in @clumps { clump.row == row and clump.pixels.has(x) })
-    or any other, bar in @bars { other != at and bar.row == row and bar.pixels.has(x) }
-}
-
-// True if a span is in this row, and would start at pixel x if it were drawn alone.
-spec fn Layout.starts_at(self, index: Int, row: Int, x: Int, view: View) -> Bool {
-  @spans.get(index) is some(each)
-    and @row_by_span[index] == row
-    and view.first_pixel(each.start) == x
 }
 
 // True if two spans are in order, and don't overlap unless both are tucked.
@@ -873,8 +710,8 @@ spec fn Layout.is_among(self, index: Int, row: Int, from: Int, to: Int) -> Bool 
 
 spec fn Layout.is_in_own_row(self, clump: Clump) -> Bool {
   clump.row < @rows.size
-    and clump.limit() <= @rows[clump.row].entries.size
-    and every at in clump.first..clump.limit() {
+    and limit_of(clump) <= @rows[clump.row].entries.size
+    and every at in clump.first..limit_of(clump) {
       @row_of(@rows[clump.row].entries[at].span) == clump.row
     }
 }
@@ -914,20 +751,20 @@ spec fn Layout.has_spans_of(self, clump: Clump) -> Bool {
   if not @is_in_own_row(clump) or clump.count == 0 { return false }
   entries = @rows[clump.row].entries
   clump.skipped
-      == entries[clump.first..clump.limit()].count(entry => entry.is_too_early_for(clump.cutoff))
+      == entries[clump.first..limit_of(clump)].count(entry => entry.is_too_early_for(clump.cutoff))
     and not entries[clump.first].is_too_early_for(clump.cutoff)
     and entries[clump.first].start == clump.start
-    and (any at in clump.first..clump.limit() {
+    and (any at in clump.first..limit_of(clump) {
       not entries[at].is_too_early_for(clump.cutoff) and entries[at].end == clump.end
     })
-    and every at in clump.first..clump.limit() {
+    and every at in clump.first..limit_of(clump) {
       clump.start <= entries[at].start and entries[at].end <= clump.end
     }
 }
 
 spec fn Layout.counts_tucked(self, clump: Clump) -> Bool {
   if not @is_in_own_row(clump) { return false }
-  entries = @rows[clump.row].entries[clump.first..clump.limit()]
+  entries = @rows[clump.row].entries[clump.first..limit_of(clump)]
   clump.tucked
     == entries.count(entry => entry.is_tucked and not entry.is_too_early_for(clump.cutoff))
 }
@@ -936,10 +773,10 @@ spec fn Layout.counts_tucked(self, clump: Clump) -> Bool {
 spec fn Layout.is_fully_merged(self, clump: Clump, view: View) -> Bool {
   if not @is_in_own_row(clump) { return false }
   entries = @rows[clump.row].entries
-  (every at in clump.first + 1..clump.limit() {
+  (every at in clump.first + 1..limit_of(clump) {
     not view.can_see(entries[at].start - reach_at(entries, at - 1))
   })
-    and if entries.get(clump.limit()) is some(next) {
+    and if entries.get(limit_of(clump)) is some(next) {
       (view.end <= next.start and not view.has_time(next.start, next.end))
         or @is_bar(next.span, view)
         or view.can_see(next.start - clump.end)
@@ -969,44 +806,23 @@ spec fn Drawing.marks_in(self, row: Int) -> Int {
 }
 
 spec fn Layout.is_in_order(self, drawing: Drawing) -> Bool {
-  (every at in 1..drawing.bars.size { @is_listed_before(drawing.bars[at - 1], drawing.bars[at]) })
-    and every at in 1..drawing.clumps.size {
-      drawing.clumps[at - 1].is_listed_before(drawing.clumps[at])
-    }
-}
-
-spec fn Drawing.barely_overlaps(self) -> Bool {
-  (every at, bar in @bars {
-    every earlier in @bars[..at] {
-      comes_first(earlier.row, earlier.pixels, bar.row, bar.pixels)
-    }
+  (every at in 1..drawing.bars.size {
+    @bar_is_listed_before(drawing.bars[at - 1], drawing.bars[at])
   })
-    and (every at, clump in @clumps {
-      every earlier in @clumps[..at] {
-        comes_first(earlier.row, earlier.pixels, clump.row, clump.pixels)
-      }
-    })
-    and every bar in @bars {
-      every clump in @clumps {
-        comes_first(bar.row, bar.pixels, clump.row, clump.pixels)
-          or comes_first(clump.row, clump.pixels, bar.row, bar.pixels)
-      }
+    and every at in 1..drawing.clumps.size {
+      clump_is_listed_before(drawing.clumps[at - 1], drawing.clumps[at])
     }
 }
 
-spec fn comes_first(row: Int, pixels: Pixels, other_row: Int, other_pixels: Pixels) -> Bool {
-  row < other_row or (row == other_row and pixels.ends_by_first_pixel_of(other_pixels))
-}
-
-spec fn Layout.is_listed_before(self, a: Bar, b: Bar) -> Bool {
+spec fn Layout.bar_is_listed_before(self, a: Bar, b: Bar) -> Bool {
   a.row < b.row
     or (a.row == b.row
       and max(a.span, b.span) < @spans.size
       and @spans[a.span].end <= @spans[b.span].start)
 }
 
-spec fn Clump.is_listed_before(self, other: Clump) -> Bool {
-  @row < other.row or (@row == other.row and @end <= other.start)
+spec fn clump_is_listed_before(a: Clump, b: Clump) -> Bool {
+  a.row < b.row or (a.row == b.row and a.end <= b.start)
 }
 
 spec fn is_in_sight(pixels: Pixels, label: Pixels?, view: View) -> Bool {

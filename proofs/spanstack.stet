@@ -5,7 +5,7 @@ part of spanstack
 // True if the marks that are drawn so far are each right and are in order. Others may be missing.
 spec fn Layout.marks_keep_the_rules(self, drawing: Drawing, view: View) -> Bool {
   @is_in_order(drawing)
-    and drawing.barely_overlaps()
+    and barely_overlap(drawing.bars, drawing.clumps)
     and drawing.pins.is_empty()
     and (every bar in drawing.bars {
       @row_of(bar.span) == bar.row
@@ -29,7 +29,7 @@ spec fn Layout.stops_by(self, drawing: Drawing, row: Int, at: Int) -> Bool {
     bar.row < row or (bar.row == row and @is_among(bar.span, row, 0, at))
   })
     and every clump in drawing.clumps {
-      clump.row < row or (clump.row == row and clump.limit() <= at)
+      clump.row < row or (clump.row == row and limit_of(clump) <= at)
     }
 }
 
@@ -63,11 +63,6 @@ spec fn Layout.is_drawn_by(self, run: Run, row: Int, index: Int, view: View) -> 
 
 spec fn Layout.times_in(self, runs: [Run], row: Int, index: Int, view: View) -> Int {
   runs.count(run => @is_drawn_by(run, row, index, view))
-}
-
-// A span that's in view and isn't a bar is in a clump.
-spec fn Layout.needs_pin(self, index: Int, hidden_bars: Set<Size>, view: View) -> Bool {
-  @is_in_view(index, view) and (not @is_bar(index, view) or hidden_bars.has(index))
 }
 
 // A span is in a row's runs as often as its one entry is.
@@ -106,7 +101,7 @@ proof fn marks_end_by(layout: Layout, drawing: Drawing, row: Int, at: Int, view:
 proof fn clump_is_fully_merged(layout: Layout, clump: Clump, run: Run, view: View, scale: Scale) {
   spec entries = layout.rows[clump.row].entries
 
-  require clump.row < layout.rows.size, clump.first == run.from, clump.limit() == run.to
+  require clump.row < layout.rows.size, clump.first == run.from, limit_of(clump) == run.to
   require scale.is_of(view), is_longest_run(run, entries, scale, view.min_bar_width)
   require clump.end == reach_at(entries, run.to - 1)
 

@@ -19,6 +19,12 @@ pub data View {
   min_label_width: Width = 16,  // With less room than this, there's no label.
 }
 
+internal fn View.asks_for(self, row: Size) -> Bool {
+  claim result == @has_row(row)
+
+  row >= @first_row and not (@max_rows is some(most) and row - @first_row >= most)
+}
+
 pub type BadView = empty_window | no_width
 
 BadView is Shown {
