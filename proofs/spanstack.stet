@@ -55,6 +55,11 @@ spec fn Layout.is_in_more_marks(
   }
 }
 
+spec fn Layout.is_among(self, index: Int, row: Int, from: Int, to: Int) -> Bool {
+  0 <= row < @rows.size
+    and any at, entry in @rows[row].entries { from <= at < to and entry.span == index }
+}
+
 spec fn Layout.is_drawn_by(self, run: Run, row: Int, index: Int, view: View) -> Bool {
   @is_among(index, row, run.from, run.to)
     and @spans.get(index) is some(each)

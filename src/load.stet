@@ -5,7 +5,7 @@ part proofs/load
 import ./ends { count_running }
 import ./entry { Entry }
 import ./row { Row }
-import ./view { Pixels, Scale, later_is_further_right }
+import ./view { Pixels, Scale, View, later_is_further_right }
 
 // Pixels of a row that are each covered by `load` tucked spans.
 pub data Stretch { row: Size, pixels: Pixels, load: Size }
@@ -71,6 +71,28 @@ fn load_from(x: Int, row: Row, scale: Scale) -> (Size, Int) {
 
 // The claims about loads are written in these terms.
 
+// True if these are the stretches of those rows above `end_row` that a view asks for.
+pub spec fn is_load(
+  stretches: [Stretch],
+  rows: [Row],
+  end_row: Int,
+  view: View,
+  scale: Scale,
+) -> Bool {
+  require end_row <= rows.size
+
+  (every stretch in stretches {
+    stretch.row < end_row
+      and view.has_row(stretch.row)
+      and has_right_load(stretch, rows[stretch.row].entries, scale)
+  })
+    and every row in 0..end_row {
+      if view.has_row(row) {
+        leave_none_out(stretches, row, rows[row].entries, scale, view.width)
+      }
+    }
+}
+
 // How many of a row's tucked spans in the window would cover a pixel, if each were drawn alone.
 spec fn load_at(x: Int, entries: [Entry], scale: Scale) -> Int {
   entries.count(entry => adds_to_load(entry, x, scale))
@@ -83,7 +105,7 @@ spec fn adds_to_load(entry: Entry, x: Int, scale: Scale) -> Bool {
     and view.first_pixel(entry.start) <= x < view.end_pixel(entry.start, entry.end)
 }
 
-pub spec fn has_right_load(stretch: Stretch, entries: [Entry], scale: Scale) -> Bool {
+spec fn has_right_load(stretch: Stretch, entries: [Entry], scale: Scale) -> Bool {
   Stretch { pixels, load, .. } = stretch
   load > 0
     and pixels.end() <= scale.width
@@ -91,7 +113,7 @@ pub spec fn has_right_load(stretch: Stretch, entries: [Entry], scale: Scale) -> 
 }
 
 // True if each of a row's first `width` pixels that has a load is in a stretch.
-pub spec fn leave_none_out(
+spec fn leave_none_out(
   stretches: [Stretch],
   row: Int,
   entries: [Entry],
