@@ -82,8 +82,7 @@ pub fn pins_of(
   lowest_hits.map(((row, x), hit) => Pin { span: hit, row, x }).sorted_by(pin => (pin.row, pin.x))
 }
 
-// Returns the spans whose bars have no pixel to themselves. Marks barely overlap, so this looks at
-// no more than two pixels of a bar, and only its neighbors can cover them.
+// Returns the spans whose bars have no pixel to themselves.
 pub fn hidden_bars(bars: [Bar], clumps: [Clump]) -> Set<Size> {
   proved require barely_overlap(bars, clumps)
   claim every at, bar in bars {
@@ -94,46 +93,49 @@ pub fn hidden_bars(bars: [Bar], clumps: [Clump]) -> Set<Size> {
     any at, bar in bars { bar.span == index and hides_bar(at, bars, clumps) }
   }
 
-  // `next` is the first clump that the search hasn't passed.
-  var hidden = Set<Size>(), next = 0
+  // Both lists are in order, so one pass over the clumps serves all the bars.
+  var hidden = Set<Size>(), next_clump = Size(0)
   for at, bar in bars {
+    invariant next_clump <= clumps.size
     invariant if at < bars.size {
-      every clump in clumps[..next] { ends_by(clump, bars[at].row, bars[at].pixels.x) }
+      every clump in clumps[..next_clump] { ends_by(clump, bars[at].row, bars[at].pixels.x) }
     }
 
-    var x = bar.pixels.x
-    while x < bar.pixels.x + bar.pixels.width {
-      invariant every left in bar.pixels.x..x { covers_bar(at, left, bars, clumps) }
-      invariant every clump in clumps[..next] {
-        ends_by(clump, bar.row, min(x, bar.pixels.x + bar.pixels.width - 1))
-      }
+    // Marks share at most one pixel, so only a bar's first and last can be covered.
+    (first, last) = (bar.pixels.x, bar.pixels.end() - 1)
+    prove if bar.pixels.width > 2 { not covers_bar(at, first + 1, bars, clumps) }
+    if bar.pixels.width > 2 { continue }
 
-      while next < clumps.size and ends_by(clumps[next], bar.row, x) { next += 1 }
-      is_covered = (clumps.get(next) is some(clump)
-          and clump.row == bar.row
-          and clump.pixels.x <= x)
-        or is_bar_at(at - 1, bar.row, x, bars)
-        or is_bar_at(at + 1, bar.row, x, bars)
-      prove is_covered == covers_bar(at, x, bars, clumps)
-      if not is_covered { break }
-      x += 1
-    }
-
-    if x == bar.pixels.x + bar.pixels.width { hidden.add(bar.span) }
+    is_hidden = is_covered(at, first, bars, clumps, edit next_clump)
+      and (last == first or is_covered(at, last, bars, clumps, edit next_clump))
+    if is_hidden { hidden.add(bar.span) }
   }
 
   hidden
 }
 
-// True if a clump is wholly above this row, or to the left of pixel x in it.
-fn ends_by(clump: Clump, row: Size, x: Int) -> Bool {
-  (clump.row, clump.pixels.x + clump.pixels.width) <= (row, x)
+// True if another mark has pixel x of a bar. Only the bars beside it can, or the first clump that
+// reaches that far. It moves `next_clump` on to that clump.
+fn is_covered(at: Size, x: Int, bars: [Bar], clumps: [Clump], edit next_clump: Size) -> Bool {
+  proved require barely_overlap(bars, clumps) and at < bars.size and bars[at].pixels.has(x)
+  proved require next_clump <= clumps.size
+    and every clump in clumps[..next_clump] { ends_by(clump, bars[at].row, x) }
+  claim result == covers_bar(at, x, bars, clumps)
+  claim next_clump <= clumps.size
+    and every clump in clumps[..next_clump] { ends_by(clump, bars[at].row, x) }
+
+  row = bars[at].row
+  while next_clump < clumps.size and ends_by(clumps[next_clump], row, x) { next_clump += 1 }
+  (clumps.get(next_clump) is some(clump) and clump.row == row and clump.pixels.contains(x))
+    or is_bar_at(at - 1, row, x, bars)
+    or is_bar_at(at + 1, row, x, bars)
 }
 
+// True if a clump is wholly above this row, or to the left of pixel x in it.
+fn ends_by(clump: Clump, row: Size, x: Int) -> Bool { (clump.row, clump.pixels.end()) <= (row, x) }
+
 fn is_bar_at(at: Int, row: Size, x: Int, bars: [Bar]) -> Bool {
-  bars.get(at) is some(bar)
-    and bar.row == row
-    and bar.pixels.x <= x < bar.pixels.x + bar.pixels.width
+  bars.get(at) is some(bar) and bar.row == row and bar.pixels.contains(x)
 }
 
 // The claims about pins are written in these terms.
@@ -191,8 +193,9 @@ pub spec fn shows_bar_of(index: Int, bars: [Bar], clumps: [Clump]) -> Bool {
 spec fn hides_bar(at: Int, bars: [Bar], clumps: [Clump]) -> Bool {
   require 0 <= at < bars.size
 
-  pixels = bars[at].pixels
-  every x in pixels.x..pixels.x + pixels.width { covers_bar(at, x, bars, clumps) }
+  every x: Int {
+    if bars[at].pixels.has(x) { covers_bar(at, x, bars, clumps) }
+  }
 }
 
 // True if a clump or another bar has pixel x of a bar's row.

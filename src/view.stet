@@ -42,6 +42,13 @@ pub data Pixels { x: Int, width: Width } where 0 <= x <= Int.max_value() - width
 // Returns the pixel that comes after the last of these.
 internal fn Pixels.end(self) -> Int { @x + @width }
 
+// Code asks this where a claim says `has`.
+internal fn Pixels.contains(self, x: Int) -> Bool {
+  claim result == @has(x)
+
+  @x <= x < @end()
+}
+
 pub spec fn Pixels.has(self, x: Int) -> Bool { @x <= x < @x + @width }
 
 pub spec fn Pixels.is_within(self, outer: Pixels) -> Bool {
@@ -121,7 +128,8 @@ pub fn Scale.pixels(self, start: Int, end: Int) -> Pixels {
 pub fn Scale.clump_pixels(self, start: Int, last_start: Int, end: Int) -> Pixels {
   claim result.x + result.width <= @width
   claim result.x == @view().first_pixel(start)
-  claim result.end() == max(@view().end_pixel(start, end), @view().first_pixel(last_start) + 1)
+  claim result.x + result.width
+    == max(@view().end_pixel(start, end), @view().first_pixel(last_start) + 1)
 
   pixels = @pixels(start, end)
   if last_start == start { return pixels }  // This saves a lone sliver a division.
