@@ -1,10 +1,8 @@
 // Points out the hits that are hidden in clumps, or under other marks.
 
-import ./entry { Entry }
 import ./marks { Bar, Clump, barely_overlap }
-import ./row { bar_length }
 import ./span { Span }
-import ./view { Scale, View }
+import ./view { Scale, View, time_between }
 
 // Marks the hits whose first pixel in this row is `x`. `span` is the lowest of their indexes.
 pub data Pin { span: Size, row: Size, x: Int }
@@ -68,12 +66,14 @@ pub fn pins_of(
         and starts_at(lowest, row, x, spans, rows, view)
     }
 
+    // Finding a hit among the marks would take a search, so its row and its times decide. The
+    // claims on `draw_with_hits` prove that this agrees with what was drawn.
     row = rows[hit]
-    if not view.asks_for(row) { continue }
+    if not view.shows_row(row) { continue }
     Span { start, end, .. } = spans[hit]
-    entry = Entry { span: hit, start, end, is_tucked: tucked[hit] }
-    if entry.is_too_early_for(view.start) or entry.is_too_late_for(view.end) { continue }
-    if bar_length(entry) >= visible_time and not hidden.has(hit) { continue }
+    if not view.shows_time(start, end) { continue }
+    is_bar = not tucked[hit] and time_between(start, end) >= visible_time
+    if is_bar and not hidden.has(hit) { continue }
 
     edit lowest = lowest_hits.get_or_insert((row, scale.pixels(start, end).x), hit)
     lowest = min(lowest, hit)

@@ -212,7 +212,7 @@ fn spread(entries: [Entry], ends: Box<Ends>?, at: Size) -> u64 {
 }
 
 // The time that decides whether an entry is a bar. A tucked span never is.
-pub fn bar_length(entry: Entry) -> u64 {
+fn bar_length(entry: Entry) -> u64 {
   if entry.is_tucked { 0 } else { time_between(entry.start, entry.end) }
 }
 

@@ -19,10 +19,18 @@ pub data View {
   min_label_width: Width = 16,  // With less room than this, there's no label.
 }
 
-internal fn View.asks_for(self, row: Size) -> Bool {
+// Code asks these two where a claim says `has_row` or `has_time`.
+internal fn View.shows_row(self, row: Size) -> Bool {
   claim result == @has_row(row)
 
   row >= @first_row and not (@max_rows is some(most) and row - @first_row >= most)
+}
+
+internal fn View.shows_time(self, start: Int, end: Int) -> Bool {
+  proved require start <= end and @start < @end
+  claim result == @has_time(start, end)
+
+  if start == end { @start <= start <= @end } else { start < @end and @start < end }
 }
 
 pub type BadView = empty_window | no_width
