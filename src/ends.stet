@@ -78,7 +78,8 @@ fn Batch.new(entries: [Entry], to: Size) -> Batch {
 }
 
 fn Running.add_after(edit self, time: Int, ends: [Int]) {
-  proved require ends.is_sorted() and @count + ends.size <= 1 << 56
+  proved require ends.is_sorted()
+  proved require @count + ends.size <= 1 << 56  // `count` is a Size, and this is the greatest.
   claim @count == old @count + ends.count(end => end > time)
   claim @next_end == old @next_end or time < @next_end < old @next_end
   claim every end in ends { end <= time or @next_end <= end }

@@ -110,6 +110,7 @@ pub spec fn are_tucked_together(tucked: [Bool], spans: [Span]) -> Bool {
 pub proof fn stamps_tell_apart(a: [Bool], b: [Bool]) {
   about digests_collide(a, b)
 
+  // A proof's lists can be any length, but `stamp_of` is code, whose lists hold at most 2^48 items.
   require a.size == b.size <= 1 << 48
 
   claim if a != b and stamp_of(a) == stamp_of(b) { digests_collide(a, b) }

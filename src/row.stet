@@ -172,9 +172,14 @@ fn Row.end_of_slivers(self, from: Size, limit: Size, visible_time: i128) -> Size
   at
 }
 
-// However many slivers there are, a search makes at most 57 passes at each of 57 levels.
+// A position is a Size, which is at most 2^56, so a stride is one of the powers from 2^0 to 2^56.
+const stride_lengths = 57
+
+// A search's strides double until it steps inside one, and there they're all shorter. So however
+// many slivers there are, it steps inside each length once at most, and between those steps it
+// takes each length once at most.
 fn require_few_passes(passes: ProofOnly<Int>) {
-  proved require passes <= 57 * 57
+  proved require passes <= stride_lengths * stride_lengths
 }
 
 fn peaks_of(entries: [Entry], ends: Box<Ends>?) -> List<u64> {

@@ -63,6 +63,7 @@ proof fn few_fit(count: Int, time: Int, window: Int, width: Int, pixels: Int) {
 
 // A search's strides double until one holds a wide spread. It then steps inside that one, where the
 // strides double again, but can't get as long. `within` is where the last such stride began, or 0.
+// Here and below, 2^56 is the greatest Size, which a proof's lists and Ints could otherwise exceed.
 spec fn is_closing_in(entries: [Entry], at: Int, within: Int, visible_time: Int) -> Bool {
   0 <= within < at < entries.size <= 1 << 56
     and (within == 0 or any wide in at..min(within + stride(within), entries.size) {
@@ -76,8 +77,8 @@ spec fn most_steps(at: Int, within: Int) -> Int {
   require 0 <= within <= 1 << 56, 0 <= at <= 1 << 56
   claim if within == 0 { result >= 0 }
 
-  ceiling = if within == 0 { 57 } else { log2(stride(within)) }
-  57 * (57 - ceiling) + log2(stride(at))
+  ceiling = if within == 0 { stride_lengths } else { log2(stride(within)) }
+  stride_lengths * (stride_lengths - ceiling) + log2(stride(at))
 }
 
 spec fn log2(n: Int) -> Int {
@@ -115,7 +116,7 @@ proof fn strides_close_in(entries: [Entry], at: Size, within: Int, peak: Int, vi
   require is_closing_in(entries, at, within, visible_time), is_peak(entries, at, peak)
   require spread_at(entries, at) < visible_time
 
-  claim most_steps(at, within) < 57 * 57
+  claim most_steps(at, within) < stride_lengths * stride_lengths
   claim if peak < visible_time and next < entries.size {
     is_closing_in(entries, next, within, visible_time)
       and most_steps(at, within) < most_steps(next, within)
