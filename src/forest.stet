@@ -115,6 +115,8 @@ fn lowest_in_circle(spans: [Span], children: [List<Size>], is_reached: [Bool]) -
   for first in 0..spans.size {
     invariant holds_the_circles(is_left, spans)
       and count_what_is_left(children_left, children, is_left)
+
+    // Each earlier span has been cut off, or still has a child that hasn't.
     invariant every done in 0..first { not is_left[done] or children_left[done] > 0 }
 
     var index = first

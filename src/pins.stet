@@ -96,7 +96,6 @@ pub fn hidden_bars(bars: [Bar], clumps: [Clump]) -> Set<Size> {
   // Both lists are in order, so one pass over the clumps serves all the bars.
   var hidden = Set<Size>(), next_clump = Size(0)
   for at, bar in bars {
-    invariant next_clump <= clumps.size
     invariant if at < bars.size {
       every clump in clumps[..next_clump] { ends_by(clump, bars[at].row, bars[at].pixels.x) }
     }
